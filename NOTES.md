@@ -1,0 +1,21 @@
+# Notes
+
+## Open questions about the spec
+- **May customers share a package?** We let them share a pallet, but not a carton, since a carton
+  carries one customer's mark. A shared pallet is the forwarder's: it's counted once, on the
+  manifest, and each customer counts its own cartons on it as packages.
+- **Is a share of a cost a leak?** A customer who knows the whole of a charge, or a shared pallet's
+  weight, can work out from its share what the others' cargo weighs in all, or how many they are. We
+  allow that, since no fair share avoids it. We never share by value, which would give away prices.
+- **Does freight belong on the invoice?** That depends on the terms of sale, which we only print.
+  Every invoice gives the goods' value, the customer's share of each charge, and their sum.
+
+## Rules that must always hold
+1. My invoice, packing list, customs lines and marks, and the manifests, all give the same package
+   counts, grams and cents, even when my order spans containers.
+2. Every carton, pallet and container's own weight is counted exactly once.
+3. The shares of a charge add up to the charge, and I never pay for a container that I'm not in.
+4. Goods share a customs line only when both their code and their origin match.
+5. My papers never reveal another customer's goods or prices.
+6. My packages are numbered from 1 with no gap, and no two of a kind have the same number.
+7. I get a whole set of papers from one description, or none. Old and new papers are never mixed.
