@@ -1,0 +1,113 @@
+// A shipment as the forwarder writes it, in JSON. Each value is checked by itself here.
+import json { Json }
+import scan
+import time
+import unicode
+
+// Text that's printed on a paper. It can't break a line, and so can't forge one.
+pub type Label = Text where is_label(it), "must be one line of text, with no space at either end"
+
+// These two name files, so each has one case only, for disks that ignore case.
+pub type CustomerId = Text
+  where is_word(it, customer_id_letters), "must be lower-case letters, digits or -"
+
+pub type ContainerNumber = Text
+  where is_word(it, container_number_letters), "must be capital letters, digits or -"
+
+pub type Country = Text where it.size == 2 and is_word(it, capitals), "must be a code such as CN"
+pub type Currency = Text where it.size == 3 and is_word(it, capitals), "must be a code such as USD"
+pub type Money = Decimal(2) where it >= 0, "can't be negative"
+pub type Positive = Int where it >= 1, "must be at least 1"
+pub type Tare = Int where it >= 0, "can't be negative"
+
+pub data Description is Json {
+  reference: Label,
+  date: time.Date,
+  forwarder: Label,
+  vessel: Label,
+  from: Label,
+  to: Label,
+  currency: Currency,
+  customers: List<Customer>,
+  containers: List<Container>,
+}
+
+pub data Customer {
+  id: CustomerId,
+  invoice: Label,
+  terms: Label?,
+  mark: Label?,
+  seller: Party,
+  buyer: Party,
+  orders: List<Order>,
+}
+
+pub data Party { name: Label, address: List<Label> }
+pub data Order { number: Label, items: List<Item> }
+
+// The price and the weight are those of one piece.
+pub data Item {
+  sku: Label,
+  description: Label,
+  code: Label,
+  origin: Country,
+  price: Money,
+  net_grams: Positive,
+}
+
+pub data Container {
+  number: ContainerNumber,
+  seal: Label?,
+  tare_grams: Tare,
+  packages: List<Package>,
+}
+
+pub type Kind = pallet | carton
+
+// `count` identical packages. The other fields describe one of them.
+pub data Package {
+  kind: Kind,
+  count: Positive = 1,
+  tare_grams: Tare,
+  goods: List<Goods> = [],
+  packages: List<Package> = [],
+}
+
+// `order` is only needed if the customer has the same SKU in several orders.
+pub data Goods { customer: CustomerId, order: Label?, sku: Label, quantity: Positive }
+
+// Why a description is refused. `place` is a path such as containers[0].packages[2].
+pub data Mistake { place: Text, reason: Text }
+
+pub fn Mistake.text(self) -> Text {
+  if @place.is_empty() { @reason } else { "{@place}: {@reason}" }
+}
+
+pub fn read(source: Str) -> Description {
+  json.decode_strict<Description>(source) catch e {
+    if e.cause is :not_json {
+      fail Mistake { place: "", reason: "the description {e.reason}" }
+    }
+
+    line = if e.offset is some(offset) { "line {scan.position(source, offset).line}" } else { "" }
+    place = [line, e.path].filter(part => not part.is_empty()).join(", ")
+    reason = "{e.reason}"  // Some of these begin with the line too.
+    fail Mistake { place, reason: reason.trim_prefix("{line}: ") }
+  }
+}
+
+const capitals = ascii_set_where(c => c is 'A'..='Z')
+const customer_id_letters = ascii_set_where(c => c is 'a'..='z' | '0'..='9' | '-')
+const container_number_letters = ascii_set_where(c => c is 'A'..='Z' | '0'..='9' | '-')
+
+fn is_word(text: Str, letters: AsciiSet) -> Bool {
+  not text.is_empty() and text.bytes.all(byte => letters.has(byte))
+}
+
+fn is_label(text: Str) -> Bool {
+  for c in text.chars {
+    if c.is_unsafe_to_print() or c is '\u{2028}' | '\u{2029}' { return false }
+  }
+
+  not text.is_empty() and unicode.trim(text) == text
+}

@@ -1,0 +1,42 @@
+import ./samples { example, example_with }
+
+fn refusal(from: Str, to: Str) -> Text {
+  _ = read(example_with(from, to)) catch mistake { return mistake.text() }
+  "accepted"
+}
+
+test "the example is read exactly" {
+  described = read(example())
+  expect described.customers[0].orders[0].items[1].price.units == 315
+  expect described.containers[0].packages.map(package => package.count) == [2, 1]
+}
+
+test "a bad number is refused with its line and path" {
+  item = "line 20, customers[0].orders[0].items[0]"
+  expect refusal("2.40", "-2.40") == "{item}.price: can't be negative"
+  expect refusal("2.40", "2.405") == "{item}.price: must have at most 2 digits after the point"
+  expect refusal(": 350", ": 0") == "{item}.net_grams: must be at least 1"
+  expect refusal(": 22000,", ": -1,")
+    == "line 57, containers[0].packages[0].tare_grams: can't be negative"
+}
+
+test "a misspelled name isn't skipped" {
+  expect refusal(`"count": 2`, `"cuont": 2`)
+    == "line 57, containers[0].packages[0].cuont: cuont isn't allowed here. Did you mean count?"
+}
+
+test "an origin has one spelling" {
+  expect refusal(`"CN"`, each(`"cn"`, `"China"`, `""`)).ends_with("must be a code such as CN")
+}
+
+test "an id can't name another folder" {
+  expect refusal(`"alder"`, each(`"../birch"`, `"."`, `"Birch"`, `""`))
+    == "line 11, customers[0].id: must be lower-case letters, digits or -"
+  expect refusal("HLFU1000013", "../A").ends_with("must be capital letters, digits or -")
+}
+
+test "a label can't forge a line or hide a difference" {
+  label = each(`a\nb`, `a\tb`, `a\u2028b`, `a\u202eb`, `a\u001bb`, " a", `a\u00a0`, "")
+  expect refusal("Stoneware mug", label).ends_with("with no space at either end")
+  expect refusal("Stoneware mug", "陶器 mug, größe 2") == "accepted"
+}
