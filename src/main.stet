@@ -2,6 +2,7 @@ import cli
 import io
 import system
 import ./description { Mistake }
+import ./shipment { Shipment }
 
 // Expands one description of a shipment into papers that agree.
 type Command =
@@ -12,8 +13,8 @@ Command is cli.Cli
 fn run(command: Command) {
   match command {
     :check(file) => {
-      described = description.read(io.read_text(file.path()))
-      Console.print("Shipment {described.reference}")
+      checked = Shipment(description.read(io.read_text(file.path())))
+      Console.print("Shipment {checked.voyage.reference}")
     }
   }
 }

@@ -1,0 +1,173 @@
+// Checks that the parts of a description fit together, and looks up the names in it.
+import time
+import ./description { ContainerNumber, Customer, Description, Mistake }
+import ./packing { Goods, Item, Kind, Package }
+
+// What's true of the whole shipment, and may be shown to every customer.
+pub data Voyage {
+  reference: Text,
+  date: time.Date,
+  forwarder: Text,
+  vessel: Text,
+  from: Text,
+  to: Text,
+  currency: Text,
+}
+
+pub data Container { number: ContainerNumber, seal: Text?, tare: Int, packages: List<Package> }
+
+// Every customer and container has some goods. The totals of the grams, the cents and the packages
+// each fit in an Int, so no sum of a part of them can overflow.
+pub type Shipment {
+  pub readonly voyage: Voyage,
+  pub readonly customers: List<Customer>,
+  pub readonly containers: List<Container>,
+}
+
+pub fn Shipment.new(described: Description) -> Shipment {
+  if described.containers.is_empty() { refuse("containers", "a shipment needs a container") }
+  refuse_repeats(described.customers.map(customer => customer.id), "customers")
+  refuse_repeats(described.containers.map(container => container.number), "containers")
+
+  var reader = Reader {}
+  for at, customer in described.customers { reader.add_customer(at, customer) }
+
+  var containers = List<Container>()
+  for at, container in described.containers {
+    containers.push(reader.container(container, "containers[{at}]"))
+  }
+
+  // Goods that were forgotten would travel with no papers.
+  for _, place in reader.unpacked { refuse(place, "this item isn't in any package") }
+
+  Description { reference, date, forwarder, vessel, from, to, currency, customers, .. } = described
+  voyage = Voyage { reference, date, forwarder, vessel, from, to, currency }
+  Shipment { voyage, customers, containers }
+}
+
+fn refuse(place: Str, reason: Str) -> never { fail Mistake { place, reason } }
+
+fn refuse_repeats(names: [Text], place: Str) {
+  var seen = Set<Text>()
+  for at, name in names {
+    if seen.has(name) { refuse("{place}[{at}]", "{name} is listed twice") }
+    seen.add(name)
+  }
+}
+
+// Returns `count * each`, and adds that to one of the shipment's totals.
+fn tally(edit total: Int, count: Int, each: Int, place: Str) -> Int {
+  too_large = "the shipment is too large to add up"
+  amount = count.checked_mul(each) else refuse(place, too_large)
+  total = total.checked_add(amount) else refuse(place, too_large)
+  amount
+}
+
+type Reader {
+  // By customer id and SKU. Several orders may have the same SKU.
+  items: Map<(Text, Text), List<Frozen<Item>>> = Map(),
+  // Where each item is described, by its position, until it's found in a package.
+  unpacked: Map<Size, Text> = Map(),
+  grams: Int = 0,
+  cents: Int = 0,
+  counted: Int = 0,  // packages and pieces
+}
+
+fn Reader.add_customer(edit self, at: Size, customer: Customer) {
+  place = "customers[{at}].orders"
+  if customer.orders.is_empty() { refuse(place, "a customer needs an order") }
+  refuse_repeats(customer.orders.map(order => order.number), place)
+
+  for order_at, order in customer.orders {
+    items_place = "{place}[{order_at}].items"
+    if order.items.is_empty() { refuse(items_place, "an order needs an item") }
+    refuse_repeats(order.items.map(item => item.sku), items_place)
+
+    for item_at, item in order.items {
+      position = @unpacked.size
+      @unpacked[position] = "{items_place}[{item_at}]"
+      @items.get_or_insert((customer.id, item.sku), []).push(Frozen.of(Item {
+        customer: at,
+        position,
+        order: order.number,
+        sku: item.sku,
+        description: item.description,
+        code: item.code,
+        origin: item.origin,
+        price: item.price.units,
+        net: item.net_grams,
+      }))
+    }
+  }
+}
+
+fn Reader.container(edit self, described: description.Container, place: Str) -> Container {
+  if described.packages.is_empty() { refuse(place, "this container is empty") }
+  tare = tally(edit @grams, 1, described.tare_grams, place)
+
+  var packages = List<Package>()
+  for at, package in described.packages {
+    packages.push(@package(package, none, 1, "{place}.packages[{at}]"))
+  }
+
+  Container { number: described.number, seal: described.seal, tare, packages }
+}
+
+// Returns none if that kind of package can't go in `holder`, which is none for a container.
+table kind_inside(holder: Kind?, kind: description.Kind) -> Kind? {
+  none          | :pallet => :pallet
+  none          | :carton => :carton
+  some(:pallet) | :carton => :carton
+  _             | :carton => :inner_carton
+  _             | :pallet => none
+}
+
+// Reads the packages that are in each of `holders` packages of the kind `holder`.
+fn Reader.package(
+  edit self,
+  described: description.Package,
+  holder: Kind?,
+  holders: Int,
+  place: Str,
+) -> Package {
+  kind = kind_inside(holder, described.kind)
+    else refuse(place, "a pallet can't be inside another package")
+  count = tally(edit @counted, holders, described.count, place)
+  tare = tally(edit @grams, count, described.tare_grams, place)
+
+  var goods = List<Goods>(), packages = List<Package>()
+  for at, each in described.goods { goods.push(@goods(each, count, "{place}.goods[{at}]")) }
+  for at, each in described.packages {
+    packages.push(@package(each, kind, count, "{place}.packages[{at}]"))
+  }
+
+  customer = goods.first()?.item.customer
+    else packages.first()?.customer
+    else refuse(place, "this package is empty")
+  if not packing.holds_only(customer, goods, packages) {
+    refuse(place, "a package can't hold the goods of several customers")
+  }
+
+  Package { customer, kind, count, tare, goods, packages }
+}
+
+fn Reader.goods(edit self, described: description.Goods, holders: Int, place: Str) -> Goods {
+  item = @find_item(described, place)
+  _ = @unpacked.swap_remove(item.position)
+  pieces = tally(edit @counted, holders, described.quantity, place)
+  _ = tally(edit @grams, pieces, item.net, place)
+  _ = tally(edit @cents, pieces, item.price, place)
+  Goods { item, pieces }
+}
+
+fn Reader.find_item(self, wanted: description.Goods, place: Str) -> Frozen<Item> {
+  description.Goods { customer, order, sku, .. } = wanted
+  items = @items.get((customer, sku)) else refuse(place, "no customer {customer} has an item {sku}")
+  if order is some(number) {
+    return items.first_where(item => item.order == number)
+      else refuse(place, "{customer} has no order {number} with an item {sku}")
+  }
+
+  [only] = items else refuse(place, "{customer} has {sku} in several orders, so name the order")
+  only
+}

@@ -1,0 +1,75 @@
+import ./samples { example, example_with }
+
+fn refusal_of(source: Str) -> Text {
+  _ = Shipment(description.read(source)) catch mistake { return mistake.text() }
+  "accepted"
+}
+
+fn refusal(from: Str, to: Str) -> Text { refusal_of(example_with(from, to)) }
+
+const first_carton = "containers[0].packages[0].packages[0]"
+const mugs = `{ "customer": "alder", "sku": "MUG", "quantity": 24 }`
+
+test "counts multiply through the nesting" {
+  pallets = Shipment(description.read(example())).containers[0].packages[0]
+  cartons = pallets.packages[0]
+  expect (pallets.count, cartons.count, cartons.goods[0].pieces) == (2, 40, 960)
+  expect pallets.gross() == 2 * (22_000 + 20 * (450 + 24 * 350))
+}
+
+test "a name can't be used twice" {
+  expect refusal(`"birch"`, `"alder"`) == "customers[1]: alder is listed twice"
+  expect refusal("PO-1002", "PO-1001") == "customers[0].orders[1]: PO-1001 is listed twice"
+  expect refusal("BOWL", "MUG") == "customers[0].orders[0].items[1]: MUG is listed twice"
+  expect refusal("HLFU2000026", "HLFU1000013") == "containers[1]: HLFU1000013 is listed twice"
+}
+
+test "goods have to name exactly one of their customer's items" {
+  place = "{first_carton}.goods[0]"
+  expect refusal(mugs, mugs.replace("alder", "birch"))
+    == "{place}: no customer birch has an item MUG"
+  expect refusal(mugs, mugs.replace(`"sku"`, `"order": "PO-1002", "sku"`))
+    == "{place}: alder has no order PO-1002 with an item MUG"
+  expect refusal(`"JUG"`, `"MUG"`) == "{place}: alder has MUG in several orders, so name the order"
+}
+
+test "an item that's never packed is refused" {
+  expect refusal(`"BOWL", "quantity"`, `"MUG", "quantity"`)
+    == "customers[0].orders[0].items[1]: this item isn't in any package"
+}
+
+test "packages that make no sense are refused" {
+  expect refusal(mugs, "") == "{first_carton}: this package is empty"
+  expect refusal(`"carton"`, `"pallet"`)
+    == "{first_carton}: a pallet can't be inside another package"
+  expect refusal(mugs, mugs + `, { "customer": "birch", "sku": "BELL", "quantity": 1 }`)
+    == "{first_carton}: a package can't hold the goods of several customers"
+}
+
+test "nothing may be empty" {
+  var described = description.read(example())
+  place = each("containers", "containers[1]", "customers[1].orders", "customers[0].orders[1].items")
+  match place {
+    "containers" => described.containers.clear()
+    "containers[1]" => described.containers[1].packages.clear()
+    "customers[1].orders" => described.customers[1].orders.clear()
+    else => described.customers[0].orders[1].items.clear()
+  }
+
+  _ = Shipment(described) catch mistake {
+    expect mistake.place == place
+    return
+  }
+
+  expect false
+}
+
+test "totals that would overflow are refused" {
+  (from, to) = each(
+    (`"count": 20`, `"count": 9000000000000000000`),
+    (`"quantity": 24`, `"quantity": 9000000000000000`),
+    ("2.40", "90000000000000000"),
+    ("2200000", "9223372036854775807"),
+  )
+  expect refusal(from, to).ends_with("the shipment is too large to add up")
+}
