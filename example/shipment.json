@@ -68,13 +68,13 @@
                 { "customer": "alder", "sku": "JUG", "quantity": 6 },
                 { "customer": "alder", "sku": "TOWEL", "quantity": 20 }
               ]
+            },
+            {
+              "kind": "carton", "count": 3, "tare_grams": 400,
+              "packages": [
+                { "kind": "carton", "count": 4, "tare_grams": 60, "goods": [{ "customer": "birch", "sku": "BELL", "quantity": 25 }] }
+              ]
             }
-          ]
-        },
-        {
-          "kind": "carton", "count": 3, "tare_grams": 400,
-          "packages": [
-            { "kind": "carton", "count": 4, "tare_grams": 60, "goods": [{ "customer": "birch", "sku": "BELL", "quantity": 25 }] }
           ]
         }
       ]

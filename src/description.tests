@@ -8,7 +8,7 @@ fn refusal(from: Str, to: Str) -> Text {
 test "the example is read exactly" {
   described = read(example())
   expect described.customers[0].orders[0].items[1].price.units == 315
-  expect described.containers[0].packages.map(package => package.count) == [2, 1, 3]
+  expect described.containers[0].packages.map(package => package.count) == [2, 1]
 }
 
 test "a bad number is refused with its line and path" {

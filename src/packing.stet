@@ -1,4 +1,5 @@
 // Goods and the packages that they're nested in. Weights are in grams, and money is in cents.
+import ./sharing
 
 // One line of a customer's order. The price and the weight are those of one piece.
 pub data Item {
@@ -16,7 +17,11 @@ pub data Item {
 // `pieces` is the total over all the packages of a run.
 pub data Goods { item: Frozen<Item>, pieces: Int }
 
-pub type Kind = pallet | carton | inner_carton
+pub type Kind =
+  | pallet
+  | carton
+  | inner_carton
+  | pallet_share(first_number: Int)  // one customer's part of a run of shared pallets
 
 // A run of identical packages. `count` and `tare` are totals for the run, so ten cartons on each of
 // two pallets have a count of 20.
@@ -36,4 +41,34 @@ pub fn holds_only(customer: Size, goods: [Goods], packages: [Package]) -> Bool {
 
 pub fn Package.gross(self) -> Int {
   @tare + @goods.sum(goods => goods.pieces * goods.item.net) + @packages.sum(inner => inner.gross())
+}
+
+// A run of identical pallets that each hold cartons of several customers. `tare` is the run's
+// total.
+pub data SharedPallets { first_number: Int, count: Int, tare: Int, cartons: List<Package> }
+
+// Gives each customer a package with just its own cartons, and its share of the pallets' weight.
+// From here on, no package holds anything of another customer's.
+pub fn SharedPallets.shares(self) -> List<Package> {
+  // The pallets' own weight is counted once.
+  claim result.sum(share => share.tare) == @tare
+
+  groups = @cartons.group_by(carton => carton.customer).entry_list()
+  tares = sharing.split(@tare, groups.map(group => group.value.sum(carton => carton.gross())))
+
+  var shares = List<Package>()
+  for at, group in groups {
+    invariant shares.sum(share => share.tare) == tares[..at].sum()
+
+    shares.push(Package {
+      customer: group.key,
+      kind: :pallet_share(@first_number),
+      count: @count,
+      tare: tares[at],
+      goods: [],
+      packages: group.value,
+    })
+  }
+
+  shares
 }

@@ -1,7 +1,7 @@
 // Checks that the parts of a description fit together, and looks up the names in it.
 import time
 import ./description { ContainerNumber, Customer, Description, Mistake }
-import ./packing { Goods, Item, Kind, Package }
+import ./packing { Goods, Item, Kind, Package, SharedPallets }
 
 // What's true of the whole shipment, and may be shown to every customer.
 pub data Voyage {
@@ -14,7 +14,13 @@ pub data Voyage {
   currency: Text,
 }
 
-pub data Container { number: ContainerNumber, seal: Text?, tare: Int, packages: List<Package> }
+pub data Container {
+  number: ContainerNumber,
+  seal: Text?,
+  tare: Int,
+  packages: List<Package>,  // including each customer's share of the shared pallets
+  shared_pallets: List<SharedPallets>,
+}
 
 // Every customer and container has some goods. The totals of the grams, the cents and the packages
 // each fit in an Int, so no sum of a part of them can overflow.
@@ -71,6 +77,7 @@ type Reader {
   grams: Int = 0,
   cents: Int = 0,
   counted: Int = 0,  // packages and pieces
+  shared_pallets: Int = 0,
 }
 
 fn Reader.add_customer(edit self, at: Size, customer: Customer) {
@@ -105,12 +112,48 @@ fn Reader.container(edit self, described: description.Container, place: Str) -> 
   if described.packages.is_empty() { refuse(place, "this container is empty") }
   tare = tally(edit @grams, 1, described.tare_grams, place)
 
-  var packages = List<Package>()
+  var packages = List<Package>(), shared_pallets = List<SharedPallets>()
   for at, package in described.packages {
-    packages.push(@package(package, none, 1, "{place}.packages[{at}]"))
+    package_place = "{place}.packages[{at}]"
+    filled = @fill(package, none, 1, package_place)
+    if filled.is_shared_pallet() {
+      pallets = SharedPallets {
+        first_number: @shared_pallets + 1,
+        count: filled.count,
+        tare: filled.tare,
+        cartons: filled.packages,
+      }
+
+      @shared_pallets += pallets.count
+      packages.append(pallets.shares())
+      shared_pallets.push(pallets)
+    } else {
+      packages.push(filled.for_one_customer(package_place))
+    }
   }
 
-  Container { number: described.number, seal: described.seal, tare, packages }
+  Container { number: described.number, seal: described.seal, tare, packages, shared_pallets }
+}
+
+// A run of packages, before we know whose it is.
+data Filled { kind: Kind, count: Int, tare: Int, goods: List<Goods>, packages: List<Package> }
+
+fn Filled.is_shared_pallet(self) -> Bool {
+  @kind is :pallet
+    and @goods.is_empty()
+    and @packages.any(carton => carton.customer != @packages[0].customer)
+}
+
+fn Filled.for_one_customer(take self, place: Str) -> Package {
+  Filled { kind, count, tare, goods, packages } = take self
+  customer = goods.first()?.item.customer
+    else packages.first()?.customer
+    else refuse(place, "this package is empty")
+  if not packing.holds_only(customer, goods, packages) {
+    refuse(place, "customers may only share a pallet, with all of its goods in their own cartons")
+  }
+
+  Package { customer, kind, count, tare, goods, packages }
 }
 
 // Returns none if that kind of package can't go in `holder`, which is none for a container.
@@ -123,13 +166,13 @@ table kind_inside(holder: Kind?, kind: description.Kind) -> Kind? {
 }
 
 // Reads the packages that are in each of `holders` packages of the kind `holder`.
-fn Reader.package(
+fn Reader.fill(
   edit self,
   described: description.Package,
   holder: Kind?,
   holders: Int,
   place: Str,
-) -> Package {
+) -> Filled {
   kind = kind_inside(holder, described.kind)
     else refuse(place, "a pallet can't be inside another package")
   count = tally(edit @counted, holders, described.count, place)
@@ -138,17 +181,11 @@ fn Reader.package(
   var goods = List<Goods>(), packages = List<Package>()
   for at, each in described.goods { goods.push(@goods(each, count, "{place}.goods[{at}]")) }
   for at, each in described.packages {
-    packages.push(@package(each, kind, count, "{place}.packages[{at}]"))
+    inner_place = "{place}.packages[{at}]"
+    packages.push(@fill(each, kind, count, inner_place).for_one_customer(inner_place))
   }
 
-  customer = goods.first()?.item.customer
-    else packages.first()?.customer
-    else refuse(place, "this package is empty")
-  if not packing.holds_only(customer, goods, packages) {
-    refuse(place, "a package can't hold the goods of several customers")
-  }
-
-  Package { customer, kind, count, tare, goods, packages }
+  Filled { kind, count, tare, goods, packages }
 }
 
 fn Reader.goods(edit self, described: description.Goods, holders: Int, place: Str) -> Goods {

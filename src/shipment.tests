@@ -42,8 +42,24 @@ test "packages that make no sense are refused" {
   expect refusal(mugs, "") == "{first_carton}: this package is empty"
   expect refusal(`"carton"`, `"pallet"`)
     == "{first_carton}: a pallet can't be inside another package"
+}
+
+test "customers can't share a carton, or a pallet with loose goods" {
+  reason = "customers may only share a pallet, with all of its goods in their own cartons"
   expect refusal(mugs, mugs + `, { "customer": "birch", "sku": "BELL", "quantity": 1 }`)
-    == "{first_carton}: a package can't hold the goods of several customers"
+    == "{first_carton}: {reason}"
+  expect refusal(": 25000,", `: 25000, "goods": [` + mugs + "],")
+    == "containers[0].packages[1]: {reason}"
+}
+
+test "a shared pallet's weight is split by the gross weight of each customer's cartons" {
+  container = Shipment(description.read(example())).containers[0]
+  expect container.shared_pallets.map(pallets => (pallets.first_number, pallets.count)) == [(1, 1)]
+
+  // Alder's cartons weigh 38,000 g, and Birch's 22,920 g.
+  shares = container.packages.filter(package => package.kind == :pallet_share(1))
+  expect shares.map(share => (share.customer, share.tare)) == [(0, 15_594), (1, 9_406)]
+  expect shares.map(share => share.packages.map(carton => carton.count)) == [[5], [3]]
 }
 
 test "nothing may be empty" {
