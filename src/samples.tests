@@ -1,4 +1,6 @@
 // Descriptions that the tests share.
+import ./description
+import ./shipment { Shipment }
 
 const example_bytes: [u8] = embed "../example/shipment.json"
 
@@ -10,3 +12,5 @@ pub fn example_with(from: Str, to: Str) -> Text {
   (before, some(after)) = source.cut_text(from) else panic("the example has that text")
   "{before}{to}{after}"
 }
+
+pub fn example_shipment() -> Shipment { Shipment(description.read(example())) }
