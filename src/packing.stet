@@ -1,4 +1,5 @@
 // Goods and the packages that they're nested in. Weights are in grams, and money is in cents.
+import ./description { Positive }
 import ./sharing
 
 // One line of a customer's order. The price and the weight are those of one piece.
@@ -28,7 +29,7 @@ pub type Kind =
 pub data Package {
   customer: Size,
   kind: Kind,
-  count: Int,
+  count: Positive,
   tare: Int,
   goods: List<Goods>,
   packages: List<Package>,
@@ -45,7 +46,7 @@ pub fn Package.gross(self) -> Int {
 
 // A run of identical pallets that each hold cartons of several customers. `tare` is the run's
 // total.
-pub data SharedPallets { first_number: Int, count: Int, tare: Int, cartons: List<Package> }
+pub data SharedPallets { first_number: Int, count: Positive, tare: Int, cartons: List<Package> }
 
 // Gives each customer a package with just its own cartons, and its share of the pallets' weight.
 // From here on, no package holds anything of another customer's.

@@ -1,0 +1,130 @@
+// Lists a customer's packages in order, and numbers them.
+import ./description { Positive }
+import ./lots { Measure, counted_once, own_part }
+import ./packing { Goods, Kind, Package }
+
+// Identical packages with consecutive numbers. Inner cartons aren't numbered, and have a `first`
+// of 0.
+pub data Span { kind: Kind, first: Int, count: Positive }
+
+// The packages inside a run are the runs that follow it at a greater depth. The weights are totals
+// for the run, and `gross` includes all that's inside.
+pub data Run { span: Span, holder: Span?, depth: Int, tare: Int, gross: Int, goods: List<Goods> }
+
+// `packages` are the outermost ones that are the customer's own: its pallets, and the cartons that
+// aren't on those.
+pub data Counts { packages: Int, pallets: Int, cartons: Int, inner_cartons: Int }
+
+pub fn Run.is_outermost(self) -> Bool {
+  match @span.kind {
+    :pallet => true
+    :carton => @holder?.kind != Kind.pallet
+    :inner_carton | :pallet_share(_) => false
+  }
+}
+
+pub fn counts(runs: [Run]) -> Counts {
+  Counts {
+    packages: runs.sum(run => if run.is_outermost() { run.span.count } else { 0 }),
+    pallets: count_kind(runs, :pallet),
+    cartons: count_kind(runs, :carton),
+    inner_cartons: count_kind(runs, :inner_carton),
+  }
+}
+
+fn count_kind(runs: [Run], kind: Kind) -> Int {
+  claim result == how_many(runs, kind)
+
+  runs.sum(run => if run.span.kind == kind { run.span.count } else { 0 })
+}
+
+pub spec fn how_many(runs: [Run], kind: Kind) -> Int {
+  runs.sum(run => if run.span.kind == kind { run.span.count } else { 0 })
+}
+
+pub spec fn listed(runs: [Run], measure: Measure) -> Int {
+  runs.sum(run => own_part(run.goods, run.tare, measure))
+}
+
+spec fn is_numbered(run: Run) -> Bool { run.span.kind is :pallet | :carton }
+
+// One customer's packages so far. Each customer has its own numbers, so that they say nothing
+// about anyone else's cargo.
+pub type Numbering { pub readonly runs: List<Run> = [], pallets: Int = 0, cartons: Int = 0 }
+  claim @pallets == how_many(@runs, :pallet) and @cartons == how_many(@runs, :carton)
+  // Pallets and cartons are each numbered from 1, with no gap.
+  claim every at, run in @runs {
+    if is_numbered(run) { run.span.first == how_many(@runs[..at], run.span.kind) + 1 }
+  }
+
+pub fn Numbering.new() -> Numbering { Numbering {} }
+
+// No two pallets, and no two cartons, have the same number.
+pub proof fn numbers_never_repeat(numbering: Numbering, earlier: Size, later: Size) {
+  require earlier < later < numbering.runs.size
+
+  spec a = numbering.runs[earlier]
+  spec b = numbering.runs[later]
+  claim if is_numbered(a) and a.span.kind == b.span.kind {
+    a.span.first + a.span.count <= b.span.first
+  }
+
+  spec before_b = numbering.runs[..later]
+  prove before_b == numbering.runs[..earlier] + [a] + numbering.runs[earlier + 1..later]
+  prove how_many(numbering.runs[earlier + 1..later], a.span.kind) >= 0
+  prove how_many(before_b, a.span.kind)
+    >= how_many(numbering.runs[..earlier], a.span.kind) + a.span.count
+}
+
+// Numbers these packages after those that came before, and returns their runs.
+pub fn Numbering.add(edit self, packages: [Package]) -> List<Run> {
+  claim @runs == old @runs + result
+  claim every measure: Measure {
+    listed(result, measure) == packages.sum(package => counted_once(package, measure))
+  }
+
+  start = @runs.size
+  @add_inside(packages, none, 0)
+  copy @runs[start..]
+}
+
+fn Numbering.add_inside(edit self, packages: [Package], holder: Span?, depth: Int) {
+  claim @runs.size >= (old @runs).size and @runs[..(old @runs).size] == old @runs
+  claim every measure: Measure {
+    listed(@runs, measure)
+      == listed(old @runs, measure) + packages.sum(package => counted_once(package, measure))
+  }
+
+  for at, package in packages {
+    invariant @runs.size >= (old @runs).size and @runs[..(old @runs).size] == old @runs
+    invariant every measure: Measure {
+      listed(@runs, measure)
+        == listed(old @runs, measure) + packages[..at].sum(done => counted_once(done, measure))
+    }
+
+    span = @add_run(package, holder, depth)
+    @add_inside(package.packages, span, depth + 1)
+  }
+}
+
+fn Numbering.add_run(edit self, package: Package, holder: Span?, depth: Int) -> Span {
+  claim @runs.size == (old @runs).size + 1 and @runs[..(old @runs).size] == old @runs
+  claim every measure: Measure {
+    listed(@runs, measure)
+      == listed(old @runs, measure) + own_part(package.goods, package.tare, measure)
+  }
+
+  Package { kind, count, tare, goods, .. } = package
+  first = match kind {
+    :pallet => @pallets + 1
+    :carton => @cartons + 1
+    :inner_carton => 0
+    :pallet_share(first_number) => first_number
+  }
+
+  span = Span { kind, first, count }
+  @runs.push(Run { span, holder, depth, tare, gross: package.gross(), goods })
+  if kind is :pallet { @pallets += count }
+  if kind is :carton { @cartons += count }
+  span
+}
