@@ -89,5 +89,11 @@
         { "kind": "pallet", "tare_grams": 30000, "goods": [{ "customer": "birch", "sku": "FRAME", "quantity": 40 }] }
       ]
     }
+  ],
+  "charges": [
+    { "name": "Ocean freight", "amount": 1850.00, "container": "HLFU1000013" },
+    { "name": "Ocean freight", "amount": 1700.00, "container": "HLFU2000026" },
+    { "name": "Documentation", "amount": 95.01, "split": "equal" },
+    { "name": "Pallet fumigation", "amount": 40.00, "customer": "birch" }
   ]
 }

@@ -30,6 +30,7 @@ pub data Description is Json {
   currency: Currency,
   customers: List<Customer>,
   containers: List<Container>,
+  charges: List<Charge> = [],
 }
 
 pub data Customer {
@@ -75,6 +76,17 @@ pub data Package {
 
 // `order` is only needed if the customer has the same SKU in several orders.
 pub data Goods { customer: CustomerId, order: Label?, sku: Label, quantity: Positive }
+
+// A charge is split between customers by gross weight, or in equal parts.
+pub type Basis = weight | equal
+
+pub data Charge {
+  name: Label,
+  amount: Money,
+  split: Basis = :weight,
+  container: ContainerNumber?,
+  customer: CustomerId?,
+}
 
 // Why a description is refused. `place` is a path such as containers[0].packages[2].
 pub data Mistake { place: Text, reason: Text }

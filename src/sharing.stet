@@ -8,6 +8,13 @@ pub fn split(amount: Int, weights: [Int]) -> List<Int> {
   // Each share is less than one unit away from its exact proportion.
   spec whole = weights.sum()
   claim every at, share in result { -whole < share * whole - amount * weights[at] < whole }
+  claim every at, share in result {
+    if weights[at] == 0 { share == 0 }
+  }
+
+  claim if amount >= 0 {
+    every share in result { share >= 0 }
+  }
 
   decimal.split_by_weights(amount, weights) else panic("all cargo weighs something")
 }

@@ -1,5 +1,6 @@
 // Checks that the parts of a description fit together, and looks up the names in it.
 import time
+import ./charges { Charge }
 import ./description { ContainerNumber, Customer, Description, Mistake }
 import ./packing { Goods, Item, Kind, Package, SharedPallets }
 
@@ -22,12 +23,13 @@ pub data Container {
   shared_pallets: List<SharedPallets>,
 }
 
-// Every customer and container has some goods. The totals of the grams, the cents and the packages
-// each fit in an Int, so no sum of a part of them can overflow.
+// Every customer and container has some goods, and every charge applies to some. The totals of the
+// grams, the cents and the packages each fit in an Int, so no sum of a part of them can overflow.
 pub type Shipment {
   pub readonly voyage: Voyage,
   pub readonly customers: List<Customer>,
   pub readonly containers: List<Container>,
+  pub readonly charges: List<Charge>,
 }
 
 pub fn Shipment.new(described: Description) -> Shipment {
@@ -46,9 +48,14 @@ pub fn Shipment.new(described: Description) -> Shipment {
   // Goods that were forgotten would travel with no papers.
   for _, place in reader.unpacked { refuse(place, "this item isn't in any package") }
 
+  var checked_charges = List<Charge>()
+  for at, charge in described.charges {
+    checked_charges.push(reader.charge(charge, described.customers, containers, "charges[{at}]"))
+  }
+
   Description { reference, date, forwarder, vessel, from, to, currency, customers, .. } = described
   voyage = Voyage { reference, date, forwarder, vessel, from, to, currency }
-  Shipment { voyage, customers, containers }
+  Shipment { voyage, customers, containers, charges: checked_charges }
 }
 
 fn refuse(place: Str, reason: Str) -> never { fail Mistake { place, reason } }
@@ -207,4 +214,30 @@ fn Reader.find_item(self, wanted: description.Goods, place: Str) -> Frozen<Item>
 
   [only] = items else refuse(place, "{customer} has {sku} in several orders, so name the order")
   only
+}
+
+fn Reader.charge(
+  edit self,
+  described: description.Charge,
+  customers: [Customer],
+  containers: [Container],
+  place: Str,
+) -> Charge {
+  customer = described.customer.map(id => {
+    customers.find_where(each => each.id == id) else refuse(place, "there's no customer {id}")
+  })
+
+  container = described.container.map(number => {
+    containers.find_where(each => each.number == number)
+      else refuse(place, "there's no container {number}")
+  })
+
+  if customer is some(payer) and container is some(at) {
+    if not containers[at].packages.any(package => package.customer == payer) {
+      refuse(place, "{customers[payer].id} has nothing in {containers[at].number}")
+    }
+  }
+
+  cents = tally(edit @cents, 1, described.amount.units, place)
+  Charge { name: described.name, cents, basis: described.split, container, customer }
 }

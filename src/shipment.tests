@@ -1,3 +1,4 @@
+import json
 import ./samples { example, example_with }
 
 fn refusal_of(source: Str) -> Text {
@@ -62,6 +63,17 @@ test "a shared pallet's weight is split by the gross weight of each customer's c
   expect shares.map(share => share.packages.map(carton => carton.count)) == [[5], [3]]
 }
 
+test "a charge needs someone to pay it" {
+  expect refusal(`"container": "HLFU1000013"`, `"container": "X1"`)
+    == "charges[0]: there's no container X1"
+  expect refusal(`"birch" }`, `"cedar" }`) == "charges[3]: there's no customer cedar"
+
+  var described = description.read(example())
+  described.containers[0].packages.push(described.containers[1].packages.remove(2))
+  described.charges[1].customer = "birch"
+  expect Shipment(described) fails Mistake { reason: "birch has nothing in HLFU2000026", .. }
+}
+
 test "nothing may be empty" {
   var described = description.read(example())
   place = each("containers", "containers[1]", "customers[1].orders", "customers[0].orders[1].items")
@@ -72,12 +84,7 @@ test "nothing may be empty" {
     else => described.customers[0].orders[1].items.clear()
   }
 
-  _ = Shipment(described) catch mistake {
-    expect mistake.place == place
-    return
-  }
-
-  expect false
+  expect refusal_of(json.encode_deep(described)).starts_with("{place}: ")
 }
 
 test "totals that would overflow are refused" {
@@ -85,6 +92,7 @@ test "totals that would overflow are refused" {
     (`"count": 20`, `"count": 9000000000000000000`),
     (`"quantity": 24`, `"quantity": 9000000000000000`),
     ("2.40", "90000000000000000"),
+    ("1850.00", "92233720368547758.07"),
     ("2200000", "9223372036854775807"),
   )
   expect refusal(from, to).ends_with("the shipment is too large to add up")

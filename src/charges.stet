@@ -1,0 +1,63 @@
+// Shares out freight charges. This sees only what each customer's cargo weighs, so no share can
+// give away anyone's goods or prices.
+import ./description { Basis }
+import ./sharing
+
+// A charge that names a container or a customer applies only to that one's cargo.
+pub data Charge { name: Text, cents: Int, basis: Basis, container: Size?, customer: Size? }
+
+// One customer's cargo in one container.
+pub data Stake { customer: Size, container: Size, gross: Int }
+
+pub fn Charge.applies_to(self, stake: Stake) -> Bool {
+  claim result
+    == ((@container is none or @container == stake.container)
+      and (@customer is none or @customer == stake.customer))
+
+  (@container else stake.container) == stake.container
+    and (@customer else stake.customer) == stake.customer
+}
+
+// Takes each customer's stakes, and returns the cents for each stake. The charge has to apply to at
+// least one. It's split between customers first, so that each one's share is rounded only once.
+pub fn Charge.share(self, customers: [List<Stake>]) -> List<List<Int>> {
+  // The shares add up to the charge.
+  claim result.size == customers.size and result.sum(shares => shares.sum()) == @cents
+
+  // Nobody pays for a container that they aren't in, or for another customer's own charge.
+  claim every at, shares in result { spares_others(self, customers[at], shares) }
+
+  owed = sharing.split(@cents, customers.map(stakes => @weight_of(stakes)))
+  var shares = List<List<Int>>()
+  for at, stakes in customers {
+    invariant shares.sum(each => each.sum()) == owed[..at].sum()
+
+    shares.push(@share_within(stakes, owed[at]))
+  }
+
+  shares
+}
+
+spec fn spares_others(charge: Charge, stakes: [Stake], shares: [Int]) -> Bool {
+  shares.size == stakes.size
+    and every at, stake in stakes { charge.applies_to(stake) or shares[at] == 0 }
+}
+
+fn Charge.charged_grams(self, stake: Stake) -> Int {
+  if @applies_to(stake) { stake.gross } else { 0 }
+}
+
+fn Charge.weight_of(self, stakes: [Stake]) -> Int {
+  match @basis {
+    :weight => stakes.sum(stake => @charged_grams(stake))
+    :equal => if stakes.any(stake => @applies_to(stake)) { 1 } else { 0 }
+  }
+}
+
+// Splits one customer's share between its containers.
+fn Charge.share_within(self, stakes: [Stake], cents: Int) -> List<Int> {
+  claim result.sum() == cents and spares_others(self, stakes, result)
+
+  if cents == 0 { return List.filled(stakes.size, 0) }
+  sharing.split(cents, stakes.map(stake => @charged_grams(stake)))
+}
