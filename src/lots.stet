@@ -1,16 +1,17 @@
-// Goods with their share of the packaging. Every weight and value on a paper is a sum of these.
+// Goods with their share of the packaging and the freight. Every weight and value on a paper is a
+// sum of these.
 import ./packing { Goods, Item, Package }
 import ./sharing
 
-pub data Amounts { pieces: Int, net: Int, tare: Int, value: Int }
+pub data Amounts { pieces: Int, net: Int, tare: Int, value: Int, freight: Int }
 
 pub fn Amounts.gross(self) -> Int { @net + @tare }
 
 // Some pieces of one item.
 pub data Lot { item: Frozen<Item>, amounts: Amounts }
 
-// The claims use this to speak of each field of Amounts at once.
-pub type Measure = pieces | net | tare | value
+// Names a field of Amounts, so that one claim can cover them all.
+pub type Measure = pieces | net | tare | value | freight
 
 pub spec fn Amounts.of(self, measure: Measure) -> Int {
   match measure {
@@ -18,7 +19,27 @@ pub spec fn Amounts.of(self, measure: Measure) -> Int {
     :net => @net
     :tare => @tare
     :value => @value
+    :freight => @freight
   }
+}
+
+fn Amounts.plus(self, kind: Measure, amount: Int) -> Amounts {
+  claim every measure: Measure {
+    result.of(measure) == @of(measure) + only(kind, amount, measure)
+  }
+
+  match kind {
+    :pieces => Amounts { ..self, pieces: @pieces + amount }
+    :net => Amounts { ..self, net: @net + amount }
+    :tare => Amounts { ..self, tare: @tare + amount }
+    :value => Amounts { ..self, value: @value + amount }
+    :freight => Amounts { ..self, freight: @freight + amount }
+  }
+}
+
+// An amount of one kind counts as nothing under any other measure.
+pub spec fn only(kind: Measure, amount: Int, measure: Measure) -> Int {
+  if measure == kind { amount } else { 0 }
 }
 
 pub spec fn sum_of(lots: [Lot], measure: Measure) -> Int {
@@ -32,6 +53,7 @@ pub spec fn own_part(goods: [Goods], tare: Int, measure: Measure) -> Int {
     :net => goods.sum(each => each.pieces * each.item.net)
     :tare => tare
     :value => goods.sum(each => each.pieces * each.item.price)
+    :freight => 0
   }
 }
 
@@ -49,6 +71,7 @@ pub fn total(lots: [Lot]) -> Amounts {
     net: lots.sum(lot => lot.amounts.net),
     tare: lots.sum(lot => lot.amounts.tare),
     value: lots.sum(lot => lot.amounts.value),
+    freight: lots.sum(lot => lot.amounts.freight),
   }
 }
 
@@ -69,7 +92,7 @@ pub fn unpack(packages: [Package]) -> List<Lot> {
       sum_of(lots, measure) == packages[..at].sum(done => counted_once(done, measure))
     }
 
-    lots.append(with_tare(contents(package), package.tare))
+    lots.append(spread(contents(package), :tare, package.tare))
   }
 
   lots
@@ -77,8 +100,7 @@ pub fn unpack(packages: [Package]) -> List<Lot> {
 
 fn contents(package: Package) -> List<Lot> {
   claim every measure: Measure {
-    sum_of(result, measure)
-      == counted_once(package, measure) - if measure is :tare { package.tare } else { 0 }
+    sum_of(result, measure) == counted_once(package, measure) - only(:tare, package.tare, measure)
   }
 
   claim every lot in result { lot.item.customer == package.customer }
@@ -95,28 +117,76 @@ fn contents(package: Package) -> List<Lot> {
 
 fn bare_lot(goods: Goods) -> Lot {
   Goods { item, pieces } = goods
-  amounts = Amounts { pieces, net: pieces * item.net, tare: 0, value: pieces * item.price }
+  amounts = Amounts {
+    pieces,
+    net: pieces * item.net,
+    tare: 0,
+    value: pieces * item.price,
+    freight: 0,
+  }
+
   Lot { item, amounts }
 }
 
-fn with_tare(lots: [Lot], tare: Int) -> List<Lot> {
+// Adds an amount of packaging or freight to the lots, in proportion to their gross weights.
+pub fn spread(lots: [Lot], kind: Measure, amount: Int) -> List<Lot> {
   claim every measure: Measure {
-    sum_of(result, measure) == sum_of(lots, measure) + if measure is :tare { tare } else { 0 }
+    sum_of(result, measure) == sum_of(lots, measure) + only(kind, amount, measure)
   }
 
   claim result.size == lots.size and every at, lot in result { lot.item == lots[at].item }
 
-  shares = sharing.split(tare, lots.map(lot => lot.amounts.gross()))
-  var packed = List<Lot>()
+  shares = sharing.split(amount, lots.map(lot => lot.amounts.gross()))
+  var loaded = List<Lot>()
   for at, lot in lots {
     invariant every measure: Measure {
-      sum_of(packed, measure)
-        == sum_of(lots[..at], measure) + if measure is :tare { shares[..at].sum() } else { 0 }
+      sum_of(loaded, measure)
+        == sum_of(lots[..at], measure) + only(kind, shares[..at].sum(), measure)
     }
 
-    amounts = Amounts { ..lot.amounts, tare: lot.amounts.tare + shares[at] }
-    packed.push(Lot { item: lot.item, amounts })
+    loaded.push(Lot { item: lot.item, amounts: lot.amounts.plus(kind, shares[at]) })
   }
 
-  packed
+  loaded
+}
+
+// Combines the lots of each item, and puts them in the order of the description.
+pub fn by_item(lots: [Lot]) -> List<Lot> {
+  claim every measure: Measure { sum_of(result, measure) == sum_of(lots, measure) }
+  claim every line in result {
+    any lot in lots { lot.item == line.item }
+  }
+
+  lines = group(lots, lot => lot.item.position)
+  lines.map(line => Lot { item: line.lots[0].item, amounts: line.amounts })
+}
+
+// Lots that a paper prints as one line, and their total.
+pub data Line<K> { key: K, lots: List<Lot>, amounts: Amounts }
+
+// Returns a line for each key, in the order of the keys.
+pub fn group<K: Key + Copy + Ordered>(lots: [Lot], key_of: fn(Lot) -> K) -> List<Line<K>> {
+  // However a paper groups its lines, they add up to the same totals.
+  claim every measure: Measure {
+    result.sum(line => line.amounts.of(measure)) == sum_of(lots, measure)
+  }
+
+  claim every line in result {
+    line.lots.size > 0 and identical(line.lots, lots.filter(lot => key_of(lot) == line.key))
+  }
+
+  claim every line in result {
+    every measure: Measure { line.amounts.of(measure) == sum_of(line.lots, measure) }
+  }
+
+  groups = lots.group_by(key_of)
+  lines = groups.entry_list()
+    .map(each => Line { key: each.key, lots: each.value, amounts: total(each.value) })
+  prove every measure: Measure {
+    lines.sum(line => line.amounts.of(measure)) == sum_of(lots, measure)
+  } by {
+    sum_by_groups(lots, key_of, groups, lot => lot.amounts.of(measure))
+  }
+
+  lines.sorted_by(line => line.key)
 }
