@@ -1,6 +1,10 @@
 // These tests run the real main on a simulated machine.
-import server/scenarios { CommandResult, run_command, write_file }
-import ./samples { example }
+import server/scenarios {
+  CommandResult, check_all_or_nothing, check_concurrent, read_file, run_command, write_file,
+}
+import ./samples { example, example_with }
+
+const expected: [(Str, [u8])] = embed "../example/papers/"
 
 fn with_tool(scene: fn()) {
   scenarios.run(main, autostart: false, files: [("in.json", example()[..])], scene)
@@ -22,5 +26,45 @@ test "a mistake exits with 1, and a file that can't be read with 2" with scenari
 
     expect run_command("check x")
       == CommandResult { exit_code: 2, stderr: "papers: \"x\": no such file or folder\n" }
+  })
+}
+
+test "the example's papers are those in example/papers" with scenarios {
+  with_tool(() => {
+    expect run_command("write in.json out") == CommandResult {}
+    for (name, text) in expected { expect read_file("out/{name}") == text.utf8() }
+  })
+}
+
+test "a refused description leaves no papers" with scenarios {
+  with_tool(() => {
+    write_file("bad.json", example_with(`"birch" }`, `"cedar" }`))
+    expect run_command("write bad.json out")
+      == CommandResult { exit_code: 1, stderr: "papers: charges[3]: there's no customer cedar\n" }
+    expect read_file("out/customers/alder/invoice.txt") is none
+  })
+}
+
+test "earlier papers are never overwritten or added to" with scenarios {
+  with_tool(() => {
+    write_file("out/old.txt", "old")
+    expect run_command("write in.json out") == CommandResult {
+      exit_code: 3,
+      stderr: "papers: can't write out: it already exists, so name a new or empty folder\n",
+    }
+
+    expect read_file("out/old.txt") == "old"
+    expect read_file("out/customers/alder/invoice.txt") is none
+  })
+}
+
+test "whatever fails, there are all the papers or none" with scenarios {
+  with_tool(() => check_all_or_nothing("write in.json out"))
+}
+
+test "two runs at once don't mix their papers" with scenarios {
+  with_tool(() => {
+    write_file("other.json", example_with("HL-2027-014", "HL-2027-015"))
+    check_concurrent("write in.json out", "write other.json out", busy: ["busy"])
   })
 }

@@ -18,10 +18,20 @@ expect_text() {
   grep -qF -- "$2" "$1" || { echo "expected '$2' in $1, but got: $(cat "$1")"; exit 1; }
 }
 
-example="$(dirname "$0")/../example/shipment.json"
+example="$(dirname "$0")/../example"
 
-expect_exit 0 "$PROGRAM" check "$example"
+expect_exit 0 "$PROGRAM" check "$example/shipment.json"
 expect_text out 'HL-2027-014'
+
+expect_exit 0 "$PROGRAM" write "$example/shipment.json" papers
+diff -r "$example/papers" papers
+
+expect_exit 3 "$PROGRAM" write "$example/shipment.json" papers
+expect_text err 'already exists'
+
+mkdir empty
+expect_exit 0 "$PROGRAM" write "$example/shipment.json" empty/
+diff -r papers empty
 
 expect_exit 2 "$PROGRAM" check missing
 expect_text err 'no such file or folder'

@@ -1,0 +1,29 @@
+// Saves a shipment's papers as a new folder, which appears whole or not at all.
+import file_trees { TreeWriter }
+import system
+import ./consignment { Consignment }
+import ./papers/invoice
+import ./shipment { Shipment, Voyage }
+
+// Fails if the folder already holds anything, so that old papers can't end up among the new.
+pub fn save(shipment: Shipment, folder: Path) {
+  consignments = consignment.separate(shipment)
+  options = system.TreeOptions {
+    max_total_bytes: Size.largest(),
+    max_entries: Size.largest(),
+    mode: 0o666,
+    allow_empty_target: true,
+  }
+
+  file_trees.save_tree_with(folder, options, (edit tree) => {
+    for each in consignments { add_customer_papers(edit tree, shipment.voyage, each) }
+  })
+}
+
+// This is given nothing about any other customer.
+fn add_customer_papers(edit tree: TreeWriter, voyage: Voyage, own: Consignment) {
+  folder = "customers/{own.customer.id}"
+  add_paper(edit tree, "{folder}/invoice.txt", invoice.render(voyage, own))
+}
+
+fn add_paper(edit tree: TreeWriter, name: Str, text: Str) { tree.add_file(name, add => add(text)) }

@@ -1,0 +1,110 @@
+// The parts that several papers share. Papers are plain text, in aligned columns.
+import decimal
+import unicode
+import ../description { Customer, Party }
+import ../lots { Amounts }
+import ../runs { Counts }
+import ../shipment { Voyage }
+
+pub type Row = List<Text>
+
+pub fn kg(grams: Int) -> Text { decimal.text(grams, 3).with_commas() }
+pub fn money(cents: Int) -> Text { decimal.text(cents, 2).with_commas() }
+
+expect kg(1_234_005) == "1,234.005" and kg(7) == "0.007" and money(100_050) == "1,000.50"
+
+// Joins sections, which each end with a line break, with a blank line between them.
+pub fn page(sections: [Text]) -> Text { sections.join("\n") }
+
+// The first `text_columns` columns are aligned left, and the rest hold numbers.
+pub fn columns(header: Row, text_columns: Int, rows: [Row], total: Row? = none) -> Text {
+  footer: List<Row> = if total is some(row) { [row] } else { [] }
+  filled = [header] + rows + footer
+  rule = List.filled_by(header.size, at => {
+    widest = filled.map(row => unicode.display_width(row[at])).max() else panic("there's a header")
+    "-".repeat(widest)
+  })
+
+  var lines = [header, rule] + rows
+  if total is some(row) { lines.append([rule, row]) }
+  alignments: List<unicode.Align> =
+    List.filled_by(header.size, at => if at < text_columns { :left } else { :right })
+  unicode.format_table(lines, alignments)
+}
+
+// Names, each with a text beside it.
+pub fn fields(rows: [Row]) -> Text { unicode.format_table(rows, []) }
+
+// Names, each with a number and perhaps a unit.
+pub fn figures(rows: [Row]) -> Text { unicode.format_table(rows, [:left, :right]) }
+
+pub fn heading(title: Str, voyage: Voyage, more: [Row]) -> Text {
+  rows: List<Row> = [
+    ["Shipment", voyage.reference],
+    ["Date", "{voyage.date}"],
+    ["Forwarder", voyage.forwarder],
+    ["Vessel", voyage.vessel],
+    ["From", voyage.from],
+    ["To", voyage.to],
+  ]
+  "{title}\n\n{fields(rows + more)}"
+}
+
+pub fn customer_heading(title: Str, voyage: Voyage, customer: Customer) -> Text {
+  page([heading(title, voyage, []), customer_fields(customer)])
+}
+
+pub fn customer_fields(customer: Customer) -> Text {
+  var rows: List<Row> = [["Invoice", customer.invoice]]
+  if customer.terms is some(terms) { rows.push(["Terms", terms]) }
+  rows.push(["Mark", mark(customer)])
+  fields(rows + party_rows("Seller", customer.seller) + party_rows("Buyer", customer.buyer))
+}
+
+pub fn mark(customer: Customer) -> Text { customer.mark else customer.buyer.name }
+
+fn party_rows(role: Str, party: Party) -> List<Row> {
+  var rows: List<Row> = [[role, party.name]]
+  for line in party.address { rows.push(["", line]) }
+  rows
+}
+
+// Every paper gives its totals in these words, so that they're easy to compare.
+pub fn cargo_totals(counts: Counts, amounts: Amounts) -> List<Row> {
+  [
+    ["Outer packages", counts.packages.with_commas()],
+    ["Pallets", counts.pallets.with_commas()],
+    ["Cartons", counts.cartons.with_commas()],
+    ["Inner cartons", counts.inner_cartons.with_commas()],
+    ["Pieces", amounts.pieces.with_commas()],
+    ["Net weight", kg(amounts.net), "kg"],
+    ["Packaging", kg(amounts.tare), "kg"],
+    ["Gross weight", kg(amounts.gross()), "kg"],
+  ]
+}
+
+pub fn money_totals(amounts: Amounts, currency: Str) -> List<Row> {
+  [
+    ["Goods value", money(amounts.value), currency],
+    ["Freight", money(amounts.freight), currency],
+    ["Goods and freight", money(amounts.value + amounts.freight), currency],
+  ]
+}
+
+pub fn totals(counts: Counts, amounts: Amounts, currency: Str) -> Text {
+  figures(cargo_totals(counts, amounts) + money_totals(amounts, currency))
+}
+
+pub fn amount_headers(currency: Str) -> Row {
+  ["Pieces", "Net kg", "Gross kg", "Value {currency}", "Freight {currency}"]
+}
+
+pub fn amount_cells(amounts: Amounts) -> Row {
+  [
+    amounts.pieces.with_commas(),
+    kg(amounts.net),
+    kg(amounts.gross()),
+    money(amounts.value),
+    money(amounts.freight),
+  ]
+}
