@@ -2,6 +2,7 @@
 import file_trees { TreeWriter }
 import system
 import ./consignment { Consignment }
+import ./papers/customs
 import ./papers/invoice
 import ./shipment { Shipment, Voyage }
 
@@ -24,6 +25,7 @@ pub fn save(shipment: Shipment, folder: Path) {
 fn add_customer_papers(edit tree: TreeWriter, voyage: Voyage, own: Consignment) {
   folder = "customers/{own.customer.id}"
   add_paper(edit tree, "{folder}/invoice.txt", invoice.render(voyage, own))
+  add_paper(edit tree, "{folder}/customs.txt", customs.render(voyage, own))
 }
 
 fn add_paper(edit tree: TreeWriter, name: Str, text: Str) { tree.add_file(name, add => add(text)) }

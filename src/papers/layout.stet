@@ -16,12 +16,14 @@ expect kg(1_234_005) == "1,234.005" and kg(7) == "0.007" and money(100_050) == "
 // Joins sections, which each end with a line break, with a blank line between them.
 pub fn page(sections: [Text]) -> Text { sections.join("\n") }
 
-// The first `text_columns` columns are aligned left, and the rest hold numbers.
+// The first `text_columns` columns are aligned left, and the rest hold numbers. A row may end
+// early.
 pub fn columns(header: Row, text_columns: Int, rows: [Row], total: Row? = none) -> Text {
   footer: List<Row> = if total is some(row) { [row] } else { [] }
   filled = [header] + rows + footer
   rule = List.filled_by(header.size, at => {
-    widest = filled.map(row => unicode.display_width(row[at])).max() else panic("there's a header")
+    widest = filled.map(row => unicode.display_width(row.get(at) else "")).max()
+      else panic("there's a header")
     "-".repeat(widest)
   })
 
