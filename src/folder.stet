@@ -4,6 +4,7 @@ import system
 import ./consignment { Consignment }
 import ./papers/customs
 import ./papers/invoice
+import ./papers/packing_list
 import ./shipment { Shipment, Voyage }
 
 // Fails if the folder already holds anything, so that old papers can't end up among the new.
@@ -25,6 +26,7 @@ pub fn save(shipment: Shipment, folder: Path) {
 fn add_customer_papers(edit tree: TreeWriter, voyage: Voyage, own: Consignment) {
   folder = "customers/{own.customer.id}"
   add_paper(edit tree, "{folder}/invoice.txt", invoice.render(voyage, own))
+  add_paper(edit tree, "{folder}/packing-list.txt", packing_list.render(voyage, own))
   add_paper(edit tree, "{folder}/customs.txt", customs.render(voyage, own))
 }
 

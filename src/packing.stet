@@ -24,6 +24,15 @@ pub type Kind =
   | inner_carton
   | pallet_share(first_number: Int)  // one customer's part of a run of shared pallets
 
+pub fn Kind.name(self) -> Text {
+  match self {
+    :pallet => "pallet"
+    :carton => "carton"
+    :inner_carton => "inner carton"
+    :pallet_share(_) => "shared pallet"
+  }
+}
+
 // A run of identical packages. `count` and `tare` are totals for the run, so ten cartons on each of
 // two pallets have a count of 20.
 pub data Package {

@@ -7,6 +7,21 @@ import ./packing { Goods, Kind, Package }
 // of 0.
 pub data Span { kind: Kind, first: Int, count: Positive }
 
+// Returns the number that's marked on one of the packages, counting from 0.
+pub fn Span.number(self, at: Int) -> Text {
+  match @kind {
+    :pallet => "P{@first + at}"
+    :carton => "C{@first + at}"
+    :pallet_share(_) => "S{@first + at}"
+    :inner_carton => ""
+  }
+}
+
+pub fn Span.numbers(self) -> Text {
+  if @count == 1 or @kind is :inner_carton { return @number(0) }
+  "{@number(0)}-{@number(@count - 1)}"
+}
+
 // The packages inside a run are the runs that follow it at a greater depth. The weights are totals
 // for the run, and `gross` includes all that's inside.
 pub data Run { span: Span, holder: Span?, depth: Int, tare: Int, gross: Int, goods: List<Goods> }

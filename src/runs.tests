@@ -25,3 +25,7 @@ test "a customer's packages are its pallets, and the cartons that aren't on them
   expect counts(runs_of(0)) == Counts { packages: 25, pallets: 2, cartons: 63, inner_cartons: 0 }
   expect counts(runs_of(1)) == Counts { packages: 4, pallets: 1, cartons: 3, inner_cartons: 12 }
 }
+
+test "a run is written as its first and last numbers" {
+  expect runs_of(1).map(run => run.span.numbers()) == ["S1", "C1-C3", "", "P1"]
+}

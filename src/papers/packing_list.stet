@@ -1,0 +1,69 @@
+// A packing list shows how a customer's goods are nested in each container, and no prices.
+import ../consignment { Consignment, Load }
+import ../lots
+import ../packing { Goods }
+import ../runs { Run }
+import ../shipment { Voyage }
+import ./layout { Row, kg }
+
+pub fn render(voyage: Voyage, consignment: Consignment) -> Text {
+  heading = layout.customer_heading("PACKING LIST", voyage, consignment.customer)
+  totals = layout.cargo_totals(runs.counts(consignment.runs()), lots.total(consignment.lots()))
+  layout.page([heading] + consignment.loads.map(container_section) + [layout.figures(totals)])
+}
+
+// Each weight is in one row of its column, so that every column but the last adds up to its total.
+fn container_section(load: Load) -> Text {
+  var rows = List<Row>()
+  for run in load.runs {
+    rows.push(package_row(run))
+    for goods in run.goods { rows.push(goods_row(run, goods)) }
+  }
+
+  amounts = lots.total(load.lots)
+  seal = if load.seal is some(number) { ", seal {number}" } else { "" }
+  "Container {load.container}{seal}\n\n"
+    + layout.columns(
+      ["Numbers", "Contents", "Pieces", "Net kg", "Packaging kg", "Gross kg", "Gross kg each"],
+      text_columns: 2,
+      rows,
+      total: [
+        "Total",
+        runs.counts(load.runs).packages.with_noun("outer package", "outer packages"),
+        amounts.pieces.with_commas(),
+        kg(amounts.net),
+        kg(amounts.tare),
+        kg(amounts.gross()),
+      ],
+    )
+}
+
+fn package_row(run: Run) -> Row {
+  span = run.span
+  in_each_holder = span.count / (run.holder?.count else 1)
+  name = span.kind.name()
+  holding = if in_each_holder == 1 { "holding" } else { "each holding" }
+  [
+    span.numbers(),
+    "{indent(run.depth)}{in_each_holder.with_noun(name, "{name}s")}, {holding}",
+    "",
+    "",
+    kg(run.tare),
+    if run.holder is none { kg(run.gross) } else { "" },
+    // A shared pallet's real weight includes other customers' goods.
+    if span.kind is :pallet_share(_) { "" } else { kg(run.gross / span.count) },
+  ]
+}
+
+fn goods_row(run: Run, goods: Goods) -> Row {
+  Goods { item, pieces } = goods
+  in_each = (pieces / run.span.count).with_commas()
+  [
+    "",
+    "{indent(run.depth + 1)}{in_each} x {item.sku} {item.description}, order {item.order}",
+    pieces.with_commas(),
+    kg(pieces * item.net),
+  ]
+}
+
+fn indent(depth: Int) -> Text { "  ".repeat(depth) }
