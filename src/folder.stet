@@ -4,6 +4,7 @@ import system
 import ./consignment { Consignment }
 import ./papers/customs
 import ./papers/invoice
+import ./papers/marks
 import ./papers/packing_list
 import ./shipment { Shipment, Voyage }
 
@@ -28,6 +29,7 @@ fn add_customer_papers(edit tree: TreeWriter, voyage: Voyage, own: Consignment) 
   add_paper(edit tree, "{folder}/invoice.txt", invoice.render(voyage, own))
   add_paper(edit tree, "{folder}/packing-list.txt", packing_list.render(voyage, own))
   add_paper(edit tree, "{folder}/customs.txt", customs.render(voyage, own))
+  tree.add_file("{folder}/marks.txt", add => marks.write(voyage, own, add))
 }
 
 fn add_paper(edit tree: TreeWriter, name: Str, text: Str) { tree.add_file(name, add => add(text)) }

@@ -1,0 +1,55 @@
+// One mark for each pallet and carton. Anyone who handles a package can read its mark, so a mark
+// doesn't say what the goods are or what they cost.
+import ../consignment { Consignment }
+import ../packing { Goods }
+import ../runs { Run }
+import ../shipment { Voyage }
+import ./layout { Row, kg }
+
+// Passes the marks on one at a time, since a short description can call for a great many.
+pub fn write<E>(voyage: Voyage, consignment: Consignment, add: fn([u8]) fails E) {
+  counts = runs.counts(consignment.runs())
+  for load in consignment.loads {
+    for at, run in load.runs {
+      out_of = match run.span.kind {
+        :pallet => counts.pallets
+        :carton => counts.cartons
+        :inner_carton | :pallet_share(_) => continue
+      }
+
+      common = [["Container", load.container]] + contents(run, goods_inside(load.runs, at))
+      for index in 0..run.span.count {
+        var rows: List<Row> = [["Package", "{run.span.number(index)} of {out_of}"]]
+        if run.holder is some(pallets) {
+          rows.push(["On pallet", pallets.number(index / (run.span.count / pallets.count))])
+        }
+
+        add(mark(layout.mark(consignment.customer), voyage, rows + copy common))
+      }
+    }
+  }
+}
+
+const cut_line = "- - - - - - - - - - - - - - - - - - - -\n"
+
+fn mark(title: Str, voyage: Voyage, details: [Row]) -> Text {
+  rows: List<Row> = [["To", voyage.to], ["Shipment", voyage.reference]]
+  layout.page(["{title}\n", layout.fields(rows + details), cut_line, ""])
+}
+
+// Returns the goods in the run at `at`, at any depth.
+fn goods_inside(listed: [Run], at: Size) -> List<Goods> {
+  later = listed[at + 1..]
+  inner_runs = later.find_where(run => run.depth <= listed[at].depth) else later.size
+  listed[at..=at + inner_runs].flat_map(run => run.goods)
+}
+
+fn contents(run: Run, goods: [Goods]) -> List<Row> {
+  net = goods.sum(each => each.pieces * each.item.net)
+  [
+    ["Order", Set.of(goods.map(each => each.item.order)).keys().join(", ")],
+    ["Made in", Set.of(goods.map(each => each.item.origin)).keys().join(", ")],
+    ["Net", "{kg(net / run.span.count)} kg"],
+    ["Gross", "{kg(run.gross / run.span.count)} kg"],
+  ]
+}
