@@ -24,7 +24,7 @@ pub type Load {
 // A customer's share of one charge. The whole charge isn't here, so it can't be printed.
 pub data ChargeShare { name: Text, container: Text?, cents: Int }
 
-pub data Consignment { customer: Customer, loads: List<Load>, charges: List<ChargeShare> }
+pub data Consignment { customer: Frozen<Customer>, loads: List<Load>, charges: List<ChargeShare> }
 
 pub fn Consignment.lots(self) -> List<Lot> { @loads.flat_map(load => load.lots) }
 pub fn Consignment.runs(self) -> List<Run> { @loads.flat_map(load => load.runs) }
@@ -44,7 +44,7 @@ pub fn separate(shipment: Shipment) -> List<Consignment> {
   }
 
   List.filled_by(shipment.customers.size, at => Consignment {
-    customer: shipment.customers[at],
+    customer: Frozen.of(shipment.customers[at]),
     loads: make_loads(cargo[at], bills[at].by_load, shipment.containers),
     charges: bills[at].shares,
   })

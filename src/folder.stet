@@ -4,6 +4,7 @@ import system
 import ./consignment { Consignment }
 import ./papers/customs
 import ./papers/invoice
+import ./papers/manifest
 import ./papers/marks
 import ./papers/packing_list
 import ./shipment { Shipment, Voyage }
@@ -11,6 +12,7 @@ import ./shipment { Shipment, Voyage }
 // Fails if the folder already holds anything, so that old papers can't end up among the new.
 pub fn save(shipment: Shipment, folder: Path) {
   consignments = consignment.separate(shipment)
+  manifests = manifest.gather(consignments)
   options = system.TreeOptions {
     max_total_bytes: Size.largest(),
     max_entries: Size.largest(),
@@ -20,6 +22,10 @@ pub fn save(shipment: Shipment, folder: Path) {
 
   file_trees.save_tree_with(folder, options, (edit tree) => {
     for each in consignments { add_customer_papers(edit tree, shipment.voyage, each) }
+    for container in shipment.containers {
+      text = manifest.render(shipment.voyage, container, manifests[container.number])
+      add_paper(edit tree, "forwarder/manifest-{container.number}.txt", text)
+    }
   })
 }
 

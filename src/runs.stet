@@ -38,6 +38,12 @@ pub fn Run.is_outermost(self) -> Bool {
   }
 }
 
+// Returns the runs that are inside the one at `at`, at any depth.
+pub fn inside(runs: [Run], at: Size) -> [Run] {
+  later = runs[at + 1..]
+  later[..later.find_where(run => run.depth <= runs[at].depth) else later.size]
+}
+
 pub fn counts(runs: [Run]) -> Counts {
   Counts {
     packages: runs.sum(run => if run.is_outermost() { run.span.count } else { 0 }),

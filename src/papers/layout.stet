@@ -97,6 +97,16 @@ pub fn totals(counts: Counts, amounts: Amounts, currency: Str) -> Text {
   figures(cargo_totals(counts, amounts) + money_totals(amounts, currency))
 }
 
+// Each row is a name, its `count_cells` and its `amount_cells`.
+pub fn overview(kind: Str, rows: [Row], total: Row, currency: Str) -> Text {
+  header: Row = [kind, "Outer packages", "Pallets", "Cartons"]
+  columns(header + amount_headers(currency), text_columns: 1, rows, total)
+}
+
+pub fn count_cells(counts: Counts) -> Row {
+  [counts.packages.with_commas(), counts.pallets.with_commas(), counts.cartons.with_commas()]
+}
+
 pub fn amount_headers(currency: Str) -> Row {
   ["Pieces", "Net kg", "Gross kg", "Value {currency}", "Freight {currency}"]
 }

@@ -1,7 +1,6 @@
 // One mark for each pallet and carton. Anyone who handles a package can read its mark, so a mark
 // doesn't say what the goods are or what they cost.
 import ../consignment { Consignment }
-import ../packing { Goods }
 import ../runs { Run }
 import ../shipment { Voyage }
 import ./layout { Row, kg }
@@ -17,7 +16,7 @@ pub fn write<E>(voyage: Voyage, consignment: Consignment, add: fn([u8]) fails E)
         :inner_carton | :pallet_share(_) => continue
       }
 
-      common = [["Container", load.container]] + contents(run, goods_inside(load.runs, at))
+      common = [["Container", load.container]] + contents(run, runs.inside(load.runs, at))
       for index in 0..run.span.count {
         var rows: List<Row> = [["Package", "{run.span.number(index)} of {out_of}"]]
         if run.holder is some(pallets) {
@@ -37,14 +36,8 @@ fn mark(title: Str, voyage: Voyage, details: [Row]) -> Text {
   layout.page(["{title}\n", layout.fields(rows + details), cut_line, ""])
 }
 
-// Returns the goods in the run at `at`, at any depth.
-fn goods_inside(listed: [Run], at: Size) -> List<Goods> {
-  later = listed[at + 1..]
-  inner_runs = later.find_where(run => run.depth <= listed[at].depth) else later.size
-  listed[at..=at + inner_runs].flat_map(run => run.goods)
-}
-
-fn contents(run: Run, goods: [Goods]) -> List<Row> {
+fn contents(run: Run, inside: [Run]) -> List<Row> {
+  goods = run.goods + inside.flat_map(inner => inner.goods)
   net = goods.sum(each => each.pieces * each.item.net)
   [
     ["Order", Set.of(goods.map(each => each.item.order)).keys().join(", ")],

@@ -1,0 +1,157 @@
+// A container's manifest combines every customer in it, so it's for the forwarder alone.
+import ../consignment { Consignment, Load }
+import ../description { Customer }
+import ../lots { Amounts, Measure, sum_of }
+import ../runs { Counts }
+import ../shipment { Container, Voyage }
+import ./customs
+import ./layout { Row, kg }
+
+// One customer's section of a manifest. `parts` says for each order which of its containers this
+// is, as in "1 of 2".
+pub data Entry { customer: Frozen<Customer>, load: Load, parts: Map<Text, Text> }
+
+// Returns the entries of each container, by its number.
+pub fn gather(consignments: [Consignment]) -> Map<Text, List<Entry>> {
+  // The manifests together come to just what the customers' papers do.
+  claim every measure: Measure {
+    result.entry_list()
+        .sum(manifest => manifest.value.sum(entry => sum_of(entry.load.lots, measure)))
+      == consignments.sum(each => each.loads.sum(load => sum_of(load.lots, measure)))
+  }
+
+  claim every number, entries in result {
+    every entry in entries { entry.load.container == number }
+  }
+
+  var entries = List<Entry>()
+  for at, each in consignments {
+    invariant every measure: Measure {
+      entries.sum(entry => sum_of(entry.load.lots, measure))
+        == consignments[..at].sum(done => done.loads.sum(load => sum_of(load.lots, measure)))
+    }
+
+    containers = containers_by_order(each)
+    entries.append(each.loads.map(load => Entry {
+      customer: each.customer,
+      load,
+      parts: parts(load, containers),
+    }))
+  }
+
+  manifests = entries.group_by(entry => entry.load.container)
+  prove every measure: Measure {
+    manifests.entry_list()
+        .sum(manifest => manifest.value.sum(entry => sum_of(entry.load.lots, measure)))
+      == entries.sum(entry => sum_of(entry.load.lots, measure))
+  } by {
+    sum_by_groups(
+      entries,
+      entry => entry.load.container,
+      manifests,
+      entry => sum_of(entry.load.lots, measure),
+    )
+  }
+
+  manifests
+}
+
+fn orders_in(load: Load) -> List<Text> { Set.of(load.lots.map(lot => lot.item.order)).keys() }
+
+fn containers_by_order(consignment: Consignment) -> Map<Text, List<Text>> {
+  var containers = Map<Text, List<Text>>()
+  for load in consignment.loads {
+    for order in orders_in(load) { containers.get_or_insert(order, []).push(load.container) }
+  }
+
+  containers
+}
+
+fn parts(load: Load, containers: Map<Text, List<Text>>) -> Map<Text, Text> {
+  Map.of(orders_in(load), order => {
+    at = containers[order].find(load.container) else panic("the order is in this container")
+    (order, "{at + 1} of {containers[order].size}")
+  })
+}
+
+pub fn counts(entries: [Entry]) -> Counts {
+  runs.counts(entries.flat_map(entry => entry.load.runs))
+}
+
+pub fn amounts(entries: [Entry]) -> Amounts {
+  lots.total(entries.flat_map(entry => entry.load.lots))
+}
+
+pub fn render(voyage: Voyage, container: Container, entries: [Entry]) -> Text {
+  var details: List<Row> = [["Container", container.number]]
+  if container.seal is some(seal) { details.push(["Seal", seal]) }
+
+  var sections: List<Text> = [
+    layout.heading("CONTAINER MANIFEST", voyage, details),
+    layout.overview(
+      "Customer",
+      entries.map(entry => overview_line(entry.customer.id, [entry])),
+      overview_line("Total", entries),
+      voyage.currency,
+    ),
+    totals([container], entries, voyage.currency),
+  ]
+  if not container.shared_pallets.is_empty() { sections.push(shared_pallets(entries)) }
+  for entry in entries { sections.append(customer_sections(entry, voyage.currency)) }
+  layout.page(sections)
+}
+
+pub fn overview_line(name: Str, entries: [Entry]) -> Row {
+  [name] + layout.count_cells(counts(entries)) + layout.amount_cells(amounts(entries))
+}
+
+// Adds to the customers' totals the things that are no one customer's.
+pub fn totals(containers: [Container], entries: [Entry], currency: Str) -> Text {
+  cargo = amounts(entries)
+  shared = containers.sum(container => container.shared_pallets.sum(pallets => pallets.count))
+  tare = containers.sum(container => container.tare)
+  own: List<Row> = [
+    ["Shared pallets", shared.with_commas()],
+    ["Container tare", kg(tare), "kg"],
+    ["Cargo and container", kg(cargo.gross() + tare), "kg"],
+  ]
+  layout.figures(
+    layout.cargo_totals(counts(entries), cargo) + layout.money_totals(cargo, currency) + own
+  )
+}
+
+// Says whose cartons are on each shared pallet, and who carries how much of its weight.
+fn shared_pallets(entries: [Entry]) -> Text {
+  var rows = List<(Int, Row)>()
+  for entry in entries {
+    for at, run in entry.load.runs {
+      if run.span.kind is not :pallet_share(_) { continue }
+      cartons = runs.inside(entry.load.runs, at).filter(inner => inner.span.kind is :carton)
+      numbers = cartons.map(carton => carton.span.numbers()).join(", ")
+      rows.push((run.span.first, [run.span.numbers(), entry.customer.id, numbers, kg(run.tare)]))
+    }
+  }
+
+  layout.columns(
+    ["Shared pallet", "Customer", "Cartons", "Share of pallet kg"],
+    text_columns: 3,
+    rows.sorted_by(row => row.0).map(row => row.1),
+  )
+}
+
+fn customer_sections(entry: Entry, currency: Str) -> List<Text> {
+  load = entry.load
+  packages = load.runs.filter(run => run.is_outermost()).map(run => run.span.numbers())
+  orders = lots.group(load.lots, lot => lot.item.order)
+  [
+    "CUSTOMER {entry.customer.id}\n",
+    layout.customer_fields(entry.customer),
+    layout.fields([["Outer package numbers", packages.join(", ")]]),
+    layout.columns(
+      ["Order", "Part"] + layout.amount_headers(currency),
+      text_columns: 2,
+      orders.map(line => [line.key, entry.parts[line.key]] + layout.amount_cells(line.amounts)),
+    ),
+    customs.columns(load.lots, currency),
+  ]
+}
