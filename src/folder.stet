@@ -7,6 +7,7 @@ import ./papers/invoice
 import ./papers/manifest
 import ./papers/marks
 import ./papers/packing_list
+import ./papers/summary
 import ./shipment { Shipment, Voyage }
 
 // Fails if the folder already holds anything, so that old papers can't end up among the new.
@@ -22,6 +23,7 @@ pub fn save(shipment: Shipment, folder: Path) {
 
   file_trees.save_tree_with(folder, options, (edit tree) => {
     for each in consignments { add_customer_papers(edit tree, shipment.voyage, each) }
+    add_paper(edit tree, "forwarder/summary.txt", summary.render(shipment, manifests))
     for container in shipment.containers {
       text = manifest.render(shipment.voyage, container, manifests[container.number])
       add_paper(edit tree, "forwarder/manifest-{container.number}.txt", text)

@@ -1,18 +1,21 @@
 import cli
 import io
 import system
+import ./consignment
 import ./description { Mistake }
 import ./folder
+import ./papers/manifest
+import ./papers/summary
 import ./shipment { Shipment }
 
 // Expands one description of a shipment into papers that agree.
 type Command =
-  | check(file: cli.File)                    // check a description
+  | check(file: cli.File)                    // check a description, and print its totals
   | write(file: cli.File, folder: cli.File)  // write all of its papers in a new folder
 
 Command is cli.Cli
 
-data NotSaved { message: Text }
+data NotWritten { message: Text }
 
 fn read_shipment(file: cli.File) -> Shipment {
   Shipment(description.read(io.read_text(file.path())))
@@ -20,12 +23,18 @@ fn read_shipment(file: cli.File) -> Shipment {
 
 fn run(command: Command) {
   match command {
-    :check(file) => Console.print("Shipment {read_shipment(file).voyage.reference}")
+    :check(file) => {
+      checked = read_shipment(file)
+      text = summary.render(checked, manifest.gather(consignment.separate(checked)))
+      io.with_stdout(add => add(text)) catch e {
+        fail NotWritten { message: "output was lost: {e}" }
+      }
+    }
     :write(file, target) => {
       checked = read_shipment(file)
       folder.save(checked, target.path()) catch e {
         advice = if e.code == "exists" { ", so name a new or empty folder" } else { "" }
-        fail NotSaved { message: "can't write {target.path()}: {e}{advice}" }
+        fail NotWritten { message: "can't write {target.path()}: {e}{advice}" }
       }
     }
   }
@@ -41,7 +50,7 @@ fn main() -> u8 {
     return match failure {
       Mistake(mistake) => report(1, mistake.text())
       io.Error(e) => report(2, "{e}")
-      NotSaved(e) => report(3, e.message)
+      NotWritten(e) => report(3, e.message)
     }
   }
 

@@ -10,9 +10,11 @@ fn with_tool(scene: fn()) {
   scenarios.run(main, autostart: false, files: [("in.json", example()[..])], scene)
 }
 
-test "check accepts the example" with scenarios {
+test "check prints the summary" with scenarios {
   with_tool(() => {
-    expect run_command("check in.json") == CommandResult { stdout: "Shipment HL-2027-014\n" }
+    expect run_command("write in.json out") == CommandResult {}
+    stdout = read_file("out/forwarder/summary.txt") else panic("there's a summary")
+    expect run_command("check in.json") == CommandResult { stdout }
   })
 }
 

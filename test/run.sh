@@ -21,7 +21,7 @@ expect_text() {
 example="$(dirname "$0")/../example"
 
 expect_exit 0 "$PROGRAM" check "$example/shipment.json"
-expect_text out 'HL-2027-014'
+diff "$example/papers/forwarder/summary.txt" out
 
 expect_exit 0 "$PROGRAM" write "$example/shipment.json" papers
 diff -r "$example/papers" papers
