@@ -28,6 +28,10 @@ pub fn save(shipment: Shipment, folder: Path) {
       text = manifest.render(shipment.voyage, container, manifests[container.number])
       add_paper(edit tree, "forwarder/manifest-{container.number}.txt", text)
     }
+
+    if shipment.containers.any(container => container.shared_pallet_count() > 0) {
+      tree.add_file("forwarder/shared-pallet-marks.txt", add => marks.write_shared(shipment, add))
+    }
   })
 }
 

@@ -23,6 +23,8 @@ pub data Container {
   shared_pallets: List<SharedPallets>,
 }
 
+pub fn Container.shared_pallet_count(self) -> Int { @shared_pallets.sum(pallets => pallets.count) }
+
 // Every customer and container has some goods, and every charge applies to some. The totals of the
 // grams, the cents and the packages each fit in an Int, so no sum of a part of them can overflow.
 pub type Shipment {

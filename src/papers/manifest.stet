@@ -108,7 +108,7 @@ pub fn overview_line(name: Str, entries: [Entry]) -> Row {
 // Adds to the customers' totals the things that are no one customer's.
 pub fn totals(containers: [Container], entries: [Entry], currency: Str) -> Text {
   cargo = amounts(entries)
-  shared = containers.sum(container => container.shared_pallets.sum(pallets => pallets.count))
+  shared = containers.sum(container => container.shared_pallet_count())
   tare = containers.sum(container => container.tare)
   own: List<Row> = [
     ["Shared pallets", shared.with_commas()],

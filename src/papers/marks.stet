@@ -1,8 +1,8 @@
 // One mark for each pallet and carton. Anyone who handles a package can read its mark, so a mark
 // doesn't say what the goods are or what they cost.
 import ../consignment { Consignment }
-import ../runs { Run }
-import ../shipment { Voyage }
+import ../runs { Run, Span }
+import ../shipment { Shipment, Voyage }
 import ./layout { Row, kg }
 
 // Passes the marks on one at a time, since a short description can call for a great many.
@@ -24,6 +24,32 @@ pub fn write<E>(voyage: Voyage, consignment: Consignment, add: fn([u8]) fails E)
         }
 
         add(mark(layout.mark(consignment.customer), voyage, rows + copy common))
+      }
+    }
+  }
+}
+
+// A shared pallet is the forwarder's, and its mark names no customer.
+pub fn write_shared<E>(shipment: Shipment, add: fn([u8]) fails E) {
+  voyage = shipment.voyage
+  out_of = shipment.containers.sum(container => container.shared_pallet_count())
+  for container in shipment.containers {
+    for pallets in container.shared_pallets {
+      span = Span {
+        kind: :pallet_share(pallets.first_number),
+        first: pallets.first_number,
+        count: pallets.count,
+      }
+
+      cartons = pallets.cartons.sum(carton => carton.count)
+      gross = pallets.tare + pallets.cartons.sum(carton => carton.gross())
+      for index in 0..span.count {
+        add(mark(voyage.forwarder, voyage, [
+          ["Shared pallet", "{span.number(index)} of {out_of}"],
+          ["Container", container.number],
+          ["Cartons", (cartons / span.count).with_commas()],
+          ["Gross", "{kg(gross / span.count)} kg"],
+        ]))
       }
     }
   }

@@ -18,3 +18,10 @@ test "a run of cartons fills its pallets in order" {
 test "a pallet's mark covers its own cartons and no others" {
   expect alder_marks()[0].contains("Made in    CN\nNet        168.000 kg\nGross      199.000 kg\n")
 }
+
+test "a shared pallet has one mark, with its whole weight and no customer's name" {
+  var marks = List<Text>()
+  write_shared(example_shipment(), mark => marks.push(mark.utf8_lossy()))
+  expect marks.size == 1 and marks[0].contains("Cartons        8\nGross          85.920 kg\n")
+  expect not marks[0].lower_ascii().contains(each("alder", "birch"))
+}
