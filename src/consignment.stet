@@ -29,20 +29,25 @@ pub data Consignment { customer: Frozen<Customer>, loads: List<Load>, charges: L
 pub fn Consignment.lots(self) -> List<Lot> { @loads.flat_map(load => load.lots) }
 pub fn Consignment.runs(self) -> List<Run> { @loads.flat_map(load => load.runs) }
 
-pub fn separate(shipment: Shipment) -> List<Consignment> {
-  cargo = sort_cargo(shipment)
-  stakes = cargo.map(stowed => stowed.map(each => each.stake()))
+spec fn is_all_for(load: Load, customer: Int) -> Bool {
+  (every lot in load.lots { lot.item.customer == customer })
+    and every run in load.runs { runs.is_for(run, customer) }
+}
 
-  var bills = stakes.map(own => Bill { shares: [], by_load: List.filled(own.size, 0) })
-  for charge in shipment.charges {
-    container = charge.container.map(at => shipment.containers[at].number)
-    for at, cents in charge.share(stakes) {
-      if stakes[at].any(stake => charge.applies_to(stake)) {
-        bills[at].add(charge.name, container, cents)
-      }
-    }
+spec fn is_stowed_for(stowed: Stowed, customer: Int) -> Bool {
+  stowed.customer == customer and every package in stowed.packages { package.customer == customer }
+}
+
+pub fn separate(shipment: Shipment) -> List<Consignment> {
+  // A customer's consignment holds no other customer's goods, and so none of their prices.
+  claim result.size == shipment.customers.size
+  claim every at, own in result {
+    own.customer.id == shipment.customers[at].id
+      and every load in own.loads { is_all_for(load, at) }
   }
 
+  cargo = sort_cargo(shipment)
+  bills = bill(shipment, cargo.map(stowed => stowed.map(each => each.stake())))
   List.filled_by(shipment.customers.size, at => Consignment {
     customer: Frozen.of(shipment.customers[at]),
     loads: make_loads(cargo[at], bills[at].by_load, shipment.containers),
@@ -60,6 +65,10 @@ fn Stowed.stake(self) -> Stake {
 
 // Returns each customer's cargo, in the order of the containers.
 fn sort_cargo(shipment: Shipment) -> List<List<Stowed>> {
+  claim every customer, own in result {
+    every stowed in own { is_stowed_for(stowed, customer) }
+  }
+
   var cargo = List.filled(shipment.customers.size, List<Stowed>())
   for at, container in shipment.containers {
     for customer, packages in container.packages.group_by(package => package.customer) {
@@ -73,12 +82,32 @@ fn sort_cargo(shipment: Shipment) -> List<List<Stowed>> {
 // What one customer owes, by charge for its invoice and by load for the manifests.
 data Bill { shares: List<ChargeShare>, by_load: List<Int> }
 
+fn bill(shipment: Shipment, stakes: [List<Stake>]) -> List<Bill> {
+  var bills = stakes.map(own => Bill { shares: [], by_load: List.filled(own.size, 0) })
+  for charge in shipment.charges {
+    container = charge.container.map(at => shipment.containers[at].number)
+    for at, cents in charge.share(stakes) {
+      if stakes[at].any(stake => charge.applies_to(stake)) {
+        bills[at].add(charge.name, container, cents)
+      }
+    }
+  }
+
+  bills
+}
+
 fn Bill.add(edit self, name: Str, container: Text?, cents_by_load: [Int]) {
   @shares.push(ChargeShare { name, container, cents: cents_by_load.sum() })
   for at, cents in cents_by_load { @by_load[at] += cents }
 }
 
 fn make_loads(cargo: [Stowed], freight: [Int], containers: [Container]) -> List<Load> {
+  claim every customer: Int {
+    if (every stowed in cargo { is_stowed_for(stowed, customer) }) {
+      every load in result { is_all_for(load, customer) }
+    }
+  }
+
   var numbering = Numbering(), loads = List<Load>()
   for at, stowed in cargo {
     container = containers[stowed.container]
@@ -97,6 +126,10 @@ fn make_load(
   claim every measure: Measure {
     sum_of(result.lots, measure)
       == packages.sum(package => counted_once(package, measure)) + only(:freight, freight, measure)
+  }
+
+  claim every customer: Int {
+    if (every package in packages { package.customer == customer }) { is_all_for(result, customer) }
   }
 
   Load {

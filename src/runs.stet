@@ -67,6 +67,10 @@ pub spec fn listed(runs: [Run], measure: Measure) -> Int {
   runs.sum(run => own_part(run.goods, run.tare, measure))
 }
 
+pub spec fn is_for(run: Run, customer: Int) -> Bool {
+  every goods in run.goods { goods.item.customer == customer }
+}
+
 spec fn is_numbered(run: Run) -> Bool { run.span.kind is :pallet | :carton }
 
 // One customer's packages so far. Each customer has its own numbers, so that they say nothing
@@ -104,6 +108,10 @@ pub fn Numbering.add(edit self, packages: [Package]) -> List<Run> {
     listed(result, measure) == packages.sum(package => counted_once(package, measure))
   }
 
+  claim every run in result {
+    any package in packages { is_for(run, package.customer) }
+  }
+
   start = @runs.size
   @add_inside(packages, none, 0)
   copy @runs[start..]
@@ -116,7 +124,15 @@ fn Numbering.add_inside(edit self, packages: [Package], holder: Span?, depth: In
       == listed(old @runs, measure) + packages.sum(package => counted_once(package, measure))
   }
 
+  claim every i in (old @runs).size..@runs.size {
+    any package in packages { is_for(@runs[i], package.customer) }
+  }
+
   for at, package in packages {
+    invariant every i in (old @runs).size..@runs.size {
+      any each in packages { is_for(@runs[i], each.customer) }
+    }
+
     invariant @runs.size >= (old @runs).size and @runs[..(old @runs).size] == old @runs
     invariant every measure: Measure {
       listed(@runs, measure)
@@ -134,6 +150,8 @@ fn Numbering.add_run(edit self, package: Package, holder: Span?, depth: Int) -> 
     listed(@runs, measure)
       == listed(old @runs, measure) + own_part(package.goods, package.tare, measure)
   }
+
+  claim is_for(@runs[(old @runs).size], package.customer)
 
   Package { kind, count, tare, goods, .. } = package
   first = match kind {
