@@ -1,6 +1,7 @@
 // Separates a shipment into one consignment for each customer. A customer's papers are made from
 // its consignment and the voyage alone.
-import ./charges { Charge, Stake }
+import ./billing { ChargeShare }
+import ./charges { Stake }
 import ./description { Customer }
 import ./lots { Lot, Measure, counted_once, only, sum_of }
 import ./packing { Package }
@@ -21,9 +22,6 @@ pub type Load {
     sum_of(@lots, measure) == listed(@runs, measure) + only(:freight, @freight, measure)
   }
 
-// A customer's share of one charge. The whole charge isn't here, so it can't be printed.
-pub data ChargeShare { name: Text, container: Text?, cents: Int }
-
 pub data Consignment { customer: Frozen<Customer>, loads: List<Load>, charges: List<ChargeShare> }
 
 pub fn Consignment.lots(self) -> List<Lot> { @loads.flat_map(load => load.lots) }
@@ -38,6 +36,18 @@ spec fn is_stowed_for(stowed: Stowed, customer: Int) -> Bool {
   stowed.customer == customer and every package in stowed.packages { package.customer == customer }
 }
 
+pub spec fn carried(loads: [Load], measure: Measure) -> Int {
+  loads.sum(load => sum_of(load.lots, measure))
+}
+
+spec fn packed(packages: [Package], measure: Measure) -> Int {
+  packages.sum(package => counted_once(package, measure))
+}
+
+spec fn stowed_total(cargo: [Stowed], measure: Measure) -> Int {
+  cargo.sum(stowed => packed(stowed.packages, measure))
+}
+
 pub fn separate(shipment: Shipment) -> List<Consignment> {
   // A customer's consignment holds no other customer's goods, and so none of their prices.
   claim result.size == shipment.customers.size
@@ -46,13 +56,37 @@ pub fn separate(shipment: Shipment) -> List<Consignment> {
       and every load in own.loads { is_all_for(load, at) }
   }
 
+  // Together, the consignments have every piece, gram and cent of the cargo and the charges, once.
+  claim every measure: Measure {
+    result.sum(own => carried(own.loads, measure))
+      == shipment.containers.sum(container => packed(container.packages, measure))
+        + only(:freight, shipment.charges.sum(charge => charge.cents), measure)
+  }
+
+  // The charges on a customer's invoice add up to the freight on its other papers.
+  claim every own in result {
+    own.charges.sum(share => share.cents) == carried(own.loads, :freight)
+  }
+
   cargo = sort_cargo(shipment)
-  bills = bill(shipment, cargo.map(stowed => stowed.map(each => each.stake())))
-  List.filled_by(shipment.customers.size, at => Consignment {
-    customer: Frozen.of(shipment.customers[at]),
-    loads: make_loads(cargo[at], bills[at].by_load, shipment.containers),
-    charges: bills[at].shares,
-  })
+  bills = billing.bill(shipment, cargo.map(stowed => stowed.map(each => each.stake())))
+
+  var consignments = List<Consignment>()
+  for at, customer in shipment.customers {
+    invariant every measure: Measure {
+      consignments.sum(own => carried(own.loads, measure))
+        == cargo[..at].sum(own => stowed_total(own, measure))
+          + only(:freight, bills[..at].sum(each => each.by_load.sum()), measure)
+    }
+
+    consignments.push(Consignment {
+      customer: Frozen.of(customer),
+      loads: make_loads(cargo[at], bills[at].by_load, shipment.containers),
+      charges: bills[at].shares,
+    })
+  }
+
+  consignments
 }
 
 // One customer's packages in one container.
@@ -69,39 +103,61 @@ fn sort_cargo(shipment: Shipment) -> List<List<Stowed>> {
     every stowed in own { is_stowed_for(stowed, customer) }
   }
 
+  claim result.size == shipment.customers.size
+  claim every measure: Measure {
+    result.sum(own => stowed_total(own, measure))
+      == shipment.containers.sum(container => packed(container.packages, measure))
+  }
+
   var cargo = List.filled(shipment.customers.size, List<Stowed>())
   for at, container in shipment.containers {
-    for customer, packages in container.packages.group_by(package => package.customer) {
-      cargo[customer].push(Stowed { customer, container: at, packages })
+    invariant every measure: Measure {
+      cargo.sum(own => stowed_total(own, measure))
+        == shipment.containers[..at].sum(done => packed(done.packages, measure))
+    }
+
+    spec before = cargo
+    parts = by_customer(at, container.packages)
+    for index, stowed in parts {
+      invariant every measure: Measure {
+        cargo.sum(own => stowed_total(own, measure))
+          == before.sum(own => stowed_total(own, measure)) + stowed_total(parts[..index], measure)
+      }
+
+      cargo[stowed.customer].push(stowed)
     }
   }
 
   cargo
 }
 
-// What one customer owes, by charge for its invoice and by load for the manifests.
-data Bill { shares: List<ChargeShare>, by_load: List<Int> }
+fn by_customer(container: Size, packages: [Package]) -> List<Stowed> {
+  claim every stowed in result { is_stowed_for(stowed, stowed.customer) }
+  claim every measure: Measure { stowed_total(result, measure) == packed(packages, measure) }
 
-fn bill(shipment: Shipment, stakes: [List<Stake>]) -> List<Bill> {
-  var bills = stakes.map(own => Bill { shares: [], by_load: List.filled(own.size, 0) })
-  for charge in shipment.charges {
-    container = charge.container.map(at => shipment.containers[at].number)
-    for at, cents in charge.share(stakes) {
-      if stakes[at].any(stake => charge.applies_to(stake)) {
-        bills[at].add(charge.name, container, cents)
-      }
-    }
+  groups = packages.group_by(package => package.customer)
+  parts = groups.entry_list()
+    .map(group => Stowed { customer: group.key, container, packages: group.value })
+  prove every measure: Measure { stowed_total(parts, measure) == packed(packages, measure) } by {
+    sum_by_groups(
+      packages,
+      package => package.customer,
+      groups,
+      package => counted_once(package, measure),
+    )
   }
 
-  bills
-}
-
-fn Bill.add(edit self, name: Str, container: Text?, cents_by_load: [Int]) {
-  @shares.push(ChargeShare { name, container, cents: cents_by_load.sum() })
-  for at, cents in cents_by_load { @by_load[at] += cents }
+  parts
 }
 
 fn make_loads(cargo: [Stowed], freight: [Int], containers: [Container]) -> List<Load> {
+  require freight.size == cargo.size
+
+  claim every measure: Measure {
+    carried(result, measure)
+      == stowed_total(cargo, measure) + only(:freight, freight.sum(), measure)
+  }
+
   claim every customer: Int {
     if (every stowed in cargo { is_stowed_for(stowed, customer) }) {
       every load in result { is_all_for(load, customer) }
@@ -110,6 +166,11 @@ fn make_loads(cargo: [Stowed], freight: [Int], containers: [Container]) -> List<
 
   var numbering = Numbering(), loads = List<Load>()
   for at, stowed in cargo {
+    invariant every measure: Measure {
+      carried(loads, measure)
+        == stowed_total(cargo[..at], measure) + only(:freight, freight[..at].sum(), measure)
+    }
+
     container = containers[stowed.container]
     loads.push(make_load(container, stowed.packages, freight[at], edit numbering))
   }
@@ -124,8 +185,7 @@ fn make_load(
   edit numbering: Numbering,
 ) -> Load {
   claim every measure: Measure {
-    sum_of(result.lots, measure)
-      == packages.sum(package => counted_once(package, measure)) + only(:freight, freight, measure)
+    sum_of(result.lots, measure) == packed(packages, measure) + only(:freight, freight, measure)
   }
 
   claim every customer: Int {

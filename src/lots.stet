@@ -59,6 +59,8 @@ pub spec fn own_part(goods: [Goods], tare: Int, measure: Measure) -> Int {
 
 // What a run of packages comes to, if it and everything inside it is counted once.
 pub spec fn counted_once(package: Package, measure: Measure) -> Int {
+  claim if measure is :freight { result == 0 }
+
   own_part(package.goods, package.tare, measure)
     + package.packages.sum(inner => counted_once(inner, measure))
 }

@@ -1,5 +1,5 @@
 // A container's manifest combines every customer in it, so it's for the forwarder alone.
-import ../consignment { Consignment, Load }
+import ../consignment { Consignment, Load, carried }
 import ../description { Customer }
 import ../lots { Amounts, Measure, sum_of }
 import ../runs { Counts }
@@ -17,7 +17,7 @@ pub fn gather(consignments: [Consignment]) -> Map<Text, List<Entry>> {
   claim every measure: Measure {
     result.entry_list()
         .sum(manifest => manifest.value.sum(entry => sum_of(entry.load.lots, measure)))
-      == consignments.sum(each => each.loads.sum(load => sum_of(load.lots, measure)))
+      == consignments.sum(each => carried(each.loads, measure))
   }
 
   claim every number, entries in result {
@@ -28,7 +28,7 @@ pub fn gather(consignments: [Consignment]) -> Map<Text, List<Entry>> {
   for at, each in consignments {
     invariant every measure: Measure {
       entries.sum(entry => sum_of(entry.load.lots, measure))
-        == consignments[..at].sum(done => done.loads.sum(load => sum_of(load.lots, measure)))
+        == consignments[..at].sum(done => carried(done.loads, measure))
     }
 
     containers = containers_by_order(each)

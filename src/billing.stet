@@ -1,0 +1,49 @@
+// Adds up each customer's shares of the shipment's charges.
+import ./charges { Stake }
+import ./shipment { Shipment }
+
+// A customer's share of one charge. The whole charge isn't here, so it can't be printed.
+pub data ChargeShare { name: Text, container: Text?, cents: Int }
+
+// What one customer owes, by charge for its invoice and by load for the manifests.
+pub data Bill { shares: List<ChargeShare>, by_load: List<Int> }
+
+pub spec fn Bill.is_balanced(self) -> Bool { @by_load.sum() == @shares.sum(share => share.cents) }
+
+// Takes each customer's stakes, and returns its bill.
+pub fn bill(shipment: Shipment, stakes: [List<Stake>]) -> List<Bill> {
+  claim result.size == stakes.size
+  claim every at, each in result { each.by_load.size == stakes[at].size and each.is_balanced() }
+  claim result.sum(each => each.by_load.sum()) == shipment.charges.sum(charge => charge.cents)
+
+  var bills = stakes.map(own => Bill { shares: [], by_load: List.filled(own.size, 0) })
+  for index, charge in shipment.charges {
+    invariant bills.sum(each => each.by_load.sum())
+      == shipment.charges[..index].sum(done => done.cents)
+
+    spec before = bills.sum(each => each.by_load.sum())
+    container = charge.container.map(at => shipment.containers[at].number)
+    shares = charge.share(stakes)
+    for at, cents in shares {
+      invariant bills.sum(each => each.by_load.sum())
+        == before + shares[..at].sum(each => each.sum())
+
+      if stakes[at].any(stake => charge.applies_to(stake)) {
+        bills[at].add(charge.name, container, cents)
+      }
+    }
+  }
+
+  bills
+}
+
+fn Bill.add(edit self, name: Str, container: Text?, cents_by_load: [Int]) {
+  require cents_by_load.size == @by_load.size
+
+  claim @by_load.size == (old @by_load).size
+  claim @by_load.sum() == (old @by_load).sum() + cents_by_load.sum()
+  claim if (old self).is_balanced() { @is_balanced() }
+
+  @shares.push(ChargeShare { name, container, cents: cents_by_load.sum() })
+  for at, cents in cents_by_load { @by_load[at] += cents }
+}
