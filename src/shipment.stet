@@ -79,8 +79,8 @@ fn tally(edit total: Int, count: Int, each: Int, place: Str) -> Int {
 }
 
 type Reader {
-  // By customer id and SKU. Several orders may have the same SKU.
-  items: Map<(Text, Text), List<Frozen<Item>>> = Map(),
+  // By customer id and SKU, and then by order, since several orders may have the same SKU.
+  items: Map<(Text, Text), Map<Text, Frozen<Item>>> = Map(),
   // Where each item is described, by its position, until it's found in a package.
   unpacked: Map<Size, Text> = Map(),
   grams: Int = 0,
@@ -102,7 +102,7 @@ fn Reader.add_customer(edit self, at: Size, customer: Customer) {
     for item_at, item in order.items {
       position = @unpacked.size
       @unpacked[position] = "{items_place}[{item_at}]"
-      @items.get_or_insert((customer.id, item.sku), []).push(Frozen.of(Item {
+      @items.get_or_insert((customer.id, item.sku), Map())[order.number] = Frozen.of(Item {
         customer: at,
         position,
         order: order.number,
@@ -112,7 +112,7 @@ fn Reader.add_customer(edit self, at: Size, customer: Customer) {
         origin: item.origin,
         price: item.price.units,
         net: item.net_grams,
-      }))
+      })
     }
   }
 }
@@ -210,11 +210,12 @@ fn Reader.find_item(self, wanted: description.Goods, place: Str) -> Frozen<Item>
   description.Goods { customer, order, sku, .. } = wanted
   items = @items.get((customer, sku)) else refuse(place, "no customer {customer} has an item {sku}")
   if order is some(number) {
-    return items.first_where(item => item.order == number)
+    return items.get(number)
       else refuse(place, "{customer} has no order {number} with an item {sku}")
   }
 
-  [only] = items else refuse(place, "{customer} has {sku} in several orders, so name the order")
+  [only] =
+    items.values() else refuse(place, "{customer} has {sku} in several orders, so name the order")
   only
 }
 

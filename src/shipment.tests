@@ -34,6 +34,15 @@ test "goods have to name exactly one of their customer's items" {
   expect refusal(`"JUG"`, `"MUG"`) == "{place}: alder has MUG in several orders, so name the order"
 }
 
+test "two orders may have the same SKU, at different prices" {
+  source = example()
+    .replace(`"alder", "sku": "MUG"`, `"alder", "order": "PO-1001", "sku": "MUG"`)
+    .replace(`"alder", "sku": "JUG"`, `"alder", "order": "PO-1002", "sku": "MUG"`)
+    .replace("JUG", "MUG")
+  packages = Shipment(description.read(source)).containers[0].packages
+  expect packages[..2].map(pallet => pallet.packages[0].goods[0].item.price) == [240, 680]
+}
+
 test "an item that's never packed is refused" {
   expect refusal(`"BOWL", "quantity"`, `"MUG", "quantity"`)
     == "customers[0].orders[0].items[1]: this item isn't in any package"
