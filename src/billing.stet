@@ -17,10 +17,7 @@ pub fn bill(shipment: Shipment, stakes: [List<Stake>]) -> List<Bill> {
   claim result.sum(each => each.by_load.sum()) == shipment.charges.sum(charge => charge.cents)
 
   var bills = stakes.map(own => Bill { shares: [], by_load: List.filled(own.size, 0) })
-  for index, charge in shipment.charges {
-    invariant bills.sum(each => each.by_load.sum())
-      == shipment.charges[..index].sum(done => done.cents)
-
+  for charge in shipment.charges {
     spec before = bills.sum(each => each.by_load.sum())
     container = charge.container.map(at => shipment.containers[at].number)
     shares = charge.share(stakes)

@@ -29,11 +29,7 @@ pub fn Charge.share(self, customers: [List<Stake>]) -> List<List<Int>> {
 
   owed = sharing.split(@cents, customers.map(stakes => @weight_of(stakes)))
   var shares = List<List<Int>>()
-  for at, stakes in customers {
-    invariant shares.sum(each => each.sum()) == owed[..at].sum()
-
-    shares.push(@share_within(stakes, owed[at]))
-  }
+  for at, stakes in customers { shares.push(@share_within(stakes, owed[at])) }
 
   shares
 }

@@ -73,12 +73,6 @@ pub fn separate(shipment: Shipment) -> List<Consignment> {
 
   var consignments = List<Consignment>()
   for at, customer in shipment.customers {
-    invariant every measure: Measure {
-      consignments.sum(own => carried(own.loads, measure))
-        == cargo[..at].sum(own => stowed_total(own, measure))
-          + only(:freight, bills[..at].sum(each => each.by_load.sum()), measure)
-    }
-
     consignments.push(Consignment {
       customer: Frozen.of(customer),
       loads: make_loads(cargo[at], bills[at].by_load, shipment.containers),

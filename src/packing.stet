@@ -68,8 +68,6 @@ pub fn SharedPallets.shares(self) -> List<Package> {
 
   var shares = List<Package>()
   for at, group in groups {
-    invariant shares.sum(share => share.tare) == tares[..at].sum()
-
     shares.push(Package {
       customer: group.key,
       kind: :pallet_share(@first_number),

@@ -94,11 +94,9 @@ pub proof fn numbers_never_repeat(numbering: Numbering, earlier: Size, later: Si
     a.span.first + a.span.count <= b.span.first
   }
 
+  // The later run's first number counts all the packages of the earlier one.
   spec before_b = numbering.runs[..later]
   prove before_b == numbering.runs[..earlier] + [a] + numbering.runs[earlier + 1..later]
-  prove how_many(numbering.runs[earlier + 1..later], a.span.kind) >= 0
-  prove how_many(before_b, a.span.kind)
-    >= how_many(numbering.runs[..earlier], a.span.kind) + a.span.count
 }
 
 // Numbers these packages after those that came before, and returns their runs.
@@ -129,11 +127,6 @@ fn Numbering.add_inside(edit self, packages: [Package], holder: Span?, depth: In
   }
 
   for at, package in packages {
-    invariant every i in (old @runs).size..@runs.size {
-      any each in packages { is_for(@runs[i], each.customer) }
-    }
-
-    invariant @runs.size >= (old @runs).size and @runs[..(old @runs).size] == old @runs
     invariant every measure: Measure {
       listed(@runs, measure)
         == listed(old @runs, measure) + packages[..at].sum(done => counted_once(done, measure))

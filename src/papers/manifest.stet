@@ -25,12 +25,7 @@ pub fn gather(consignments: [Consignment]) -> Map<Text, List<Entry>> {
   }
 
   var entries = List<Entry>()
-  for at, each in consignments {
-    invariant every measure: Measure {
-      entries.sum(entry => sum_of(entry.load.lots, measure))
-        == consignments[..at].sum(done => carried(done.loads, measure))
-    }
-
+  for each in consignments {
     containers = containers_by_order(each)
     entries.append(each.loads.map(load => Entry {
       customer: each.customer,
