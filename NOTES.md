@@ -19,3 +19,21 @@
 5. My papers never reveal another customer's goods or prices.
 6. My packages are numbered from 1 with no gap, and no two of a kind have the same number.
 7. I get a whole set of papers from one description, or none. Old and new papers are never mixed.
+
+## Other rules
+- A shipment has one currency, which is always printed with two decimal places. A part that costs
+  less than a cent has to be described by the box.
+- Customs codes are never looked up or corrected, and are compared as written, so 6912.00 and 691200
+  get separate lines. Different customers' goods never share a line, even on a manifest.
+- A package's weight, and a customer's freight in a container, are shared among the goods by gross
+  weight. A gram or cent that's left over goes to the largest remainder, and on a tie to the earlier.
+- A container's own weight is only on the forwarder's papers, and bears no freight.
+- An invoice shows the name of each charge that applies to the customer, and its share, but never the
+  whole amount. So a charge whose name is private should be limited to its customer.
+- Packing lists and marks show no prices, and marks don't say what the goods are.
+- Inner cartons are counted and weighed, but have no numbers or marks.
+- Identical cartons are numbered together and fill their pallets in order. With two pallets that
+  each hold ten cartons of two kinds, P1 has C1-C10 and C21-C30.
+- A description is refused if an item is never packed, if a package, container, order or customer is
+  empty, if goods lie loose in a container or on a shared pallet, if a charge applies to no cargo, or
+  if it has an unknown name. Only the first mistake is reported.
