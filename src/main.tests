@@ -61,6 +61,7 @@ test "earlier papers are never overwritten or added to" with scenarios {
 }
 
 test "whatever fails, there are all the papers or none" with scenarios {
+  set_time_limit(120s)
   with_tool(() => check_all_or_nothing("write in.json out"))
 }
 
