@@ -56,6 +56,7 @@ fn open(
     for goods in package.goods {
       items = described.customers
         .filter(each => each.id == customer)[0].orders
+        .filter(order => goods.order is none or goods.order == order.number)
         .flat_map(order => order.items)
       item = items.filter(each => each.sku == goods.sku)[0]
       for _ in 0..goods.quantity {
@@ -229,8 +230,7 @@ fn series(letter: Str, count: Int) -> List<Text> {
 }
 
 test "each customer's share of each charge is within a cent of its exact part" (sketch: Sketch) {
-  var described = sketch.describe()
-  for at, edit charge in described.charges { charge.name = "Fee {at}" }
+  described = sketch.describe()
   consignments = consignment.separate(Shipment(described))
 
   for charge in described.charges {

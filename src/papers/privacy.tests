@@ -1,5 +1,5 @@
 import ../consignment
-import ../description { Description }
+import ../description { Description, Package }
 import ../shipment { Shipment }
 import ./customs
 import ./invoice
@@ -15,6 +15,16 @@ fn papers_of(described: Description, customer: Size) -> Text {
     invoice.render(voyage, own) + packing_list.render(voyage, own) + customs.render(voyage, own)
   marks.write(voyage, own, mark => text.add(mark.utf8_lossy()))
   text
+}
+
+fn rename_orders(edit packages: List<Package>, me: Str) {
+  for edit package in packages {
+    for edit goods in package.goods {
+      if goods.customer != me and goods.order is some(order) { goods.order = "{order}-changed" }
+    }
+
+    rename_orders(edit package.packages, me)
+  }
 }
 
 test "my papers are the same whatever the others' goods are, and whatever they cost" (
@@ -39,6 +49,10 @@ test "my papers are the same whatever the others' goods are, and whatever they c
           }
         }
       }
+    }
+
+    for edit container in changed.containers {
+      rename_orders(edit container.packages, described.customers[me].id)
     }
 
     expect papers_of(changed, me) == papers_of(described, me)

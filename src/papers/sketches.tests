@@ -5,31 +5,40 @@ import ../description {
   Basis, Charge, Container, Customer, Description, Goods, Item, Order, Package, Party,
 }
 
-pub type Who = ann | bob | cyd
+pub type Who = cyd | ann | bob
 pub type Few = Int where 1 <= it <= 3
 
-pub table Product | order: Str | code: Str | origin: Str {
-  cup             | "A"        | "6912"    | "CN"
-  plate           | "B"        | "6912"    | "CN"
-  vase            | "A"        | "6912"    | "VN"
-  cloth           | "B"        | "6302"    | "CN"
+// The cups have one SKU and one description. Two of them differ only in their order.
+pub table Product | order: Str | sku: Str | code: Str | origin: Str {
+  cup             | "A"        | "cup"    | "6912"    | "CN"
+  other_cup       | "B"        | "cup"    | "6911"    | "VN"
+  plate           | "B"        | "plate"  | "6912"    | "CN"
+  vase            | "A"        | "vase"   | "6912"    | "VN"
+  cloth           | "B"        | "cloth"  | "6302"    | "CN"
+  same_cup        | "C"        | "cup"    | "6912"    | "CN"
 }
 
 pub data Filling { product: Product, quantity: Few }
-pub data Inner { count: Few, tare: u8, filling: Filling }
-pub data Carton { who: Who, count: Few, tare: u8, filling: Filling, extra: Filling?, inner: Inner? }
+pub data Inner { count: Few, tare: u8 }
+
+// What's done to a carton's contents before they go in.
+pub type Step = add(Filling) | add_boxed(Inner, Filling) | box_all(Inner)
+
+pub type Steps = List<Step> where it.size <= 3
+pub data Carton { who: Who, count: Few, tare: u8, filling: Filling, steps: Steps }
 pub type Cartons = List<Carton> where it.size <= 3
 
 pub type Shape =
   | loose(Carton)
-  | stacked(Carton, Cartons)  // a pallet, which is shared if the cartons' owners differ
-  | bare(Who, Filling)        // a pallet with goods straight on it
+  | stacked(Carton, Cartons)     // a pallet, which is shared if the cartons' owners differ
+  | bare(Who, Filling, Cartons)  // one customer's pallet, with goods straight on it
 
 // A charge may be limited to the container or the customer of the unit that it's generated with.
 pub data Fee { cents: u16, basis: Basis, names_container: Bool, names_customer: Bool }
 pub data Unit { container: Few, count: Few, tare: u16, shape: Shape, fee: Fee? }
 pub type Units = List<Unit> where it.size <= 6
-pub data Sketch { first: Unit, rest: Units, prices: [u16; 4], nets: [u8; 4] }
+pub data Catalog { prices: [u16; 6], nets: [u8; 6] }
+pub data Sketch { first: Unit, rest: Units, catalogs: [Catalog; 3] }
 
 pub fn Sketch.describe(self) -> Description {
   units = [@first] + @rest
@@ -44,8 +53,12 @@ pub fn Sketch.describe(self) -> Description {
   }
 
   packed = containers.flat_map(container => container.packages.flat_map(goods_in))
-  var customers = List<Customer>()
-  for id, goods in packed.group_by(goods => goods.customer) { customers.push(@customer(id, goods)) }
+  customers = Who.all
+    .map(who => @customer(who, packed.filter(goods => goods.customer == who.name)))
+    .filter(customer => not customer.orders.is_empty())
+
+  var charges = units.filter_map(unit_charge)
+  for at, edit charge in charges { charge.name = "Fee {at}" }
 
   Description {
     reference: "R1",
@@ -57,7 +70,7 @@ pub fn Sketch.describe(self) -> Description {
     currency: "USD",
     customers,
     containers,
-    charges: units.filter_map(unit_charge),
+    charges,
   }
 }
 
@@ -65,19 +78,22 @@ pub fn goods_in(package: Package) -> List<Goods> {
   package.goods + package.packages.flat_map(goods_in)
 }
 
-fn Sketch.customer(self, id: Str, goods: [Goods]) -> Customer {
-  products = Product.all.filter(product => goods.any(each => each.sku == product.name))
+fn Sketch.customer(self, who: Who, goods: [Goods]) -> Customer {
+  id = who.name
+  catalog = @catalogs[Int(who)]
+  products =
+    Product.all.filter(product => goods.any(each => each == product.goods(who, each.quantity)))
   var orders = List<Order>()
   for number, own in products.group_by(product => "{id}-{product.order}") {
     orders.push(Order {
       number,
       items: own.map(product => Item {
-        sku: product.name,
-        description: "{product.name} of {id}",
+        sku: product.sku,
+        description: "{product.sku} of {id}",
         code: product.code,
         origin: product.origin,
-        price: description.Money.units(@prices[Int(product)]),
-        net_grams: Int(@nets[Int(product)]) + 1,
+        price: description.Money.units(catalog.prices[Int(product)]),
+        net_grams: Int(catalog.nets[Int(product)]) + 1,
       }),
     })
   }
@@ -86,40 +102,48 @@ fn Sketch.customer(self, id: Str, goods: [Goods]) -> Customer {
   Customer { id, invoice: id, terms: none, mark: none, seller: party, buyer: party, orders }
 }
 
-fn Filling.goods(self, who: Who) -> Goods {
-  Goods { customer: who.name, order: none, sku: @product.name, quantity: @quantity }
+// Only the cups name their order, since only they may need to.
+fn Product.goods(self, who: Who, quantity: description.Positive) -> Goods {
+  var goods = Goods { customer: who.name, order: none, sku: @sku, quantity }
+  if @sku == "cup" { goods.order = "{who.name}-{@order}" }
+  goods
 }
 
-fn Carton.package(self) -> Package {
-  var package = Package {
-    kind: :carton,
-    count: @count,
-    tare_grams: @tare,
-    goods: [@filling.goods(@who)],
+fn Filling.goods(self, who: Who) -> Goods { @product.goods(who, @quantity) }
+
+fn Inner.holding(self, goods: [Goods], packages: [Package]) -> Package {
+  Package { kind: :carton, count: @count, tare_grams: @tare, goods, packages }
+}
+
+fn Carton.package(self, who: Who) -> Package {
+  var goods: List<Goods> = [@filling.goods(who)], packages = List<Package>()
+  for step in @steps {
+    match step {
+      :add(filling) => goods.push(filling.goods(who))
+      :add_boxed(inner, filling) => packages.push(inner.holding([filling.goods(who)], []))
+      :box_all(inner) => {
+        packages = [inner.holding(goods, packages)]
+        goods.clear()
+      }
+    }
   }
 
-  if @extra is some(extra) { package.goods.push(extra.goods(@who)) }
-  if @inner is some(inner) {
-    package.packages.push(Package {
-      kind: :carton,
-      count: inner.count,
-      tare_grams: inner.tare,
-      goods: [inner.filling.goods(@who)],
-    })
-  }
-
-  package
+  Package { kind: :carton, count: @count, tare_grams: @tare, goods, packages }
 }
 
 fn unit_package(unit: Unit) -> Package {
   pallet = Package { kind: :pallet, count: unit.count, tare_grams: unit.tare }
   match unit.shape {
-    :loose(carton) => carton.package()
+    :loose(carton) => carton.package(carton.who)
     :stacked(first, rest) => Package {
       ..pallet,
-      packages: ([first] + rest).map(each => each.package()),
+      packages: ([first] + rest).map(each => each.package(each.who)),
     }
-    :bare(who, filling) => Package { ..pallet, goods: [filling.goods(who)] }
+    :bare(who, filling, cartons) => Package {
+      ..pallet,
+      goods: [filling.goods(who)],
+      packages: cartons.map(each => each.package(who)),
+    }
   }
 }
 
