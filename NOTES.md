@@ -27,6 +27,8 @@
   get separate lines. Different customers' goods never share a line, even on a manifest.
 - A package's weight, and a customer's freight in a container, are shared among the goods by gross
   weight. A gram or cent that's left over goes to the largest remainder, and on a tie to the earlier.
+  Identical packages that are described together are shared as one weight, and so rounded once.
+- A charge is split between customers first, and then by gross weight between each one's containers.
 - A container's own weight is only on the forwarder's papers, and bears no freight.
 - An invoice shows the name of each charge that applies to the customer, and its share, but never the
   whole amount. So a charge whose name is private should be limited to its customer.

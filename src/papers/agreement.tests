@@ -7,6 +7,7 @@ import ./invoice
 import ./manifest
 import ./marks
 import ./packing_list
+import ./printed { cells, number, stated, values }
 import ./sketches { Sketch, goods_in }
 import ./summary
 
@@ -77,22 +78,6 @@ fn open(
 fn counted(found: [Found], figure: Str) -> Int {
   found.filter(each => each.figure == figure).sum(each => each.amount)
 }
-
-fn cells(line: Str) -> List<Text> {
-  line.split_text("  ").filter(cell => cell != "").map(cell => "{cell.trim()}")
-}
-
-// Reads 1,234.500 kg as grams, and 12.50 as cents.
-fn number(cell: Str) -> Int {
-  cell.trim_suffix(" kg").replace(",", "").replace(".", "").to_int() else panic("that's a number")
-}
-
-// Returns what follows `name` on each line that begins with it.
-fn values(paper: Str, name: Str) -> List<Text> {
-  paper.lines().filter(line => line.starts_with("{name}  ")).map(line => cells(line)[1])
-}
-
-fn stated(paper: Str, name: Str) -> Int { number(values(paper, name)[0]) }
 
 // Checks that each figure in a table's Total row is the sum of the column above it.
 fn expect_tables_add_up(paper: Str) {

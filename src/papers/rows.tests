@@ -1,0 +1,146 @@
+// Compares every single row of figures with the model's, to the gram and the cent.
+import ../description
+import ../samples { example }
+import ./layout { Row }
+import ./ledger { Ledger, Part }
+import ./printed { kg, money, rows_under, section_of, stated }
+import ./sketches { Sketch }
+
+fn figures(parts: [Part]) -> Row {
+  [
+    parts.sum(part => part.pieces).with_commas(),
+    kg(parts.sum(part => part.net())),
+    kg(parts.sum(part => part.gross())),
+    money(parts.sum(part => part.value())),
+    money(parts.sum(part => part.freight)),
+  ]
+}
+
+// A line names each kind of goods on it, in the order of the description.
+fn customs_rows(customer: description.Customer, parts: [Part]) -> List<Row> {
+  var rows = List<Row>()
+  lines = parts.group_by(part => (part.item.code, part.item.origin))
+  for key in lines.keys().sorted() {
+    names = Set.of(by_item(customer, lines[key]).map(own => own[0].item.description)).keys()
+    rows.push([key.0, key.1, names[0]] + figures(lines[key]))
+    for name in names[1..] { rows.push([name]) }
+  }
+
+  rows
+}
+
+fn by_item(customer: description.Customer, parts: [Part]) -> List<List<Part>> {
+  customer.orders
+    .flat_map(order => order.items.map(item => {
+      parts.filter(part => part.order == order.number and part.item.sku == item.sku)
+    }))
+    .filter(own => not own.is_empty())
+}
+
+fn invoice_row(parts: [Part]) -> Row {
+  Part { order, item, .. } = parts[0]
+  [
+    order,
+    item.sku,
+    item.description,
+    item.code,
+    item.origin,
+    parts.sum(part => part.pieces).with_commas(),
+    money(item.price.units),
+    money(parts.sum(part => part.value())),
+  ]
+}
+
+fn charge_rows(ledger: Ledger, customer: Str) -> List<Row> {
+  own = ledger.payments.filter(each => each.customer == customer)
+  own.group_by(each => (each.charge.name, each.charge.container)).values().map(payments => {
+    charge = payments[0].charge
+    row: Row = [charge.name, charge.container else "", money(payments.sum(each => each.cents))]
+    row.filter(cell => cell != "")
+  })
+}
+
+fn expect_own_rows(described: description.Description) {
+  ledger = Ledger(described)
+  papers = printed.print(described)
+  for customer in described.customers {
+    own = papers.customers[customer.id]
+    parts = ledger.parts.filter(part => part.customer == customer.id)
+    expect rows_under(own.invoice, "Order", "SKU") == by_item(customer, parts).map(invoice_row)
+    expect rows_under(own.invoice, "Charge", "Container") == charge_rows(ledger, customer.id)
+    expect rows_under(own.customs, "Code", "Origin") == customs_rows(customer, parts)
+
+    orders = parts.sorted_by(part => part.order).group_by(part => (part.order, part.container))
+    expect rows_under(own.invoice, "Order", "Container")
+      == orders.map((key, order) => [key.0, key.1] + figures(order))
+
+    for paper in [own.invoice, own.customs, own.packing_list] {
+      expect stated(paper, "Packaging") == parts.sum(part => part.tare)
+      expect stated(paper, "Gross weight") == parts.sum(part => part.gross())
+    }
+  }
+}
+
+fn expect_forwarder_rows(described: description.Description) {
+  ledger = Ledger(described)
+  papers = printed.print(described)
+  for container, paper in papers.manifests {
+    stowed = ledger.parts.filter(part => part.container == container)
+    expect overview(paper, "Customer")
+      == stowed.group_by(part => part.customer).map((id, parts) => [id] + figures(parts))
+
+    for customer in described.customers {
+      everywhere = ledger.parts.filter(part => part.customer == customer.id)
+      parts = everywhere.filter(part => part.container == container)
+      section = section_of(paper, customer.id) else ""
+      expect rows_under(section, "Code", "Origin") == customs_rows(customer, parts)
+
+      orders = parts.sorted_by(part => part.order).group_by(part => part.order)
+      expect rows_under(section, "Order", "Part") == orders.map((order, own) => {
+        spanned = everywhere.filter(part => part.order == order).group_by(part => part.container)
+        at = spanned.keys().find(container) else panic("the order is in this container")
+        [order, "{at + 1} of {spanned.size}"] + figures(own)
+      })
+    }
+  }
+
+  accounts = ledger.parts.group_by(part => part.customer)
+  expect overview(papers.summary, "Customer")
+    == described.customers.map(each => ["{each.id}"] + figures(accounts[each.id]))
+  expect overview(papers.summary, "Container")
+    == ledger.parts.group_by(part => part.container).map((name, parts) => [name] + figures(parts))
+}
+
+// Leaves out the package counts.
+fn overview(paper: Str, kind: Str) -> List<Row> {
+  rows_under(paper, kind, "Outer packages").map(row => row[..1] + row[4..])
+}
+
+test "each row of a customer's invoice and customs lines has its own figures" (sketch: Sketch) {
+  expect_own_rows(sketch.describe())
+}
+
+test "each row of the manifests and the summary has its own figures" (sketch: Sketch) {
+  expect_forwarder_rows(sketch.describe())
+}
+
+test "the example's rows are the model's" {
+  described = description.read(example())
+  expect_own_rows(described)
+  expect_forwarder_rows(described)
+}
+
+test "one SKU in two orders keeps each order's price, code and origin" {
+  source = example()
+    .replace(`"alder", "sku": "MUG"`, `"alder", "order": "PO-1001", "sku": "MUG"`)
+    .replace(`"alder", "sku": "JUG"`, `"alder", "order": "PO-1002", "sku": "MUG"`)
+    .replace("JUG", "MUG")
+    .replace("Stoneware jug", "Stoneware mug")
+  described = description.read(source)
+  rows = rows_under(printed.print(described).customers["alder"].invoice, "Order", "SKU")
+  expect rows.filter(row => row[1] == "MUG").map(row => row.join(" | ")) == [
+    "PO-1001 | MUG | Stoneware mug | 6912.00 | CN | 1,200 | 2.40 | 2,880.00",
+    "PO-1002 | MUG | Stoneware mug | 6912.00 | VN | 30 | 6.80 | 204.00",
+  ]
+  expect_own_rows(described)
+}
