@@ -7,6 +7,7 @@
 - **Is a share of a cost a leak?** A customer who knows the whole of a charge, or a shared pallet's
   weight, can work out from its share what the others' cargo weighs in all, or how many they are. We
   allow that, since no fair share avoids it. We never share by value, which would give away prices.
+  A shared pallet's number also tells its customers how many shared pallets come before it.
 - **Does freight belong on the invoice?** That depends on the terms of sale, which we only print.
   Every invoice gives the goods' value, the customer's share of each charge, and their sum.
 

@@ -1,7 +1,11 @@
 // These tests run the real main on a simulated machine.
+import json
 import server/scenarios {
-  CommandResult, check_all_or_nothing, check_concurrent, read_file, run_command, write_file,
+  CommandResult, check_all_or_nothing, check_concurrent, main_host, read_file, run_command,
+  write_file,
 }
+import ./papers/printed
+import ./papers/sketches { Sketch }
 import ./samples { example, example_with }
 
 const expected: [(Str, [u8])] = embed "../example/papers/"
@@ -35,6 +39,35 @@ test "the example's papers are those in example/papers" with scenarios {
   with_tool(() => {
     expect run_command("write in.json out") == CommandResult {}
     for (name, text) in expected { expect read_file("out/{name}") == text.utf8() }
+  })
+}
+
+test "each paper goes in its owner's folder, and nothing else does" (sketch: Sketch)
+    with scenarios {
+  described = sketch.describe()
+  papers = printed.print(described)
+  var files = Map<Text, Text>()
+  for id, own in papers.customers {
+    files["out/customers/{id}/invoice.txt"] = own.invoice
+    files["out/customers/{id}/packing-list.txt"] = own.packing_list
+    files["out/customers/{id}/customs.txt"] = own.customs
+    files["out/customers/{id}/marks.txt"] = own.marks.join("")
+  }
+
+  files["out/forwarder/summary.txt"] = papers.summary
+  for number, text in papers.manifests { files["out/forwarder/manifest-{number}.txt"] = text }
+  if not papers.shared_marks.is_empty() {
+    files["out/forwarder/shared-pallet-marks.txt"] = papers.shared_marks.join("")
+  }
+
+  with_tool(() => {
+    write_file("in.json", json.encode_deep(described))
+    expect run_command("write in.json out") == CommandResult {}
+    for name, text in files { expect read_file(name) == text }
+
+    var names = List<Text>()
+    main_host().edit_disk((edit disk) => names = disk.files.keys())
+    expect names.sorted() == ["in.json"] + files.keys().sorted()
   })
 }
 

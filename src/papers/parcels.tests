@@ -58,7 +58,7 @@ fn open(described: Description, container: Str, package: Package) -> Parcel {
     pallet: none,
     goods,
     tare: package.tare_grams,
-    gross: packaging(package) + goods.sum(part => part.net()),
+    gross: gross(described, package),
   }
 }
 
@@ -71,6 +71,9 @@ fn contents(described: Description, container: Str, package: Package) -> List<Pa
   goods
 }
 
-fn packaging(package: Package) -> Int {
-  package.tare_grams + package.packages.sum(inner => inner.count * packaging(inner))
+// What one of these packages weighs, with all that's in it.
+pub fn gross(described: Description, package: Package) -> Int {
+  package.tare_grams
+    + package.goods.sum(goods => look_up(described, "", goods).net())
+    + package.packages.sum(inner => inner.count * gross(described, inner))
 }

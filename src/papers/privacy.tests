@@ -1,11 +1,12 @@
 import ../consignment
-import ../description { Description, Package }
+import ../description { Description, Goods, Item, Order, Package, Party }
 import ../shipment { Shipment }
 import ./customs
 import ./invoice
 import ./marks
 import ./packing_list
-import ./sketches { Sketch }
+import ./parcels
+import ./sketches { Sketch, goods_in }
 
 fn papers_of(described: Description, customer: Size) -> Text {
   checked = Shipment(described)
@@ -40,7 +41,7 @@ test "my papers are the same whatever the others' goods are, and whatever they c
       for edit order in other.orders {
         order.number = "{order.number}-changed"
         for edit item in order.items {
-          item = description.Item {
+          item = Item {
             ..item,
             description: "Gold",
             code: "7108",
@@ -56,6 +57,126 @@ test "my papers are the same whatever the others' goods are, and whatever they c
     }
 
     expect papers_of(changed, me) == papers_of(described, me)
+  }
+}
+
+// Replaces another customer's packages with one carton of sand, which weighs just what they do.
+fn sand_for(described: Description, packages: [Package]) -> Package {
+  quantity = packages.sum(each => each.count * parcels.gross(described, each))
+  sand = Goods { customer: goods_in(packages[0])[0].customer, order: none, sku: "sand", quantity }
+  Package { kind: :carton, tare_grams: 0, goods: [sand] }
+}
+
+// Leaves only what the others weigh in each container and on each shared pallet.
+fn disguise(described: Description, packages: [Package], me: Str) -> List<Package> {
+  var disguised = List<Package>(), theirs = List<Package>()
+  for package in packages {
+    owners = Set.of(goods_in(package).map(goods => goods.customer))
+    if owners.size > 1 {
+      cartons = package.packages.group_by(carton => goods_in(carton)[0].customer)
+      disguised.push(Package {
+        ..package,
+        packages: cartons
+          .map((id, own) => if id == me { copy own } else { [sand_for(described, own)] })
+          .flat_map(own => own),
+      })
+    } else if owners.keys()[0] == me {
+      disguised.push(package)
+    } else {
+      theirs.push(package)
+    }
+  }
+
+  by_owner = theirs.group_by(package => goods_in(package)[0].customer)
+  by_owner.map((_, own) => sand_for(described, own)) + disguised
+}
+
+test "my papers are the same whatever the others' SKUs, quantities, packing and own charges" (
+  sketch: Sketch,
+) {
+  described = sketch.describe()
+  sand = Item {
+    sku: "sand",
+    description: "Sand",
+    code: "2505",
+    origin: "EG",
+    price: 1,
+    net_grams: 1,
+  }
+
+  stranger = Party { name: "Someone else", address: ["Somewhere else"] }
+  for me, customer in described.customers {
+    var changed = copy described
+    changed.charges.retain(charge => charge.customer is none or charge.customer == customer.id)
+    for edit container in changed.containers {
+      container.packages = disguise(described, container.packages, customer.id)
+    }
+
+    for at, edit other in changed.customers {
+      if at == me { continue }
+      other = description.Customer {
+        id: other.id,
+        invoice: "Another",
+        terms: "Others",
+        mark: "Other",
+        seller: stranger,
+        buyer: stranger,
+        orders: [Order { number: "1", items: [sand] }],
+      }
+    }
+
+    expect papers_of(changed, me) == papers_of(described, me)
+  }
+}
+
+// Puts the newcomers and their cargo ahead of the others, under ids of their own.
+fn joined(described: Description, take newcomers: Description) -> Description {
+  for edit customer in newcomers.customers { customer.id = "new-{customer.id}" }
+  for edit charge in newcomers.charges {
+    if charge.customer is some(id) { charge.customer = "new-{id}" }
+  }
+
+  var containers = copy described.containers
+  for edit container in newcomers.containers {
+    rename_customers(edit container.packages)
+    if containers.find_where(each => each.number == container.number) is some(at) {
+      containers[at].packages = container.packages + containers[at].packages
+    } else {
+      containers.insert(0, container)
+    }
+  }
+
+  customers = newcomers.customers + described.customers
+  Description { ..described, customers, containers, charges: newcomers.charges + described.charges }
+}
+
+fn rename_customers(edit packages: List<Package>) {
+  for edit package in packages {
+    for edit goods in package.goods { goods.customer = "new-{goods.customer}" }
+    rename_customers(edit package.packages)
+  }
+}
+
+fn with_own_charges_only(sketch: Sketch) -> Description {
+  var described = sketch.describe()
+  described.charges.retain(charge => charge.customer is not none)
+  described
+}
+
+test "cargo that I share no charge or pallet with might as well not be there" (
+  ours: Sketch,
+  theirs: Sketch,
+) {
+  described = with_own_charges_only(ours)
+  newcomers = with_own_charges_only(theirs)
+  together = joined(described, newcomers)
+  shares_pallets = parcels.parcels(newcomers).any(each => each.customer is none)
+  for me in 0..described.customers.size {
+    alone = papers_of(described, me)
+
+    // Shared pallets are numbered across the shipment, so theirs may change the numbers of mine.
+    if shares_pallets and alone.contains("shared pallet") { continue }
+    expect papers_of(together, newcomers.customers.size + me) == alone
   }
 }
 
