@@ -17,14 +17,19 @@ pub type Load {
   pub readonly lots: List<Lot>,
   freight: Int,
 }
-  // The two views have the same pieces, grams and cents.
+  // The two views have the same pieces of each item, and the same grams and cents.
   claim every measure: Measure {
     sum_of(@lots, measure) == listed(@runs, measure) + only(:freight, @freight, measure)
   }
 
 pub data Consignment { customer: Frozen<Customer>, loads: List<Load>, charges: List<ChargeShare> }
 
-pub fn Consignment.lots(self) -> List<Lot> { @loads.flat_map(load => load.lots) }
+pub fn Consignment.lots(self) -> List<Lot> {
+  claim every measure: Measure { sum_of(result, measure) == carried(@loads, measure) }
+
+  @loads.flat_map(load => load.lots)
+}
+
 pub fn Consignment.runs(self) -> List<Run> { @loads.flat_map(load => load.runs) }
 
 spec fn is_all_for(load: Load, customer: Int) -> Bool {

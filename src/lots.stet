@@ -8,14 +8,24 @@ pub data Amounts { pieces: Int, net: Int, tare: Int, value: Int, freight: Int }
 pub fn Amounts.gross(self) -> Int { @net + @tare }
 
 // Some pieces of one item.
-pub data Lot { item: Frozen<Item>, amounts: Amounts }
+pub type Lot { pub readonly item: Frozen<Item>, pub readonly amounts: Amounts }
+  // The pieces weigh and cost what that item does.
+  claim @amounts.net == @amounts.pieces * @item.net
+  claim @amounts.value == @amounts.pieces * @item.price
 
-// Names a field of Amounts, so that one claim can cover them all.
-pub type Measure = pieces | net | tare | value | freight
+// Names something that adds up, so that one claim can cover them all. `pieces_of` counts one item
+// of one order, so that goods can't be traded for others that come to the same totals.
+pub type Measure = pieces | net | tare | value | freight | pieces_of(Frozen<Item>)
+
+// A measure that's a field of Amounts.
+pub type Field = Measure where it is not :pieces_of(_)
+
+// What goods carry a share of.
+type Burden = Measure where it is :tare | :freight
 
 pub spec fn Amounts.of(self, measure: Measure) -> Int {
   match measure {
-    :pieces => @pieces
+    :pieces | :pieces_of(_) => @pieces
     :net => @net
     :tare => @tare
     :value => @value
@@ -23,18 +33,22 @@ pub spec fn Amounts.of(self, measure: Measure) -> Int {
   }
 }
 
-fn Amounts.plus(self, kind: Measure, amount: Int) -> Amounts {
+// A lot counts as nothing among the pieces of any other item.
+pub spec fn Lot.of(self, measure: Measure) -> Int {
+  opaque
+
+  if measure is :pieces_of(item) and item != @item { 0 } else { @amounts.of(measure) }
+}
+
+fn Lot.plus(self, kind: Burden, amount: Int) -> Lot {
+  claim result.item == @item
   claim every measure: Measure {
     result.of(measure) == @of(measure) + only(kind, amount, measure)
   }
 
-  match kind {
-    :pieces => Amounts { ..self, pieces: @pieces + amount }
-    :net => Amounts { ..self, net: @net + amount }
-    :tare => Amounts { ..self, tare: @tare + amount }
-    :value => Amounts { ..self, value: @value + amount }
-    :freight => Amounts { ..self, freight: @freight + amount }
-  }
+  var amounts = @amounts
+  if kind is :tare { amounts.tare += amount } else { amounts.freight += amount }
+  Lot { item: @item, amounts }
 }
 
 // An amount of one kind counts as nothing under any other measure.
@@ -42,9 +56,7 @@ pub spec fn only(kind: Measure, amount: Int, measure: Measure) -> Int {
   if measure == kind { amount } else { 0 }
 }
 
-pub spec fn sum_of(lots: [Lot], measure: Measure) -> Int {
-  lots.sum(lot => lot.amounts.of(measure))
-}
+pub spec fn sum_of(lots: [Lot], measure: Measure) -> Int { lots.sum(lot => lot.of(measure)) }
 
 // What a run of packages adds by itself, leaving out the packages inside it.
 pub spec fn own_part(goods: [Goods], tare: Int, measure: Measure) -> Int {
@@ -54,6 +66,7 @@ pub spec fn own_part(goods: [Goods], tare: Int, measure: Measure) -> Int {
     :tare => tare
     :value => goods.sum(each => each.pieces * each.item.price)
     :freight => 0
+    :pieces_of(item) => goods.sum(each => if each.item == item { each.pieces } else { 0 })
   }
 }
 
@@ -66,7 +79,7 @@ pub spec fn counted_once(package: Package, measure: Measure) -> Int {
 }
 
 pub fn total(lots: [Lot]) -> Amounts {
-  claim every measure: Measure { result.of(measure) == sum_of(lots, measure) }
+  claim every field: Field { result.of(field) == sum_of(lots, field) }
 
   Amounts {
     pieces: lots.sum(lot => lot.amounts.pieces),
@@ -131,7 +144,7 @@ fn bare_lot(goods: Goods) -> Lot {
 }
 
 // Adds an amount of packaging or freight to the lots, in proportion to their gross weights.
-pub fn spread(lots: [Lot], kind: Measure, amount: Int) -> List<Lot> {
+pub fn spread(lots: [Lot], kind: Burden, amount: Int) -> List<Lot> {
   claim every measure: Measure {
     sum_of(result, measure) == sum_of(lots, measure) + only(kind, amount, measure)
   }
@@ -146,7 +159,7 @@ pub fn spread(lots: [Lot], kind: Measure, amount: Int) -> List<Lot> {
         == sum_of(lots[..at], measure) + only(kind, shares[..at].sum(), measure)
     }
 
-    loaded.push(Lot { item: lot.item, amounts: lot.amounts.plus(kind, shares[at]) })
+    loaded.push(lot.plus(kind, shares[at]))
   }
 
   loaded
@@ -159,8 +172,42 @@ pub fn by_item(lots: [Lot]) -> List<Lot> {
     any lot in lots { lot.item == line.item }
   }
 
-  lines = group(lots, lot => lot.item.position)
-  lines.map(line => Lot { item: line.lots[0].item, amounts: line.amounts })
+  // An item has just one line, with all of its own lots and no others.
+  claim every later in 0..result.size {
+    every earlier in 0..later { result[earlier].item != result[later].item }
+  }
+
+  claim every line in result {
+    every field: Field {
+      line.amounts.of(field) == sum_of(lots.filter(lot => lot.item == line.item), field)
+    }
+  }
+
+  lines = group(lots, lot => lot.item)
+  prove every line in lines {
+    line.amounts.net == line.amounts.pieces * line.key.net
+      and line.amounts.value == line.amounts.pieces * line.key.price
+  } by {
+    prove line.amounts.of(:net) == sum_of(line.lots, :net)
+    prove line.amounts.of(:value) == sum_of(line.lots, :value)
+    prove line.amounts.of(:pieces) == sum_of(line.lots, :pieces)
+    lots_of_one_item(line.lots, line.key)
+  }
+
+  prove every line in lines {
+    every measure: Measure {
+      Lot { item: line.key, amounts: line.amounts }.of(measure) == sum_of(line.lots, measure)
+    }
+  }
+
+  lines.map(line => Lot { item: line.key, amounts: line.amounts })
+}
+
+proof fn lots_of_one_item(lots: [Lot], item: Frozen<Item>) {
+  require every lot in lots { lot.item == item }
+
+  claim sum_of(lots, :net) == sum_of(lots, :pieces) * item.net
+  claim sum_of(lots, :value) == sum_of(lots, :pieces) * item.price
 }
 
 // Lots that a paper prints as one line, and their total.
@@ -169,8 +216,16 @@ pub data Line<K> { key: K, lots: List<Lot>, amounts: Amounts }
 // Returns a line for each key, in the order of the keys.
 pub fn group<K: Key + Copy + Ordered>(lots: [Lot], key_of: fn(Lot) -> K) -> List<Line<K>> {
   // However a paper groups its lines, they add up to the same totals.
+  claim every field: Field {
+    result.sum(line => line.amounts.of(field)) == sum_of(lots, field)
+  }
+
   claim every measure: Measure {
-    result.sum(line => line.amounts.of(measure)) == sum_of(lots, measure)
+    result.sum(line => sum_of(line.lots, measure)) == sum_of(lots, measure)
+  }
+
+  claim every later in 0..result.size {
+    every earlier in 0..later { result[earlier].key != result[later].key }
   }
 
   claim every line in result {
@@ -178,16 +233,17 @@ pub fn group<K: Key + Copy + Ordered>(lots: [Lot], key_of: fn(Lot) -> K) -> List
   }
 
   claim every line in result {
-    every measure: Measure { line.amounts.of(measure) == sum_of(line.lots, measure) }
+    every field: Field { line.amounts.of(field) == sum_of(line.lots, field) }
   }
 
   groups = lots.group_by(key_of)
   lines = groups.entry_list()
     .map(each => Line { key: each.key, lots: each.value, amounts: total(each.value) })
   prove every measure: Measure {
-    lines.sum(line => line.amounts.of(measure)) == sum_of(lots, measure)
+    lines.sum(line => sum_of(line.lots, measure)) == sum_of(lots, measure)
   } by {
-    sum_by_groups(lots, key_of, groups, lot => lot.amounts.of(measure))
+    sum_by_groups(lots, key_of, groups, lot => lot.of(measure))
+    prove groups.entry_list().sum(each => sum_of(each.value, measure)) == sum_of(lots, measure)
   }
 
   lines.sorted_by(line => line.key)

@@ -2,8 +2,9 @@
 import ./description { Positive }
 import ./sharing
 
-// One line of a customer's order. The price and the weight are those of one piece.
-pub data Item {
+// One line of a customer's order. The price and the weight are those of one piece. Items sort
+// in the order of the description.
+pub data Item is Ordered {
   customer: Size,  // its position in the shipment
   position: Size,  // among all of the shipment's items
   order: Text,

@@ -1,6 +1,6 @@
 // Customs lines combine goods across items, orders and containers, by their code and origin.
 import ../consignment { Consignment }
-import ../lots { Line, Lot, Measure, sum_of }
+import ../lots { Field, Line, Lot, sum_of }
 import ../runs
 import ../shipment { Voyage }
 import ./layout { Row }
@@ -21,11 +21,11 @@ pub fn lines(goods: [Lot]) -> List<Line<(Text, Text)>> {
 
   // A line declares just what's on it, and together the lines declare everything once.
   claim every line in result {
-    every measure: Measure { line.amounts.of(measure) == sum_of(line.lots, measure) }
+    every field: Field { line.amounts.of(field) == sum_of(line.lots, field) }
   }
 
-  claim every measure: Measure {
-    result.sum(line => line.amounts.of(measure)) == sum_of(goods, measure)
+  claim every field: Field {
+    result.sum(line => line.amounts.of(field)) == sum_of(goods, field)
   }
 
   lots.group(goods, lot => (lot.item.code, lot.item.origin))
