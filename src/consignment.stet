@@ -5,7 +5,7 @@ import ./charges { Stake }
 import ./description { Customer }
 import ./lots { Lot, Measure, counted_once, only, sum_of }
 import ./packing { Package }
-import ./runs { Numbering, Run, listed }
+import ./runs { Numbering, Run, is_one_series, listed }
 import ./shipment { Container, Shipment }
 
 // One customer's cargo in one container. Packing lists and marks are made from the runs, and the
@@ -72,6 +72,9 @@ pub fn separate(shipment: Shipment) -> List<Consignment> {
   claim every own in result {
     own.charges.sum(share => share.cents) == carried(own.loads, :freight)
   }
+
+  // A customer's numbers carry on from one container to the next.
+  claim every own in result { is_one_series(own.loads.flat_map(load => load.runs)) }
 
   cargo = sort_cargo(shipment)
   bills = billing.bill(shipment, cargo.map(stowed => stowed.map(each => each.stake())))
@@ -163,8 +166,11 @@ fn make_loads(cargo: [Stowed], freight: [Int], containers: [Container]) -> List<
     }
   }
 
+  claim is_one_series(result.flat_map(load => load.runs))
+
   var numbering = Numbering(), loads = List<Load>()
   for at, stowed in cargo {
+    invariant numbering.runs == loads.flat_map(load => load.runs)
     invariant every measure: Measure {
       carried(loads, measure)
         == stowed_total(cargo[..at], measure) + only(:freight, freight[..at].sum(), measure)
@@ -190,6 +196,8 @@ fn make_load(
   claim every customer: Int {
     if (every package in packages { package.customer == customer }) { is_all_for(result, customer) }
   }
+
+  claim numbering.runs == old numbering.runs + result.runs
 
   Load {
     container: container.number,

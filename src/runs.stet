@@ -45,6 +45,9 @@ pub fn inside(runs: [Run], at: Size) -> [Run] {
 }
 
 pub fn counts(runs: [Run]) -> Counts {
+  claim result.pallets == how_many(runs, :pallet) and result.cartons == how_many(runs, :carton)
+  claim result.inner_cartons == how_many(runs, :inner_carton)
+
   Counts {
     packages: runs.sum(run => if run.is_outermost() { run.span.count } else { 0 }),
     pallets: count_kind(runs, :pallet),
@@ -63,6 +66,12 @@ pub spec fn how_many(runs: [Run], kind: Kind) -> Int {
   runs.sum(run => if run.span.kind == kind { run.span.count } else { 0 })
 }
 
+// How many packages of a kind there are in a run of packages, at any depth.
+pub spec fn nested_count(package: Package, kind: Kind) -> Int {
+  (if package.kind == kind { package.count } else { 0 })
+    + package.packages.sum(inner => nested_count(inner, kind))
+}
+
 pub spec fn listed(runs: [Run], measure: Measure) -> Int {
   runs.sum(run => own_part(run.goods, run.tare, measure))
 }
@@ -73,30 +82,38 @@ pub spec fn is_for(run: Run, customer: Int) -> Bool {
 
 spec fn is_numbered(run: Run) -> Bool { run.span.kind is :pallet | :carton }
 
+// Pallets and cartons are each numbered from 1, with no gap. A share of a pallet has its number.
+pub spec fn is_one_series(runs: [Run]) -> Bool {
+  every at, run in runs {
+    match run.span.kind {
+      :pallet | :carton => run.span.first == how_many(runs[..at], run.span.kind) + 1
+      :pallet_share(first_number) => run.span.first == first_number
+      :inner_carton => true
+    }
+  }
+}
+
 // One customer's packages so far. Each customer has its own numbers, so that they say nothing
 // about anyone else's cargo.
 pub type Numbering { pub readonly runs: List<Run> = [], pallets: Int = 0, cartons: Int = 0 }
   claim @pallets == how_many(@runs, :pallet) and @cartons == how_many(@runs, :carton)
-  // Pallets and cartons are each numbered from 1, with no gap.
-  claim every at, run in @runs {
-    if is_numbered(run) { run.span.first == how_many(@runs[..at], run.span.kind) + 1 }
-  }
+  claim is_one_series(@runs)
 
 pub fn Numbering.new() -> Numbering { Numbering {} }
 
 // No two pallets, and no two cartons, have the same number.
-pub proof fn numbers_never_repeat(numbering: Numbering, earlier: Size, later: Size) {
-  require earlier < later < numbering.runs.size
+pub proof fn numbers_never_repeat(runs: [Run], earlier: Size, later: Size) {
+  require is_one_series(runs), earlier < later < runs.size
 
-  spec a = numbering.runs[earlier]
-  spec b = numbering.runs[later]
+  spec a = runs[earlier]
+  spec b = runs[later]
   claim if is_numbered(a) and a.span.kind == b.span.kind {
     a.span.first + a.span.count <= b.span.first
   }
 
   // The later run's first number counts all the packages of the earlier one.
-  spec before_b = numbering.runs[..later]
-  prove before_b == numbering.runs[..earlier] + [a] + numbering.runs[earlier + 1..later]
+  spec before_b = runs[..later]
+  prove before_b == runs[..earlier] + [a] + runs[earlier + 1..later]
 }
 
 // Numbers these packages after those that came before, and returns their runs.
@@ -104,6 +121,10 @@ pub fn Numbering.add(edit self, packages: [Package]) -> List<Run> {
   claim @runs == old @runs + result
   claim every measure: Measure {
     listed(result, measure) == packages.sum(package => counted_once(package, measure))
+  }
+
+  claim every kind: Kind {
+    how_many(result, kind) == packages.sum(package => nested_count(package, kind))
   }
 
   claim every run in result {
@@ -122,6 +143,11 @@ fn Numbering.add_inside(edit self, packages: [Package], holder: Span?, depth: In
       == listed(old @runs, measure) + packages.sum(package => counted_once(package, measure))
   }
 
+  claim every kind: Kind {
+    how_many(@runs, kind)
+      == how_many(old @runs, kind) + packages.sum(package => nested_count(package, kind))
+  }
+
   claim every i in (old @runs).size..@runs.size {
     any package in packages { is_for(@runs[i], package.customer) }
   }
@@ -130,6 +156,11 @@ fn Numbering.add_inside(edit self, packages: [Package], holder: Span?, depth: In
     invariant every measure: Measure {
       listed(@runs, measure)
         == listed(old @runs, measure) + packages[..at].sum(done => counted_once(done, measure))
+    }
+
+    invariant every kind: Kind {
+      how_many(@runs, kind)
+        == how_many(old @runs, kind) + packages[..at].sum(done => nested_count(done, kind))
     }
 
     span = @add_run(package, holder, depth)
@@ -142,6 +173,11 @@ fn Numbering.add_run(edit self, package: Package, holder: Span?, depth: Int) -> 
   claim every measure: Measure {
     listed(@runs, measure)
       == listed(old @runs, measure) + own_part(package.goods, package.tare, measure)
+  }
+
+  claim every other: Kind {
+    how_many(@runs, other)
+      == how_many(old @runs, other) + if package.kind == other { package.count } else { 0 }
   }
 
   claim is_for(@runs[(old @runs).size], package.customer)
