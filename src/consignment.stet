@@ -4,8 +4,8 @@ import ./billing { ChargeShare }
 import ./charges { Stake }
 import ./description { Customer }
 import ./lots { Lot, Measure, counted_once, only, sum_of }
-import ./packing { Package }
-import ./runs { Numbering, Run, is_one_series, listed }
+import ./packing { Kind, Package }
+import ./runs { Numbering, Run, how_many, is_one_series, listed, nested_count }
 import ./shipment { Container, Shipment }
 
 // One customer's cargo in one container. Packing lists and marks are made from the runs, and the
@@ -53,12 +53,44 @@ spec fn stowed_total(cargo: [Stowed], measure: Measure) -> Int {
   cargo.sum(stowed => packed(stowed.packages, measure))
 }
 
+spec fn own_packages(container: Container, customer: Int) -> [Package] {
+  container.packages.filter(package => package.customer == customer)
+}
+
+// The positions of the containers that a customer has cargo in.
+spec fn containers_of(containers: [Container], customer: Int) -> [Int] {
+  claim every at in result { 0 <= at < containers.size }
+
+  last = containers.last() else return []
+  earlier = containers_of(containers[..containers.size - 1], customer)
+  if own_packages(last, customer).size > 0 { earlier + [containers.size - 1] } else { earlier }
+}
+
+// The load is in this container, and has the pieces, grams, cents and counts of these packages.
+spec fn shows(load: Load, container: Container, packages: [Package]) -> Bool {
+  load.container == container.number
+    and load.seal == container.seal
+    and (every measure: Measure { listed(load.runs, measure) == packed(packages, measure) })
+    and every kind: Kind {
+      how_many(load.runs, kind) == packages.sum(package => nested_count(package, kind))
+    }
+}
+
 pub fn separate(shipment: Shipment) -> List<Consignment> {
   // A customer's consignment holds no other customer's goods, and so none of their prices.
   claim result.size == shipment.customers.size
   claim every at, own in result {
-    own.customer.id == shipment.customers[at].id
+    own.customer.value == shipment.customers[at]
       and every load in own.loads { is_all_for(load, at) }
+  }
+
+  // It has a load for each container that the customer is in, with just its own packages there.
+  claim every at, own in result {
+    used = containers_of(shipment.containers, at)
+    own.loads.size == used.size and every index, load in own.loads {
+      container = shipment.containers[used[index]]
+      shows(load, container, own_packages(container, at))
+    }
   }
 
   // Together, the consignments have every piece, gram and cent of the cargo and the charges, once.
@@ -99,12 +131,21 @@ fn Stowed.stake(self) -> Stake {
   Stake { customer: @customer, container: @container, gross }
 }
 
+spec fn is_cargo_of(cargo: [Stowed], customer: Int, containers: [Container]) -> Bool {
+  cargo.map(stowed => Int(stowed.container)) == containers_of(containers, customer)
+    and every stowed in cargo {
+      stowed.container < containers.size
+        and stowed.packages == own_packages(containers[stowed.container], customer)
+    }
+}
+
 // Returns each customer's cargo, in the order of the containers.
 fn sort_cargo(shipment: Shipment) -> List<List<Stowed>> {
   claim every customer, own in result {
     every stowed in own { is_stowed_for(stowed, customer) }
   }
 
+  claim every customer, own in result { is_cargo_of(own, customer, shipment.containers) }
   claim result.size == shipment.customers.size
   claim every measure: Measure {
     result.sum(own => stowed_total(own, measure))
@@ -118,6 +159,8 @@ fn sort_cargo(shipment: Shipment) -> List<List<Stowed>> {
         == shipment.containers[..at].sum(done => packed(done.packages, measure))
     }
 
+    invariant every customer, own in cargo { is_cargo_of(own, customer, shipment.containers[..at]) }
+
     spec before = cargo
     parts = by_customer(at, container.packages)
     for index, stowed in parts {
@@ -126,14 +169,59 @@ fn sort_cargo(shipment: Shipment) -> List<List<Stowed>> {
           == before.sum(own => stowed_total(own, measure)) + stowed_total(parts[..index], measure)
       }
 
+      invariant cargo.size == before.size
+      invariant every customer, own in cargo {
+        own == before[customer] + parts[..index].filter(each => each.customer == customer)
+      }
+
       cargo[stowed.customer].push(stowed)
+    }
+
+    prove every customer, own in cargo {
+      is_cargo_of(own, customer, shipment.containers[..at + 1])
+    } by {
+      one_more_container(
+        before[customer],
+        parts.filter(each => each.customer == customer),
+        customer,
+        shipment.containers,
+        at,
+      )
     }
   }
 
   cargo
 }
 
+// `found` is the customer's one part of the container, or nothing if it has no packages there.
+spec fn is_part(found: [Stowed], container: Int, own: [Package]) -> Bool {
+  found.size == min(own.size, 1)
+    and every stowed in found { stowed.container == container and stowed.packages == own }
+}
+
+proof fn one_more_container(
+  cargo: [Stowed],
+  found: [Stowed],
+  customer: Int,
+  containers: [Container],
+  at: Int,
+) {
+  require 0 <= at < containers.size, is_cargo_of(cargo, customer, containers[..at])
+  require is_part(found, at, own_packages(containers[at], customer))
+
+  claim is_cargo_of(cargo + found, customer, containers[..at + 1])
+
+  prove containers[..at + 1][..at] == containers[..at]
+  prove containers_of(containers[..at + 1], customer)
+    == containers_of(containers[..at], customer) + found.map(stowed => Int(stowed.container))
+}
+
 fn by_customer(container: Size, packages: [Package]) -> List<Stowed> {
+  claim every customer: Int {
+    found = result.filter(stowed => stowed.customer == customer)
+    is_part(found, container, packages.filter(package => package.customer == customer))
+  }
+
   claim every stowed in result { is_stowed_for(stowed, stowed.customer) }
   claim every measure: Measure { stowed_total(result, measure) == packed(packages, measure) }
 
@@ -149,7 +237,31 @@ fn by_customer(container: Size, packages: [Package]) -> List<Stowed> {
     )
   }
 
+  prove every customer: Int {
+    parts.filter(stowed => stowed.customer == customer).size <= 1
+  } by {
+    at_most_one_part(parts, customer)
+  }
+
+  prove every customer: Int {
+    if packages.filter(package => package.customer == customer).size > 0 {
+      parts.filter(stowed => stowed.customer == customer).size > 0
+    }
+  } by {
+    first = packages.filter(package => package.customer == customer)[0]
+    prove groups.has(first.customer)
+    prove any stowed in parts { stowed.customer == customer }
+  }
+
   parts
+}
+
+proof fn at_most_one_part(parts: [Stowed], customer: Int) {
+  require every later in 0..parts.size {
+    every earlier in 0..later { parts[earlier].customer != parts[later].customer }
+  }
+
+  claim parts.filter(stowed => stowed.customer == customer).size <= 1
 }
 
 fn make_loads(cargo: [Stowed], freight: [Int], containers: [Container]) -> List<Load> {
@@ -164,6 +276,10 @@ fn make_loads(cargo: [Stowed], freight: [Int], containers: [Container]) -> List<
     if (every stowed in cargo { is_stowed_for(stowed, customer) }) {
       every load in result { is_all_for(load, customer) }
     }
+  }
+
+  claim result.size == cargo.size and every at, load in result {
+    shows(load, containers[cargo[at].container], cargo[at].packages)
   }
 
   claim is_one_series(result.flat_map(load => load.runs))
@@ -197,6 +313,7 @@ fn make_load(
     if (every package in packages { package.customer == customer }) { is_all_for(result, customer) }
   }
 
+  claim shows(result, container, packages)
   claim numbering.runs == old numbering.runs + result.runs
 
   Load {
