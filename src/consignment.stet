@@ -3,9 +3,9 @@
 import ./billing { ChargeShare }
 import ./charges { Stake }
 import ./description { Customer }
-import ./lots { Lot, Measure, counted_once, only, sum_of }
-import ./packing { Kind, Package }
-import ./runs { Numbering, Run, how_many, is_one_series, listed, nested_count }
+import ./lots { Lot, sum_of }
+import ./packing { Kind, Measure, Package, counted_once, nested_count, only, packed }
+import ./runs { Numbering, Run, how_many, is_one_series, listed }
 import ./shipment { Container, Shipment }
 
 // One customer's cargo in one container. Packing lists and marks are made from the runs, and the
@@ -43,10 +43,6 @@ spec fn is_stowed_for(stowed: Stowed, customer: Int) -> Bool {
 
 pub spec fn carried(loads: [Load], measure: Measure) -> Int {
   loads.sum(load => sum_of(load.lots, measure))
-}
-
-spec fn packed(packages: [Package], measure: Measure) -> Int {
-  packages.sum(package => counted_once(package, measure))
 }
 
 spec fn stowed_total(cargo: [Stowed], measure: Measure) -> Int {

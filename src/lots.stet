@@ -1,6 +1,6 @@
 // Goods with their share of the packaging and the freight. Every weight and value on a paper is a
 // sum of these.
-import ./packing { Goods, Item, Package }
+import ./packing { Goods, Item, Measure, Package, counted_once, only, own_part }
 import ./sharing
 
 pub data Amounts { pieces: Int, net: Int, tare: Int, value: Int, freight: Int }
@@ -12,10 +12,6 @@ pub type Lot { pub readonly item: Frozen<Item>, pub readonly amounts: Amounts }
   // The pieces weigh and cost what that item does.
   claim @amounts.net == @amounts.pieces * @item.net
   claim @amounts.value == @amounts.pieces * @item.price
-
-// Names something that adds up, so that one claim can cover them all. `pieces_of` counts one item
-// of one order, so that goods can't be traded for others that come to the same totals.
-pub type Measure = pieces | net | tare | value | freight | pieces_of(Frozen<Item>)
 
 // A measure that's a field of Amounts.
 pub type Field = Measure where it is not :pieces_of(_)
@@ -51,32 +47,7 @@ fn Lot.plus(self, kind: Burden, amount: Int) -> Lot {
   Lot { item: @item, amounts }
 }
 
-// An amount of one kind counts as nothing under any other measure.
-pub spec fn only(kind: Measure, amount: Int, measure: Measure) -> Int {
-  if measure == kind { amount } else { 0 }
-}
-
 pub spec fn sum_of(lots: [Lot], measure: Measure) -> Int { lots.sum(lot => lot.of(measure)) }
-
-// What a run of packages adds by itself, leaving out the packages inside it.
-pub spec fn own_part(goods: [Goods], tare: Int, measure: Measure) -> Int {
-  match measure {
-    :pieces => goods.sum(each => each.pieces)
-    :net => goods.sum(each => each.pieces * each.item.net)
-    :tare => tare
-    :value => goods.sum(each => each.pieces * each.item.price)
-    :freight => 0
-    :pieces_of(item) => goods.sum(each => if each.item == item { each.pieces } else { 0 })
-  }
-}
-
-// What a run of packages comes to, if it and everything inside it is counted once.
-pub spec fn counted_once(package: Package, measure: Measure) -> Int {
-  claim if measure is :freight { result == 0 }
-
-  own_part(package.goods, package.tare, measure)
-    + package.packages.sum(inner => counted_once(inner, measure))
-}
 
 pub fn total(lots: [Lot]) -> Amounts {
   claim every field: Field { result.of(field) == sum_of(lots, field) }

@@ -50,6 +50,45 @@ pub fn holds_only(customer: Size, goods: [Goods], packages: [Package]) -> Bool {
     and packages.all(each => each.customer == customer)
 }
 
+// Names something that adds up, so that one claim can cover them all. `pieces_of` counts one item
+// of one order, so that goods can't be traded for others that come to the same totals.
+pub type Measure = pieces | net | tare | value | freight | pieces_of(Frozen<Item>)
+
+// An amount of one kind counts as nothing under any other measure.
+pub spec fn only(kind: Measure, amount: Int, measure: Measure) -> Int {
+  if measure == kind { amount } else { 0 }
+}
+
+// What a run of packages adds by itself, leaving out the packages inside it.
+pub spec fn own_part(goods: [Goods], tare: Int, measure: Measure) -> Int {
+  match measure {
+    :pieces => goods.sum(each => each.pieces)
+    :net => goods.sum(each => each.pieces * each.item.net)
+    :tare => tare
+    :value => goods.sum(each => each.pieces * each.item.price)
+    :freight => 0
+    :pieces_of(item) => goods.sum(each => if each.item == item { each.pieces } else { 0 })
+  }
+}
+
+// What a run of packages comes to, if it and everything inside it is counted once.
+pub spec fn counted_once(package: Package, measure: Measure) -> Int {
+  claim if measure is :freight { result == 0 }
+
+  own_part(package.goods, package.tare, measure)
+    + package.packages.sum(inner => counted_once(inner, measure))
+}
+
+pub spec fn packed(packages: [Package], measure: Measure) -> Int {
+  packages.sum(package => counted_once(package, measure))
+}
+
+// How many packages of a kind there are in a run of packages, at any depth.
+pub spec fn nested_count(package: Package, kind: Kind) -> Int {
+  (if package.kind == kind { package.count } else { 0 })
+    + package.packages.sum(inner => nested_count(inner, kind))
+}
+
 pub fn Package.gross(self) -> Int {
   @tare + @goods.sum(goods => goods.pieces * goods.item.net) + @packages.sum(inner => inner.gross())
 }

@@ -1,7 +1,6 @@
 // Lists a customer's packages in order, and numbers them.
 import ./description { Positive }
-import ./lots { Measure, counted_once, own_part }
-import ./packing { Goods, Kind, Package }
+import ./packing { Goods, Kind, Measure, Package, counted_once, nested_count, own_part }
 
 // Identical packages with consecutive numbers. Inner cartons aren't numbered, and have a `first`
 // of 0.
@@ -64,12 +63,6 @@ fn count_kind(runs: [Run], kind: Kind) -> Int {
 
 pub spec fn how_many(runs: [Run], kind: Kind) -> Int {
   runs.sum(run => if run.span.kind == kind { run.span.count } else { 0 })
-}
-
-// How many packages of a kind there are in a run of packages, at any depth.
-pub spec fn nested_count(package: Package, kind: Kind) -> Int {
-  (if package.kind == kind { package.count } else { 0 })
-    + package.packages.sum(inner => nested_count(inner, kind))
 }
 
 pub spec fn listed(runs: [Run], measure: Measure) -> Int {

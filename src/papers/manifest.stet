@@ -1,7 +1,8 @@
 // A container's manifest combines every customer in it, so it's for the forwarder alone.
 import ../consignment { Consignment, Load, carried }
 import ../description { Customer }
-import ../lots { Amounts, Measure, sum_of }
+import ../lots { Amounts, sum_of }
+import ../packing { Measure }
 import ../runs { Counts }
 import ../shipment { Container, Voyage }
 import ./customs
