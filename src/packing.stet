@@ -90,24 +90,91 @@ pub spec fn nested_count(package: Package, kind: Kind) -> Int {
 }
 
 pub fn Package.gross(self) -> Int {
+  claim result == counted_once(self, :net) + counted_once(self, :tare)
+
   @tare + @goods.sum(goods => goods.pieces * goods.item.net) + @packages.sum(inner => inner.gross())
+}
+
+pub spec fn gross_of(packages: [Package]) -> Int {
+  packed(packages, :net) + packed(packages, :tare)
+}
+
+pub fn gross(packages: [Package]) -> Int {
+  claim result == gross_of(packages)
+
+  packages.sum(package => package.gross())
 }
 
 // A run of identical pallets that each hold cartons of several customers. `tare` is the run's
 // total.
 pub data SharedPallets { first_number: Int, count: Positive, tare: Int, cartons: List<Package> }
 
+// The package has these pallets' numbers, and all of one customer's cartons on them and no more.
+pub spec fn Package.is_share_of(self, pallets: SharedPallets) -> Bool {
+  @kind == :pallet_share(pallets.first_number)
+    and @count == pallets.count
+    and @goods.size == 0
+    and @packages == pallets.cartons.filter(carton => carton.customer == @customer)
+}
+
 // Gives each customer a package with just its own cartons, and its share of the pallets' weight.
 // From here on, no package holds anything of another customer's.
 pub fn SharedPallets.shares(self) -> List<Package> {
-  // The pallets' own weight is counted once.
-  claim result.sum(share => share.tare) == @tare
+  claim every share in result { share.is_share_of(self) }
 
-  groups = @cartons.group_by(carton => carton.customer).entry_list()
-  tares = sharing.split(@tare, groups.map(group => group.value.sum(carton => carton.gross())))
+  // The pallets' own weight is counted once, and so is each carton.
+  claim result.sum(share => share.tare) == @tare
+  claim every measure: Measure {
+    packed(result, measure) == only(:tare, @tare, measure) + packed(@cartons, measure)
+  }
+
+  claim every kind: Kind {
+    if kind is not :pallet_share(_) {
+      result.sum(share => nested_count(share, kind))
+        == @cartons.sum(each => nested_count(each, kind))
+    }
+  }
+
+  // Each share of the weight is less than a gram from its exact part.
+  spec whole = gross_of(@cartons)
+  claim every share in result {
+    -whole < share.tare * whole - @tare * gross_of(share.packages) < whole
+  }
+
+  by_customer = @cartons.group_by(carton => carton.customer)
+  groups = by_customer.entry_list()
+  weights = groups.map(group => gross(group.value))
+  prove every measure: Measure {
+    groups.sum(group => packed(group.value, measure)) == packed(@cartons, measure)
+  } by {
+    sum_by_groups(@cartons, each => each.customer, by_customer, each => counted_once(each, measure))
+  }
+
+  prove every kind: Kind {
+    groups.sum(group => group.value.sum(each => nested_count(each, kind)))
+      == @cartons.sum(each => nested_count(each, kind))
+  } by {
+    sum_by_groups(@cartons, each => each.customer, by_customer, each => nested_count(each, kind))
+  }
+
+  prove weights.sum() == whole
+  tares = sharing.split(@tare, weights)
 
   var shares = List<Package>()
   for at, group in groups {
+    invariant every measure: Measure {
+      packed(shares, measure)
+        == only(:tare, tares[..at].sum(), measure)
+          + groups[..at].sum(done => packed(done.value, measure))
+    }
+
+    invariant every kind: Kind {
+      if kind is not :pallet_share(_) {
+        shares.sum(share => nested_count(share, kind))
+          == groups[..at].sum(done => done.value.sum(each => nested_count(each, kind)))
+      }
+    }
+
     shares.push(Package {
       customer: group.key,
       kind: :pallet_share(@first_number),

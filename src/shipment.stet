@@ -15,15 +15,29 @@ pub data Voyage {
   currency: Text,
 }
 
-pub data Container {
-  number: ContainerNumber,
-  seal: Text?,
-  tare: Int,
-  packages: List<Package>,  // including each customer's share of the shared pallets
-  shared_pallets: List<SharedPallets>,
+pub type Container {
+  pub readonly number: ContainerNumber,
+  pub readonly seal: Text?,
+  pub readonly tare: Int,
+  pub readonly packages: List<Package>,  // including each customer's share of the shared pallets
+  pub readonly shared_pallets: List<SharedPallets>,
 }
+  // A customer's papers give a shared pallet the number that the forwarder's mark does.
+  claim every package in @packages {
+    if package.kind is :pallet_share(_) {
+      any pallets in @shared_pallets { package.is_share_of(pallets) }
+    }
+  }
 
 pub fn Container.shared_pallet_count(self) -> Int { @shared_pallets.sum(pallets => pallets.count) }
+
+spec fn pallet_count(runs: [SharedPallets]) -> Int { runs.sum(pallets => pallets.count) }
+
+spec fn is_numbered_after(runs: [SharedPallets], earlier: Int) -> Bool {
+  every at, pallets in runs {
+    pallets.first_number == earlier + pallet_count(runs[..at]) + 1
+  }
+}
 
 // Every customer and container has some goods, and every charge applies to some. The totals of the
 // grams, the cents and the packages each fit in an Int, so no sum of a part of them can overflow.
@@ -33,6 +47,11 @@ pub type Shipment {
   pub readonly containers: List<Container>,
   pub readonly charges: List<Charge>,
 }
+  // Shared pallets are numbered from 1 across the containers, with no gap or repeat.
+  claim every at, container in @containers {
+    earlier = @containers[..at].sum(each => pallet_count(each.shared_pallets))
+    is_numbered_after(container.shared_pallets, earlier)
+  }
 
 pub fn Shipment.new(described: Description) -> Shipment {
   if described.containers.is_empty() { refuse("containers", "a shipment needs a container") }
@@ -44,6 +63,8 @@ pub fn Shipment.new(described: Description) -> Shipment {
 
   var containers = List<Container>()
   for at, container in described.containers {
+    invariant reader.shared_pallets == containers.sum(each => pallet_count(each.shared_pallets))
+
     containers.push(reader.container(container, "containers[{at}]"))
   }
 
@@ -118,6 +139,11 @@ fn Reader.add_customer(edit self, at: Size, customer: Customer) {
 }
 
 fn Reader.container(edit self, described: description.Container, place: Str) -> Container {
+  claim if succeeds {
+    is_numbered_after(result.shared_pallets, old @shared_pallets)
+      and @shared_pallets == old @shared_pallets + pallet_count(result.shared_pallets)
+  }
+
   if described.packages.is_empty() { refuse(place, "this container is empty") }
   tare = tally(edit @grams, 1, described.tare_grams, place)
 
@@ -182,6 +208,9 @@ fn Reader.fill(
   holders: Int,
   place: Str,
 ) -> Filled {
+  claim @shared_pallets == old @shared_pallets
+  claim if succeeds { result.kind is not :pallet_share(_) }
+
   kind = kind_inside(holder, described.kind)
     else refuse(place, "a pallet can't be inside another package")
   count = tally(edit @counted, holders, described.count, place)
