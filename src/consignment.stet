@@ -4,7 +4,7 @@ import ./billing { ChargeShare }
 import ./charges { Stake }
 import ./description { Customer }
 import ./lots { Lot, sum_of }
-import ./packing { Kind, Measure, Package, counted_once, nested_count, only, packed }
+import ./packing { Kind, Measure, Package, count_in, counted_once, only, packed }
 import ./runs { Numbering, Run, how_many, is_one_series, listed }
 import ./shipment { Container, Shipment }
 
@@ -67,9 +67,7 @@ spec fn shows(load: Load, container: Container, packages: [Package]) -> Bool {
   load.container == container.number
     and load.seal == container.seal
     and (every measure: Measure { listed(load.runs, measure) == packed(packages, measure) })
-    and every kind: Kind {
-      how_many(load.runs, kind) == packages.sum(package => nested_count(package, kind))
-    }
+    and every kind: Kind { how_many(load.runs, kind) == count_in(packages, kind) }
 }
 
 pub fn separate(shipment: Shipment) -> List<Consignment> {

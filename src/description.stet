@@ -74,6 +74,21 @@ pub data Package {
   packages: List<Package> = [],
 }
 
+// What can be added up without looking at the items. `cartons` includes inner cartons.
+pub type Figure = packaging | pieces | pallets | cartons
+
+// What the packages come to, if each one is opened in turn.
+pub spec fn multiplied_out(package: Package, figure: Figure) -> Int {
+  own = match figure {
+    :packaging => package.tare_grams
+    :pieces => package.goods.sum(goods => goods.quantity)
+    :pallets => if package.kind is :pallet { 1 } else { 0 }
+    :cartons => if package.kind is :carton { 1 } else { 0 }
+  }
+
+  package.count * (own + package.packages.sum(inner => multiplied_out(inner, figure)))
+}
+
 // `order` is only needed if the customer has the same SKU in several orders.
 pub data Goods { customer: CustomerId, order: Label?, sku: Label, quantity: Positive }
 

@@ -89,6 +89,10 @@ pub spec fn nested_count(package: Package, kind: Kind) -> Int {
     + package.packages.sum(inner => nested_count(inner, kind))
 }
 
+pub spec fn count_in(packages: [Package], kind: Kind) -> Int {
+  packages.sum(package => nested_count(package, kind))
+}
+
 pub fn Package.gross(self) -> Int {
   claim result == counted_once(self, :net) + counted_once(self, :tare)
 
@@ -129,10 +133,7 @@ pub fn SharedPallets.shares(self) -> List<Package> {
   }
 
   claim every kind: Kind {
-    if kind is not :pallet_share(_) {
-      result.sum(share => nested_count(share, kind))
-        == @cartons.sum(each => nested_count(each, kind))
-    }
+    if kind is not :pallet_share(_) { count_in(result, kind) == count_in(@cartons, kind) }
   }
 
   // Each share of the weight is less than a gram from its exact part.
@@ -151,8 +152,7 @@ pub fn SharedPallets.shares(self) -> List<Package> {
   }
 
   prove every kind: Kind {
-    groups.sum(group => group.value.sum(each => nested_count(each, kind)))
-      == @cartons.sum(each => nested_count(each, kind))
+    groups.sum(group => count_in(group.value, kind)) == count_in(@cartons, kind)
   } by {
     sum_by_groups(@cartons, each => each.customer, by_customer, each => nested_count(each, kind))
   }
@@ -170,8 +170,7 @@ pub fn SharedPallets.shares(self) -> List<Package> {
 
     invariant every kind: Kind {
       if kind is not :pallet_share(_) {
-        shares.sum(share => nested_count(share, kind))
-          == groups[..at].sum(done => done.value.sum(each => nested_count(each, kind)))
+        count_in(shares, kind) == groups[..at].sum(done => count_in(done.value, kind))
       }
     }
 

@@ -1,6 +1,6 @@
 // Lists a customer's packages in order, and numbers them.
 import ./description { Positive }
-import ./packing { Goods, Kind, Measure, Package, counted_once, nested_count, own_part }
+import ./packing { Goods, Kind, Measure, Package, count_in, counted_once, own_part }
 
 // Identical packages with consecutive numbers. Inner cartons aren't numbered, and have a `first`
 // of 0.
@@ -116,9 +116,7 @@ pub fn Numbering.add(edit self, packages: [Package]) -> List<Run> {
     listed(result, measure) == packages.sum(package => counted_once(package, measure))
   }
 
-  claim every kind: Kind {
-    how_many(result, kind) == packages.sum(package => nested_count(package, kind))
-  }
+  claim every kind: Kind { how_many(result, kind) == count_in(packages, kind) }
 
   claim every run in result {
     any package in packages { is_for(run, package.customer) }
@@ -137,8 +135,7 @@ fn Numbering.add_inside(edit self, packages: [Package], holder: Span?, depth: In
   }
 
   claim every kind: Kind {
-    how_many(@runs, kind)
-      == how_many(old @runs, kind) + packages.sum(package => nested_count(package, kind))
+    how_many(@runs, kind) == how_many(old @runs, kind) + count_in(packages, kind)
   }
 
   claim every i in (old @runs).size..@runs.size {
@@ -152,8 +149,7 @@ fn Numbering.add_inside(edit self, packages: [Package], holder: Span?, depth: In
     }
 
     invariant every kind: Kind {
-      how_many(@runs, kind)
-        == how_many(old @runs, kind) + packages[..at].sum(done => nested_count(done, kind))
+      how_many(@runs, kind) == how_many(old @runs, kind) + count_in(packages[..at], kind)
     }
 
     span = @add_run(package, holder, depth)

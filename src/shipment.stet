@@ -1,8 +1,8 @@
 // Checks that the parts of a description fit together, and looks up the names in it.
 import time
 import ./charges { Charge }
-import ./description { ContainerNumber, Customer, Description, Mistake }
-import ./packing { Goods, Item, Kind, Package, SharedPallets }
+import ./description { ContainerNumber, Customer, Description, Figure, Mistake, multiplied_out }
+import ./packing { Goods, Item, Kind, Package, SharedPallets, count_in, packed }
 
 // What's true of the whole shipment, and may be shown to every customer.
 pub data Voyage {
@@ -53,7 +53,78 @@ pub type Shipment {
     is_numbered_after(container.shared_pallets, earlier)
   }
 
+spec fn held(packages: [Package], figure: Figure) -> Int {
+  match figure {
+    :packaging => packed(packages, :tare)
+    :pieces => packed(packages, :pieces)
+    :pallets => count_in(packages, :pallet)
+    :cartons => count_in(packages, :carton) + count_in(packages, :inner_carton)
+  }
+}
+
+spec fn stowed(packages: [Package], shared: [SharedPallets], figure: Figure) -> Int {
+  held(packages, figure) + if figure is :pallets { pallet_count(shared) } else { 0 }
+}
+
+proof fn stowed_joins(
+  a: [Package],
+  b: [Package],
+  a_shared: [SharedPallets],
+  b_shared: [SharedPallets],
+) {
+  claim every figure: Figure {
+    stowed(a + b, a_shared + b_shared, figure)
+      == stowed(a, a_shared, figure) + stowed(b, b_shared, figure)
+  }
+}
+
+spec fn Container.is_as(self, described: description.Container) -> Bool {
+  @number == described.number
+    and @seal == described.seal
+    and @tare == described.tare_grams
+    and every figure: Figure {
+      stowed(@packages, @shared_pallets, figure)
+        == described.packages.sum(package => multiplied_out(package, figure))
+    }
+}
+
+spec fn is_charged_as(
+  charge: Charge,
+  described: description.Charge,
+  customers: [Customer],
+  containers: [Container],
+) -> Bool {
+  charge.name == described.name
+    and charge.cents == described.amount.units
+    and charge.basis == described.split
+    and match (charge.customer, described.customer) {
+      (some(at), some(id)) => at < customers.size and customers[at].id == id
+      (none, none) => true
+      else => false
+    }
+    and match (charge.container, described.container) {
+      (some(at), some(number)) => at < containers.size and containers[at].number == number
+      (none, none) => true
+      else => false
+    }
+}
+
 pub fn Shipment.new(described: Description) -> Shipment {
+  claim if succeeds { result.customers == described.customers }
+
+  // Each container has the pieces, packages and packaging that were described for it, once each.
+  claim if succeeds {
+    result.containers.size == described.containers.size
+      and every at, container in result.containers { container.is_as(described.containers[at]) }
+  }
+
+  // Each charge has the amount that was described, and falls on the customer or container it named.
+  claim if succeeds {
+    result.charges.size == described.charges.size and every at, charge in result.charges {
+      is_charged_as(charge, described.charges[at], result.customers, result.containers)
+    }
+  }
+
   if described.containers.is_empty() { refuse("containers", "a shipment needs a container") }
   refuse_repeats(described.customers.map(customer => customer.id), "customers")
   refuse_repeats(described.containers.map(container => container.number), "containers")
@@ -139,6 +210,7 @@ fn Reader.add_customer(edit self, at: Size, customer: Customer) {
 }
 
 fn Reader.container(edit self, described: description.Container, place: Str) -> Container {
+  claim if succeeds { result.is_as(described) }
   claim if succeeds {
     is_numbered_after(result.shared_pallets, old @shared_pallets)
       and @shared_pallets == old @shared_pallets + pallet_count(result.shared_pallets)
@@ -149,8 +221,14 @@ fn Reader.container(edit self, described: description.Container, place: Str) -> 
 
   var packages = List<Package>(), shared_pallets = List<SharedPallets>()
   for at, package in described.packages {
+    invariant every figure: Figure {
+      stowed(packages, shared_pallets, figure)
+        == described.packages[..at].sum(done => multiplied_out(done, figure))
+    }
+
     package_place = "{place}.packages[{at}]"
     filled = @fill(package, none, 1, package_place)
+    spec whole = filled
     if filled.is_shared_pallet() {
       pallets = SharedPallets {
         first_number: @shared_pallets + 1,
@@ -160,10 +238,26 @@ fn Reader.container(edit self, described: description.Container, place: Str) -> 
       }
 
       @shared_pallets += pallets.count
-      packages.append(pallets.shares())
+      shares = pallets.shares()
+      prove every figure: Figure { stowed(shares, [pallets], figure) == whole.total(figure) } by {
+        prove whole.kind is :pallet and whole.goods.size == 0
+        prove packed(shares, :tare) == whole.tare + packed(whole.packages, :tare)
+        prove packed(shares, :pieces) == packed(whole.packages, :pieces)
+        prove held(shares, :pallets) == held(whole.packages, :pallets)
+        prove count_in(shares, :carton) == count_in(pallets.cartons, :carton)
+        prove count_in(shares, :inner_carton) == count_in(pallets.cartons, :inner_carton)
+        prove held(shares, :cartons) == held(whole.packages, :cartons)
+        prove pallet_count([pallets]) == whole.count
+        cases figure
+      }
+
+      proof stowed_joins(packages, shares, shared_pallets, [pallets])
+      packages.append(shares)
       shared_pallets.push(pallets)
     } else {
-      packages.push(filled.for_one_customer(package_place))
+      own = filled.for_one_customer(package_place)
+      proof stowed_joins(packages, [own], shared_pallets, [])
+      packages.push(own)
     }
   }
 
@@ -173,6 +267,17 @@ fn Reader.container(edit self, described: description.Container, place: Str) -> 
 // A run of packages, before we know whose it is.
 data Filled { kind: Kind, count: Int, tare: Int, goods: List<Goods>, packages: List<Package> }
 
+spec fn Filled.total(self, figure: Figure) -> Int {
+  own = match figure {
+    :packaging => @tare
+    :pieces => @goods.sum(each => each.pieces)
+    :pallets => if @kind is :pallet { @count } else { 0 }
+    :cartons => if @kind is :carton | :inner_carton { @count } else { 0 }
+  }
+
+  own + held(@packages, figure)
+}
+
 fn Filled.is_shared_pallet(self) -> Bool {
   @kind is :pallet
     and @goods.is_empty()
@@ -180,6 +285,11 @@ fn Filled.is_shared_pallet(self) -> Bool {
 }
 
 fn Filled.for_one_customer(take self, place: Str) -> Package {
+  claim if succeeds {
+    result.kind == (old self).kind
+      and every figure: Figure { held([result], figure) == (old self).total(figure) }
+  }
+
   Filled { kind, count, tare, goods, packages } = take self
   customer = goods.first()?.item.customer
     else packages.first()?.customer
@@ -210,6 +320,11 @@ fn Reader.fill(
 ) -> Filled {
   claim @shared_pallets == old @shared_pallets
   claim if succeeds { result.kind is not :pallet_share(_) }
+  claim if succeeds {
+    every figure: Figure {
+      result.total(figure) == holders * multiplied_out(described, figure)
+    }
+  }
 
   kind = kind_inside(holder, described.kind)
     else refuse(place, "a pallet can't be inside another package")
@@ -217,8 +332,19 @@ fn Reader.fill(
   tare = tally(edit @grams, count, described.tare_grams, place)
 
   var goods = List<Goods>(), packages = List<Package>()
-  for at, each in described.goods { goods.push(@goods(each, count, "{place}.goods[{at}]")) }
+  for at, each in described.goods {
+    invariant goods.sum(done => done.pieces)
+      == count * described.goods[..at].sum(done => done.quantity)
+
+    goods.push(@goods(each, count, "{place}.goods[{at}]"))
+  }
+
   for at, each in described.packages {
+    invariant every figure: Figure {
+      held(packages, figure)
+        == count * described.packages[..at].sum(done => multiplied_out(done, figure))
+    }
+
     inner_place = "{place}.packages[{at}]"
     packages.push(@fill(each, kind, count, inner_place).for_one_customer(inner_place))
   }
@@ -255,6 +381,8 @@ fn Reader.charge(
   containers: [Container],
   place: Str,
 ) -> Charge {
+  claim if succeeds { is_charged_as(result, described, customers, containers) }
+
   customer = described.customer.map(id => {
     customers.find_where(each => each.id == id) else refuse(place, "there's no customer {id}")
   })
