@@ -1,5 +1,5 @@
 // Adds up each customer's shares of the shipment's charges.
-import ./charges { Stake }
+import ./charges { Charge, Stake }
 import ./shipment { Shipment }
 
 // A customer's share of one charge. The whole charge isn't here, so it can't be printed.
@@ -10,14 +10,51 @@ pub data Bill { shares: List<ChargeShare>, by_load: List<Int> }
 
 pub spec fn Bill.is_balanced(self) -> Bool { @by_load.sum() == @shares.sum(share => share.cents) }
 
+// The shares are of just those charges that apply to `own`, in order, and each is a fair one.
+pub spec fn is_billed(
+  shares: [ChargeShare],
+  all_charges: [Charge],
+  own: [Stake],
+  stakes: [List<Stake>],
+) -> Bool {
+  due = all_charges.filter(charge => charge.reaches(own))
+  shares.size == due.size and every at, share in shares {
+    share.name == due[at].name and due[at].is_fair(share.cents, own, stakes)
+  }
+}
+
+proof fn one_more_charge(
+  shares: [ChargeShare],
+  added: [ChargeShare],
+  earlier: [Charge],
+  charge: Charge,
+  own: [Stake],
+  stakes: [List<Stake>],
+) {
+  require is_billed(shares, earlier, own, stakes)
+  require added.size == if charge.reaches(own) { 1 } else { 0 }
+  require every share in added {
+    share.name == charge.name and charge.is_fair(share.cents, own, stakes)
+  }
+
+  claim is_billed(shares + added, earlier + [charge], own, stakes)
+}
+
 // Takes each customer's stakes, and returns its bill.
 pub fn bill(shipment: Shipment, stakes: [List<Stake>]) -> List<Bill> {
   claim result.size == stakes.size
   claim every at, each in result { each.by_load.size == stakes[at].size and each.is_balanced() }
   claim result.sum(each => each.by_load.sum()) == shipment.charges.sum(charge => charge.cents)
+  claim every at, each in result { is_billed(each.shares, shipment.charges, stakes[at], stakes) }
 
   var bills = stakes.map(own => Bill { shares: [], by_load: List.filled(own.size, 0) })
-  for charge in shipment.charges {
+  for done, charge in shipment.charges {
+    invariant every at, each in bills {
+      is_billed(each.shares, shipment.charges[..done], stakes[at], stakes)
+    }
+
+    invariant every each in bills { each.is_balanced() }
+
     spec before = bills.sum(each => each.by_load.sum())
     container = charge.container.map(at => shipment.containers[at].number)
     shares = charge.share(stakes)
@@ -25,9 +62,25 @@ pub fn bill(shipment: Shipment, stakes: [List<Stake>]) -> List<Bill> {
       invariant bills.sum(each => each.by_load.sum())
         == before + shares[..at].sum(each => each.sum())
 
+      invariant every other, each in bills {
+        billed = shipment.charges[..if other < at { done + 1 } else { done }]
+        is_billed(each.shares, billed, stakes[other], stakes)
+      }
+
+      invariant every each in bills { each.is_balanced() }
+
+      spec earlier = bills[at].shares
       if stakes[at].any(stake => charge.applies_to(stake)) {
         bills[at].add(charge.name, container, cents)
       }
+
+      spec added = bills[at].shares[earlier.size..]
+      prove bills[at].shares == earlier + added
+      prove charge.is_fair(cents.sum(), stakes[at], stakes)
+      prove added.size == if charge.reaches(stakes[at]) { 1 } else { 0 }
+      prove every share in added { share.name == charge.name and share.cents == cents.sum() }
+      prove shipment.charges[..done + 1] == shipment.charges[..done] + [charge]
+      proof one_more_charge(earlier, added, shipment.charges[..done], charge, stakes[at], stakes)
     }
   }
 
@@ -39,6 +92,8 @@ fn Bill.add(edit self, name: Str, container: Text?, cents_by_load: [Int]) {
 
   claim @by_load.size == (old @by_load).size
   claim @by_load.sum() == (old @by_load).sum() + cents_by_load.sum()
+  claim @shares.size == (old @shares).size + 1 and @shares[..(old @shares).size] == old @shares
+  claim @shares.last() is some(added) and added.name == name and added.cents == cents_by_load.sum()
   claim if (old self).is_balanced() { @is_balanced() }
 
   @shares.push(ChargeShare { name, container, cents: cents_by_load.sum() })

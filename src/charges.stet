@@ -27,11 +27,33 @@ pub fn Charge.share(self, customers: [List<Stake>]) -> List<List<Int>> {
   // Nobody pays for a container that they aren't in, or for another customer's own charge.
   claim every at, shares in result { spares_others(self, customers[at], shares) }
 
-  owed = sharing.split(@cents, customers.map(stakes => @weight_of(stakes)))
+  claim every at, shares in result { @is_fair(shares.sum(), customers[at], customers) }
+
+  weights = customers.map(stakes => @weight_of(stakes))
+  prove weights.sum() == customers.sum(stakes => @part_for(stakes))
+  owed = sharing.split(@cents, weights)
   var shares = List<List<Int>>()
   for at, stakes in customers { shares.push(@share_within(stakes, owed[at])) }
 
   shares
+}
+
+pub spec fn Charge.reaches(self, stakes: [Stake]) -> Bool {
+  any stake in stakes { @applies_to(stake) }
+}
+
+// What a customer counts for when the charge is split.
+spec fn Charge.part_for(self, stakes: [Stake]) -> Int {
+  match @basis {
+    :weight => stakes.filter(stake => @applies_to(stake)).sum(stake => stake.gross)
+    :equal => if @reaches(stakes) { 1 } else { 0 }
+  }
+}
+
+// `cents` is less than a cent from the exact part of the customer whose stakes are `own`.
+pub spec fn Charge.is_fair(self, cents: Int, own: [Stake], customers: [List<Stake>]) -> Bool {
+  whole = customers.sum(stakes => @part_for(stakes))
+  -whole < cents * whole - @cents * @part_for(own) < whole
 }
 
 spec fn spares_others(charge: Charge, stakes: [Stake], shares: [Int]) -> Bool {
@@ -44,6 +66,8 @@ fn Charge.charged_grams(self, stake: Stake) -> Int {
 }
 
 fn Charge.weight_of(self, stakes: [Stake]) -> Int {
+  claim result == @part_for(stakes)
+
   match @basis {
     :weight => stakes.sum(stake => @charged_grams(stake))
     :equal => if stakes.any(stake => @applies_to(stake)) { 1 } else { 0 }

@@ -1,10 +1,10 @@
 // Separates a shipment into one consignment for each customer. A customer's papers are made from
 // its consignment and the voyage alone.
-import ./billing { ChargeShare }
+import ./billing { ChargeShare, is_billed }
 import ./charges { Stake }
 import ./description { Customer }
 import ./lots { Lot, sum_of }
-import ./packing { Kind, Measure, Package, count_in, counted_once, only, packed }
+import ./packing { Kind, Measure, Package, count_in, counted_once, gross_of, only, packed }
 import ./runs { Numbering, Run, how_many, is_one_series, listed }
 import ./shipment { Container, Shipment }
 
@@ -70,6 +70,18 @@ spec fn shows(load: Load, container: Container, packages: [Package]) -> Bool {
     and every kind: Kind { how_many(load.runs, kind) == count_in(packages, kind) }
 }
 
+// The stakes say what each customer's cargo weighs in each of the containers that it's in.
+spec fn are_stakes(stakes: [List<Stake>], shipment: Shipment) -> Bool {
+  stakes.size == shipment.customers.size and every customer, own in stakes {
+    used = containers_of(shipment.containers, customer)
+    own.size == used.size and every at, stake in own {
+      stake.customer == customer
+        and stake.container == used[at]
+        and stake.gross == gross_of(own_packages(shipment.containers[used[at]], customer))
+    }
+  }
+}
+
 pub fn separate(shipment: Shipment) -> List<Consignment> {
   // A customer's consignment holds no other customer's goods, and so none of their prices.
   claim result.size == shipment.customers.size
@@ -99,11 +111,20 @@ pub fn separate(shipment: Shipment) -> List<Consignment> {
     own.charges.sum(share => share.cents) == carried(own.loads, :freight)
   }
 
+  // It's billed its fair share of each charge on its cargo, and sees no other charge.
+  claim any weighed: List<List<Stake>> {
+    are_stakes(weighed, shipment) and every at, own in result {
+      is_billed(own.charges, shipment.charges, weighed[at], weighed)
+    }
+  }
+
   // A customer's numbers carry on from one container to the next.
   claim every own in result { is_one_series(own.loads.flat_map(load => load.runs)) }
 
   cargo = sort_cargo(shipment)
-  bills = billing.bill(shipment, cargo.map(stowed => stowed.map(each => each.stake())))
+  stakes = cargo.map(stowed => stowed.map(each => each.stake()))
+  prove are_stakes(stakes, shipment)
+  bills = billing.bill(shipment, stakes)
 
   var consignments = List<Consignment>()
   for at, customer in shipment.customers {
@@ -114,6 +135,10 @@ pub fn separate(shipment: Shipment) -> List<Consignment> {
     })
   }
 
+  prove every at, own in consignments {
+    is_billed(own.charges, shipment.charges, stakes[at], stakes)
+  }
+
   consignments
 }
 
@@ -121,8 +146,7 @@ pub fn separate(shipment: Shipment) -> List<Consignment> {
 data Stowed { customer: Size, container: Size, packages: List<Package> }
 
 fn Stowed.stake(self) -> Stake {
-  gross = @packages.sum(package => package.gross())
-  Stake { customer: @customer, container: @container, gross }
+  Stake { customer: @customer, container: @container, gross: packing.gross(@packages) }
 }
 
 spec fn is_cargo_of(cargo: [Stowed], customer: Int, containers: [Container]) -> Bool {
