@@ -169,6 +169,8 @@ pub fn by_item(lots: [Lot]) -> List<Lot> {
     every measure: Measure {
       Lot { item: line.key, amounts: line.amounts }.of(measure) == sum_of(line.lots, measure)
     }
+  } by {
+    combined_lot(Lot { item: line.key, amounts: line.amounts }, line.lots)
   }
 
   lines.map(line => Lot { item: line.key, amounts: line.amounts })
@@ -179,6 +181,22 @@ proof fn lots_of_one_item(lots: [Lot], item: Frozen<Item>) {
 
   claim sum_of(lots, :net) == sum_of(lots, :pieces) * item.net
   claim sum_of(lots, :value) == sum_of(lots, :pieces) * item.price
+}
+
+proof fn combined_lot(whole: Lot, lots: [Lot]) {
+  require every lot in lots { lot.item == whole.item }
+  require every field: Field { whole.amounts.of(field) == sum_of(lots, field) }
+
+  claim every measure: Measure { whole.of(measure) == sum_of(lots, measure) } by {
+    if measure is :pieces_of(item) {
+      prove whole.amounts.of(:pieces) == sum_of(lots, :pieces)
+      if item == whole.item {
+        sum_same(lots, lot => lot.of(measure), lot => lot.of(:pieces))
+      } else {
+        prove every lot in lots { lot.of(measure) == 0 }
+      }
+    }
+  }
 }
 
 // Lots that a paper prints as one line, and their total.
