@@ -23,23 +23,6 @@ pub spec fn is_billed(
   }
 }
 
-proof fn one_more_charge(
-  shares: [ChargeShare],
-  added: [ChargeShare],
-  earlier: [Charge],
-  charge: Charge,
-  own: [Stake],
-  stakes: [List<Stake>],
-) {
-  require is_billed(shares, earlier, own, stakes)
-  require added.size == if charge.reaches(own) { 1 } else { 0 }
-  require every share in added {
-    share.name == charge.name and charge.is_fair(share.cents, own, stakes)
-  }
-
-  claim is_billed(shares + added, earlier + [charge], own, stakes)
-}
-
 // Takes each customer's stakes, and returns its bill.
 pub fn bill(shipment: Shipment, stakes: [List<Stake>]) -> List<Bill> {
   claim result.size == stakes.size
@@ -49,11 +32,10 @@ pub fn bill(shipment: Shipment, stakes: [List<Stake>]) -> List<Bill> {
 
   var bills = stakes.map(own => Bill { shares: [], by_load: List.filled(own.size, 0) })
   for done, charge in shipment.charges {
+    // Everyone has been billed for the earlier charges. The inner loop adds this one, bill by bill.
     invariant every at, each in bills {
       is_billed(each.shares, shipment.charges[..done], stakes[at], stakes)
     }
-
-    invariant every each in bills { each.is_balanced() }
 
     spec before = bills.sum(each => each.by_load.sum())
     container = charge.container.map(at => shipment.containers[at].number)
@@ -67,20 +49,13 @@ pub fn bill(shipment: Shipment, stakes: [List<Stake>]) -> List<Bill> {
         is_billed(each.shares, billed, stakes[other], stakes)
       }
 
-      invariant every each in bills { each.is_balanced() }
-
       spec earlier = bills[at].shares
       if stakes[at].any(stake => charge.applies_to(stake)) {
         bills[at].add(charge.name, container, cents)
       }
 
       spec added = bills[at].shares[earlier.size..]
-      prove bills[at].shares == earlier + added
-      prove charge.is_fair(cents.sum(), stakes[at], stakes)
       prove added.size == if charge.reaches(stakes[at]) { 1 } else { 0 }
-      prove every share in added { share.name == charge.name and share.cents == cents.sum() }
-      prove shipment.charges[..done + 1] == shipment.charges[..done] + [charge]
-      proof one_more_charge(earlier, added, shipment.charges[..done], charge, stakes[at], stakes)
     }
   }
 

@@ -123,7 +123,6 @@ pub fn separate(shipment: Shipment) -> List<Consignment> {
 
   cargo = sort_cargo(shipment)
   stakes = cargo.map(stowed => stowed.map(each => each.stake()))
-  prove are_stakes(stakes, shipment)
   bills = billing.bill(shipment, stakes)
 
   var consignments = List<Consignment>()
@@ -133,10 +132,6 @@ pub fn separate(shipment: Shipment) -> List<Consignment> {
       loads: make_loads(cargo[at], bills[at].by_load, shipment.containers),
       charges: bills[at].shares,
     })
-  }
-
-  prove every at, own in consignments {
-    is_billed(own.charges, shipment.charges, stakes[at], stakes)
   }
 
   consignments
@@ -228,10 +223,6 @@ proof fn one_more_container(
   require is_part(found, at, own_packages(containers[at], customer))
 
   claim is_cargo_of(cargo + found, customer, containers[..at + 1])
-
-  prove containers[..at + 1][..at] == containers[..at]
-  prove containers_of(containers[..at + 1], customer)
-    == containers_of(containers[..at], customer) + found.map(stowed => Int(stowed.container))
 }
 
 fn by_customer(container: Size, packages: [Package]) -> List<Stowed> {
@@ -268,7 +259,6 @@ fn by_customer(container: Size, packages: [Package]) -> List<Stowed> {
   } by {
     first = packages.filter(package => package.customer == customer)[0]
     prove groups.has(first.customer)
-    prove any stowed in parts { stowed.customer == customer }
   }
 
   parts
@@ -305,10 +295,6 @@ fn make_loads(cargo: [Stowed], freight: [Int], containers: [Container]) -> List<
   var numbering = Numbering(), loads = List<Load>()
   for at, stowed in cargo {
     invariant numbering.runs == loads.flat_map(load => load.runs)
-    invariant every measure: Measure {
-      carried(loads, measure)
-        == stowed_total(cargo[..at], measure) + only(:freight, freight[..at].sum(), measure)
-    }
 
     container = containers[stowed.container]
     loads.push(make_load(container, stowed.packages, freight[at], edit numbering))

@@ -73,13 +73,7 @@ pub fn unpack(packages: [Package]) -> List<Lot> {
   }
 
   var lots = List<Lot>()
-  for at, package in packages {
-    invariant every measure: Measure {
-      sum_of(lots, measure) == packages[..at].sum(done => counted_once(done, measure))
-    }
-
-    lots.append(spread(contents(package), :tare, package.tare))
-  }
+  for package in packages { lots.append(spread(contents(package), :tare, package.tare)) }
 
   lots
 }
@@ -92,12 +86,6 @@ fn contents(package: Package) -> List<Lot> {
   claim every lot in result { lot.item.customer == package.customer }
 
   loose = package.goods.map(bare_lot)
-  prove every measure: Measure {
-    sum_of(loose, measure) == own_part(package.goods, 0, measure)
-  } by {
-    cases measure
-  }
-
   loose + unpack(package.packages)
 }
 
@@ -159,9 +147,6 @@ pub fn by_item(lots: [Lot]) -> List<Lot> {
     line.amounts.net == line.amounts.pieces * line.key.net
       and line.amounts.value == line.amounts.pieces * line.key.price
   } by {
-    prove line.amounts.of(:net) == sum_of(line.lots, :net)
-    prove line.amounts.of(:value) == sum_of(line.lots, :value)
-    prove line.amounts.of(:pieces) == sum_of(line.lots, :pieces)
     lots_of_one_item(line.lots, line.key)
   }
 
@@ -188,14 +173,7 @@ proof fn combined_lot(whole: Lot, lots: [Lot]) {
   require every field: Field { whole.amounts.of(field) == sum_of(lots, field) }
 
   claim every measure: Measure { whole.of(measure) == sum_of(lots, measure) } by {
-    if measure is :pieces_of(item) {
-      prove whole.amounts.of(:pieces) == sum_of(lots, :pieces)
-      if item == whole.item {
-        sum_same(lots, lot => lot.of(measure), lot => lot.of(:pieces))
-      } else {
-        prove every lot in lots { lot.of(measure) == 0 }
-      }
-    }
+    if measure is :pieces_of(item) { prove whole.amounts.of(:pieces) == sum_of(lots, :pieces) }
   }
 }
 

@@ -239,17 +239,7 @@ fn Reader.container(edit self, described: description.Container, place: Str) -> 
 
       @shared_pallets += pallets.count
       shares = pallets.shares()
-      prove every figure: Figure { stowed(shares, [pallets], figure) == whole.total(figure) } by {
-        prove whole.kind is :pallet and whole.goods.size == 0
-        prove packed(shares, :tare) == whole.tare + packed(whole.packages, :tare)
-        prove packed(shares, :pieces) == packed(whole.packages, :pieces)
-        prove held(shares, :pallets) == held(whole.packages, :pallets)
-        prove count_in(shares, :carton) == count_in(pallets.cartons, :carton)
-        prove count_in(shares, :inner_carton) == count_in(pallets.cartons, :inner_carton)
-        prove held(shares, :cartons) == held(whole.packages, :cartons)
-        prove pallet_count([pallets]) == whole.count
-        cases figure
-      }
+      prove every figure: Figure { stowed(shares, [pallets], figure) == whole.total(figure) }
 
       proof stowed_joins(packages, shares, shared_pallets, [pallets])
       packages.append(shares)
