@@ -1,6 +1,6 @@
 // Compares every single row of figures with the model's, to the gram and the cent.
 import ../description
-import ../samples { example }
+import ../samples { example, example_with }
 import ./layout { Row }
 import ./ledger { Ledger, Part }
 import ./printed { kg, money, rows_under, section_of, stated }
@@ -143,4 +143,24 @@ test "one SKU in two orders keeps each order's price, code and origin" {
     "PO-1002 | MUG | Stoneware mug | 6912.00 | VN | 30 | 6.80 | 204.00",
   ]
   expect_own_rows(described)
+}
+
+// The model's own arithmetic would overflow here, so the shares were worked out separately.
+test "the heaviest and dearest shipment that's accepted is shared out exactly" {
+  source =
+    example_with(": 25000,", ": 9223372036849573667,").replace("1850.00", "92233720368533223.46")
+  papers = printed.print(description.read(source))
+  expect stated(papers.summary, "Cargo and container") == Int.max_value()
+  expect stated(papers.summary, "Goods and freight") == Int.max_value()
+
+  shares = rows_under(papers.manifests["HLFU1000013"], "Shared pallet", "Customer")
+  expect shares.map(row => row[3]) == [kg(5_753_252_419_571_303_338), kg(3_470_119_617_278_270_329)]
+  expect papers.customers.map((_, own) => copy rows_under(own.invoice, "Charge", "Container")[0][2])
+    == [money(5_753_252_419_573_791_387), money(3_470_119_617_279_530_959)]
+
+  (from, to) = each(("2200000", "2200001"), ("95.01", "95.02"))
+  expect printed.print(description.read(source.replace(from, to))) fails description.Mistake {
+    reason: "the shipment is too large to add up",
+    ..,
+  }
 }
