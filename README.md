@@ -44,23 +44,58 @@ from S1 across the shipment. A customer's *outer packages* are its pallets, and 
 aren't on those.
 
 ## What's proved
-These are about the figures that the papers are printed from.
+These are about the figures that the papers are printed from. They stop short of the printed text,
+and they don't say that a description is accepted, or that the program can't crash.
+
+**Reading**
+- Each container has the pieces, pallets, cartons and packaging weight that were described for it,
+  with nested counts multiplied out, and its own described weight. Which item each piece is, and so
+  whose it is and what it weighs and costs, is only tested.
+- Each charge keeps its name, its amount, its split, and the customer or container that it names.
+
+**Goods and weights**
+- In each container, a customer's figures are those of its own packages there: the pieces of each
+  item, the net weight, the packaging, the value, and the numbers of pallets, cartons and inner
+  cartons. The packing list has the same pieces and grams as the invoice and the customs lines.
 - The customers' figures add up to every piece, gram and cent of the packed cargo and the charges,
   with each pallet's and carton's weight counted once. So do the manifests' figures.
-- In each container, the packages that a packing list shows come to the same pieces and grams as the
-  goods that the invoice and the customs lines are made from.
-- The shares of a charge add up to it, and so do the shares of a shared pallet's weight. No part of
-  a charge falls on cargo outside the container or the customer that it names.
-- A customs line holds just the goods with its code and origin, and the lines add up to the whole.
-- The cargo that's handed to a customer's papers includes no other customer's items or prices.
-- A customer's pallets and cartons are each numbered from 1, with no gap or repeat. That one series
-  carries on from container to container is only tested.
+- Each item of each order has one invoice line, even if another has the same SKU. Its net weight and
+  value are its pieces times that item's own weight and price.
+- A customs line holds just the goods with its code and origin, its figures are their sums, and the
+  lines add up to the whole.
+
+**Shares**
+- A customer is billed for just those charges that apply to its cargo. The shares of a charge add up
+  to it, and each is less than a cent from its exact part.
+- The shares of a shared pallet's weight add up to it, and each is less than a gram from its exact
+  part. Identical pallets that are described together count as one weight.
+
+**Numbers**
+- A customer's pallets and cartons are each numbered from 1, with no gap or repeat, in one series
+  across its containers. So are the shipment's shared pallets.
+- A customer's share of a shared pallet has that pallet's number, and just its own cartons on it.
+
+**Privacy**
+- What's handed to a customer's papers includes no other customer's details, items or prices, and
+  no charge that's limited to another customer.
+
+## What's checked on every run
+- Each value is in its range, and the shipment's totals are small enough to add up.
+- A package holds only one customer's goods, unless it's a shared pallet. The proofs rely on this.
 
 ## What's only tested
-- Reading the description, which includes multiplying out nested counts, sorting a shared pallet's
-  cartons by customer, and refusing mistakes and totals that are too large to add up.
-- Package counts, the containers' own weights, and the printing of every paper and mark. Tests read
-  the printed figures of generated shipments, and compare them with a package-by-package count.
-- That each customer's share of a charge is within a cent of its exact part.
-- That a customer's papers stay the same when others' descriptions, codes, origins or prices change.
-- That the folder appears whole or not at all, despite a kill, a power cut or a second run.
+Tests print the papers of generated shipments, read them back, and compare them with two slow models
+that share no code with the program: [ledger.tests](src/papers/ledger.tests) for the figures, and
+[parcels.tests](src/papers/parcels.tests) for the single packages.
+- Reading the JSON, looking up each item, accepting a valid description and refusing a mistake.
+- How packaging and freight are shared among a customer's containers and items, and who gets a gram
+  or a cent that's left over.
+- Which packages count as outer ones, and which cartons as inner ones.
+- The printing of every row, total and mark, including the containers' own weights, a mark's orders,
+  origins and weights, and which pallet a carton is on. A number means the same package on a packing
+  list, a mark and a manifest. Headings and addresses are only compared with the example's papers.
+- That a customer's papers stay the same when others' goods, prices, quantities, packing or own
+  charges change, so long as their weight in each container and on each shared pallet doesn't. Cargo
+  that it shares no charge or pallet with can change only the numbers of its shared pallets.
+- That each paper is saved in its owner's folder, and that the folder appears whole or not at all,
+  despite a kill, a power cut or a second run.

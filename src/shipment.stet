@@ -62,6 +62,7 @@ spec fn held(packages: [Package], figure: Figure) -> Int {
   }
 }
 
+// A shared pallet counts once, however many customers have a share of it.
 spec fn stowed(packages: [Package], shared: [SharedPallets], figure: Figure) -> Int {
   held(packages, figure) + if figure is :pallets { pallet_count(shared) } else { 0 }
 }
