@@ -104,3 +104,13 @@ test "two runs at once don't mix their papers" with scenarios {
     check_concurrent("write in.json out", "write other.json out", busy: ["busy"])
   })
 }
+
+test "an id that's too long to name a folder is a mistake in the description" with scenarios {
+  with_tool(() => {
+    write_file("long.json", example().replace(`"alder"`, `"` + "a".repeat(300) + `"`))
+    expect run_command(each("check long.json", "write long.json out")) == CommandResult {
+      exit_code: 1,
+      stderr: "papers: line 11, customers[0].id: is too long to name a folder\n",
+    }
+  })
+}
