@@ -114,3 +114,20 @@ test "an id that's too long to name a folder is a mistake in the description" wi
     }
   })
 }
+
+// Most disks allow 255 bytes in a name, and these sizes are on both sides of that.
+type NameSize = Int where 230 <= it <= 270
+
+test "check accepts just the names that write can save papers under" (size: NameSize)
+    with scenarios {
+  (from, to, file_name) = each(
+    ("alder", "a".repeat(size), "a".repeat(size)),
+    ("HLFU1000013", "A".repeat(size), "manifest-{"A".repeat(size)}.txt"),
+  )
+  exit_code: u8 = if file_name.size <= 255 { 0 } else { 1 }
+  with_tool(() => {
+    write_file("long.json", example().replace(from, to))
+    expect run_command("write long.json out").exit_code == exit_code
+    expect run_command("check long.json").exit_code == exit_code
+  })
+}
