@@ -7,12 +7,16 @@ import unicode
 // Text that's printed on a paper. It can't break a line, and so can't forge one.
 pub type Label = Text where is_label(it), "must be one line of text, with no space at either end"
 
+const max_file_name_bytes = 255  // This is the limit on most disks.
+
 // These two name files, so each has one case only, for disks that ignore case.
 pub type CustomerId = Text
-  where is_word(it, customer_id_letters), "must be lower-case letters, digits or -"
+  where is_word(it, customer_id_letters), "must be lower-case letters, digits or -",
+    it.size <= max_file_name_bytes, "is too long to name a folder"
 
 pub type ContainerNumber = Text
-  where is_word(it, container_number_letters), "must be capital letters, digits or -"
+  where is_word(it, container_number_letters), "must be capital letters, digits or -",
+    it.size <= max_file_name_bytes - "manifest-.txt".size, "is too long to name a manifest"
 
 pub type Country = Text where it.size == 2 and is_word(it, capitals), "must be a code such as CN"
 pub type Currency = Text where it.size == 3 and is_word(it, capitals), "must be a code such as USD"
