@@ -48,6 +48,14 @@ test "an item that's never packed is refused" {
     == "customers[0].orders[0].items[1]: this item isn't in any package"
 }
 
+test "of three items that are never packed, the first is reported" {
+  var described = description.read(example())
+  edit items = described.customers[0].orders[1].items
+  for sku in ["LID", "SPOON", "TRAY"] { items.push(description.Item { ..items[0], sku }) }
+  expect refusal_of(json.encode_deep(described))
+    == "customers[0].orders[1].items[2]: this item isn't in any package"
+}
+
 test "packages that make no sense are refused" {
   expect refusal(mugs, "") == "{first_carton}: this package is empty"
   expect refusal(`"carton"`, `"pallet"`)
