@@ -1,4 +1,5 @@
 import json
+import ./papers/sketches { Sketch }
 import ./samples { example, example_with }
 
 fn refusal_of(source: Str) -> Text {
@@ -54,6 +55,30 @@ test "of three items that are never packed, the first is reported" {
   for sku in ["LID", "SPOON", "TRAY"] { items.push(description.Item { ..items[0], sku }) }
   expect refusal_of(json.encode_deep(described))
     == "customers[0].orders[1].items[2]: this item isn't in any package"
+}
+
+test "whichever items are never packed, the first of them is reported" (
+  sketch: Sketch,
+  spots: List<(u8, u8, u8)>,
+) {
+  var described = sketch.describe()
+  for at, (a, b, c) in spots {
+    edit orders = described.customers[a % described.customers.size].orders
+    edit items = orders[b % orders.size].items
+    items.insert(c % (items.size + 1), description.Item { ..items[0], sku: "spare {at}" })
+  }
+
+  var reasons = List<Text>()
+  for a, customer in described.customers {
+    for b, order in customer.orders {
+      for c, item in order.items {
+        if not item.sku.starts_with("spare") { continue }
+        reasons.push("customers[{a}].orders[{b}].items[{c}]: this item isn't in any package")
+      }
+    }
+  }
+
+  expect refusal_of(json.encode_deep(described)) == (reasons.first() else "accepted")
 }
 
 test "packages that make no sense are refused" {
