@@ -141,7 +141,9 @@ pub fn Shipment.new(described: Description) -> Shipment {
   }
 
   // Goods that were forgotten would travel with no papers.
-  for _, place in reader.unpacked { refuse(place, "this item isn't in any package") }
+  if reader.unpacked.keys().min() is some(first) {
+    refuse(reader.unpacked[first], "this item isn't in any package")
+  }
 
   var checked_charges = List<Charge>()
   for at, charge in described.charges {
