@@ -1,6 +1,7 @@
 import ../description
 import ../samples { example, example_shipment }
-import ./printed { rows_under }
+import ./printed { cells, rows_under }
+import ./sketches { Sketch }
 
 fn example_manifests() -> Map<Text, List<Entry>> {
   gather(consignment.separate(example_shipment()))
@@ -25,4 +26,28 @@ test "a customer's cartons on a shared pallet are one range, however many kinds 
   paper = printed.print(described).manifests["HLFU1000013"]
   expect rows_under(paper, "Shared pallet", "Customer").map(row => row[2])
     == ["C41-C540", "C1-C300"]
+}
+
+// A table pads every row to its widest, so a cell that grew with the cargo would square its size.
+test "no paper's columns widen with the number of packages" (sketch: Sketch, is_on_pallets: Bool) {
+  var described = sketch.describe()
+  for edit container in described.containers {
+    if is_on_pallets {
+      for edit package in container.packages { package.packages = many(package.packages) }
+    } else {
+      container.packages = many(container.packages)
+    }
+  }
+
+  papers = printed.print(described)
+  own = papers.customers.values().flat_map(each => [each.invoice, each.packing_list, each.customs])
+  for paper in own + papers.manifests.values() + [papers.summary] {
+    for rule in paper.lines().filter(line => line.starts_with("---")) {
+      expect cells(rule).all(column => column.size <= 60)
+    }
+  }
+}
+
+fn many(packages: List<description.Package>) -> List<description.Package> {
+  List.filled(20, packages).flat_map(each => each)
 }
