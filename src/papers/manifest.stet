@@ -3,7 +3,7 @@ import ../consignment { Consignment, Load, carried }
 import ../description { Customer }
 import ../lots { Amounts, sum_of }
 import ../packing { Measure }
-import ../runs { Counts }
+import ../runs { Counts, Span }
 import ../shipment { Container, Voyage }
 import ./customs
 import ./layout { Row, kg }
@@ -122,8 +122,10 @@ fn shared_pallets(entries: [Entry]) -> Text {
   for entry in entries {
     for at, run in entry.load.runs {
       if run.span.kind is not :pallet_share(_) { continue }
+
+      // Nothing else is numbered between them, so they make one range.
       cartons = runs.inside(entry.load.runs, at).filter(inner => inner.span.kind is :carton)
-      numbers = cartons.map(carton => carton.span.numbers()).join(", ")
+      numbers = Span { ..cartons[0].span, count: cartons.sum(each => each.span.count) }.numbers()
       rows.push((run.span.first, [run.span.numbers(), entry.customer.id, numbers, kg(run.tare)]))
     }
   }
