@@ -1,8 +1,9 @@
 // These tests run the real main on a simulated machine.
 import json
+import tasks
 import server/scenarios {
   CommandResult, check_all_or_nothing, check_concurrent, main_host, read_file, run_command,
-  write_file,
+  start_command, write_file,
 }
 import ./papers/printed
 import ./papers/sketches { Sketch }
@@ -64,10 +65,7 @@ test "each paper goes in its owner's folder, and nothing else does" (sketch: Ske
     write_file("in.json", json.encode_deep(described))
     expect run_command("write in.json out") == CommandResult {}
     for name, text in files { expect read_file(name) == text }
-
-    var names = List<Text>()
-    main_host().edit_disk((edit disk) => names = disk.files.keys())
-    expect names.sorted() == ["in.json"] + files.keys().sorted()
+    expect file_names() == ["in.json"] + files.keys().sorted()
   })
 }
 
@@ -129,5 +127,23 @@ test "check accepts just the names that write can save papers under" (size: Name
     write_file("long.json", example().replace(from, to))
     expect run_command("write long.json out").exit_code == exit_code
     expect run_command("check long.json").exit_code == exit_code
+  })
+}
+
+// Includes the hidden ones.
+fn file_names() -> List<Text> {
+  var names = List<Text>()
+  main_host().edit_disk((edit disk) => names = disk.files.keys())
+  names.sorted()
+}
+
+test "Ctrl-C leaves no half-written papers behind" with scenarios {
+  with_tool(() => {
+    write_file("in.json", example_with(`"count": 10,`, `"count": 20000,`))
+    writer = start_command("write in.json out")
+    while not file_names().any(name => name.ends_with("invoice.txt")) { _ = tasks.sleep(100us) }
+    writer.signal(:int)
+    expect writer.wait_for_exit(10s) == 130
+    expect file_names() == ["in.json"]
   })
 }
