@@ -1,6 +1,7 @@
 // These tests run the real main on a simulated machine.
 import json
 import tasks
+import unix
 import server/scenarios {
   CommandResult, check_all_or_nothing, check_concurrent, main_host, read_file, run_command,
   start_command, write_file,
@@ -145,5 +146,25 @@ test "Ctrl-C leaves no half-written papers behind" with scenarios {
     writer.signal(:int)
     expect writer.wait_for_exit(10s) == 130
     expect file_names() == ["in.json"]
+  })
+}
+
+// A run takes less than 40 ms of simulated time.
+type Micros = Int where 0 <= it <= 50_000
+
+test "whenever a run is asked to stop, it leaves all the papers or nothing" (delay: Micros)
+    with scenarios {
+  (signal, signal_code) = each((unix.SignalKind.int, 130), (:term, 143), (:hup, 129))
+  var everything: List<Text> = ["in.json"]
+  for (name, _) in expected { everything.push("out/{name}") }
+
+  with_tool(() => {
+    writer = start_command("write in.json out")
+    _ = tasks.sleep(1us * delay)
+    was_running = writer.exit_code() is none
+    writer.signal(signal)
+    expect writer.wait_for_exit(10s) == if was_running { signal_code } else { 0 }
+    expect writer.stderr() == ""
+    expect file_names() == everything.sorted() or (was_running and file_names() == ["in.json"])
   })
 }
