@@ -1,6 +1,8 @@
 import cli
 import io
+import sockets
 import system
+import tasks
 import ./consignment
 import ./description { Mistake }
 import ./folder
@@ -32,11 +34,20 @@ fn run(command: Command) {
     }
     :write(file, target) => {
       checked = read_shipment(file)
-      folder.save(checked, target.path()) catch e {
-        advice = if e.code == "exists" { ", so name a new or empty folder" } else { "" }
-        fail NotWritten { message: "can't write {target.path()}: {e}{advice}" }
-      }
+
+      // A signal cancels the save, which then removes what it has written.
+      (_, received) =
+        sockets.until_signal([:int, :term, :hup], 5s, () => save(checked, target.path()))
+      if received is some(signal) { Signals.exit_with_signal(signal) }
     }
+  }
+}
+
+fn save(checked: Shipment, target: Path) {
+  folder.save(checked, target) catch e {
+    if tasks.is_canceled() { return }  // The signal ends the program.
+    advice = if e.code == "exists" { ", so name a new or empty folder" } else { "" }
+    fail NotWritten { message: "can't write {target}: {e}{advice}" }
   }
 }
 
