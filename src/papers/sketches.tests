@@ -8,14 +8,21 @@ import ../description {
 pub type Who = cyd | ann | bob
 pub type Few = Int where 1 <= it <= 3
 
-// The cups have one SKU and one description. Two of them differ only in their order.
-pub table Product | order: Str | sku: Str | code: Str | origin: Str {
-  cup             | "A"        | "cup"    | "6912"    | "CN"
-  other_cup       | "B"        | "cup"    | "6911"    | "VN"
-  plate           | "B"        | "plate"  | "6912"    | "CN"
-  vase            | "A"        | "vase"   | "6912"    | "VN"
-  cloth           | "B"        | "cloth"  | "6302"    | "CN"
-  same_cup        | "C"        | "cup"    | "6912"    | "CN"
+// The cups have one SKU and one description. Two of them differ only in their order. The cloths'
+// codes differ only at the end, and only in case.
+pub table Product | order: Str | sku: Str | code: Str         | origin: Str {
+  cup             | "A"        | "cup"    | "6912"            | "CN"
+  other_cup       | "B"        | "cup"    | "6911"            | "VN"
+  plate           | "B"        | "plate"  | "6912"            | "CN"
+  vase            | "A"        | "vase"   | "6912"            | "VN"
+  cloth           | "B"        | "cloth"  | "6302.91.00.00-a" | "CN"
+  other_cloth     | "B"        | "towel"  | "6302.91.00.00-A" | "CN"
+  same_cup        | "C"        | "cup"    | "6912"            | "CN"
+}
+
+// Customers choose their own order numbers, so they may all have an order C.
+fn Product.order_number(self, who: Who) -> Text {
+  if @order == "C" { "C" } else { "{who.name}-{@order}" }
 }
 
 pub data Filling { product: Product, quantity: Few }
@@ -37,8 +44,8 @@ pub type Shape =
 pub data Fee { cents: u16, basis: Basis, names_container: Bool, names_customer: Bool }
 pub data Unit { container: Few, count: Few, tare: u16, shape: Shape, fee: Fee? }
 pub type Units = List<Unit> where it.size <= 6
-pub data Catalog { prices: [u16; 6], nets: [u8; 6] }
-pub data Sketch { first: Unit, rest: Units, catalogs: [Catalog; 3] }
+pub data Catalog { prices: [u16; 7], nets: [u8; 7] }
+pub data Sketch { first: Unit, rest: Units, catalogs: [Catalog; 3], has_one_buyer: Bool }
 
 pub fn Sketch.describe(self) -> Description {
   units = [@first] + @rest
@@ -46,7 +53,7 @@ pub fn Sketch.describe(self) -> Description {
   for number, own in units.group_by(unit => unit.container) {
     containers.push(Container {
       number: "BOX{number}",
-      seal: none,
+      seal: if number == 1 { none } else { "SEAL-000000{number}" },
       tare_grams: 1000 * number,
       packages: own.map(unit_package),
     })
@@ -84,7 +91,7 @@ fn Sketch.customer(self, who: Who, goods: [Goods]) -> Customer {
   products =
     Product.all.filter(product => goods.any(each => each == product.goods(who, each.quantity)))
   var orders = List<Order>()
-  for number, own in products.group_by(product => "{id}-{product.order}") {
+  for number, own in products.group_by(product => product.order_number(who)) {
     orders.push(Order {
       number,
       items: own.map(product => Item {
@@ -98,14 +105,15 @@ fn Sketch.customer(self, who: Who, goods: [Goods]) -> Customer {
     })
   }
 
-  party = Party { name: id, address: [] }
-  Customer { id, invoice: id, terms: none, mark: none, seller: party, buyer: party, orders }
+  seller = Party { name: "{id} and sons", address: ["1 {id} road"] }
+  buyer = Party { name: if @has_one_buyer { "Importer" } else { "{id} stores" }, address: [] }
+  Customer { id, invoice: "{id}/1", terms: none, mark: none, seller, buyer, orders }
 }
 
 // Only the cups name their order, since only they may need to.
 fn Product.goods(self, who: Who, quantity: description.Positive) -> Goods {
   var goods = Goods { customer: who.name, order: none, sku: @sku, quantity }
-  if @sku == "cup" { goods.order = "{who.name}-{@order}" }
+  if @sku == "cup" { goods.order = @order_number(who) }
   goods
 }
 
