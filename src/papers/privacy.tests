@@ -157,26 +157,54 @@ fn rename_customers(edit packages: List<Package>) {
   }
 }
 
-fn with_own_charges_only(sketch: Sketch) -> Description {
-  var described = sketch.describe()
-  described.charges.retain(charge => charge.customer is not none)
+// Keeps the charges that can't reach the others' cargo.
+fn with_own_charges_only(take described: Description, others: Description) -> Description {
+  described.charges.retain(
+    charge => charge.customer is not none
+      or (charge.container is some(box) and others.containers.all(each => each.number != box))
+  )
   described
+}
+
+// Returns the words of each line, with the shared pallets numbered afresh. A longer number widens
+// its column, so the rules under the columns are left out.
+fn renumbered(papers: Str) -> List<List<Text>> {
+  var numbers = Map<Int, Int>(), lines = List<List<Text>>()
+  for line in papers.lines().filter(each => not each.starts_with("---")) {
+    var words = List<Text>()
+    for word in line.replace("-S", " to S").words() {
+      if word.strip_prefix("S") is some(digits) and digits.to_int() is some(number) {
+        next = numbers.size + 1
+        words.push("S{numbers.get_or_insert(number, next)}")
+      } else {
+        words.push(word)
+      }
+    }
+
+    lines.push(words)
+  }
+
+  lines
 }
 
 test "cargo that I share no charge or pallet with might as well not be there" (
   ours: Sketch,
   theirs: Sketch,
 ) {
-  described = with_own_charges_only(ours)
-  newcomers = with_own_charges_only(theirs)
+  described = with_own_charges_only(ours.describe(), theirs.describe())
+  newcomers = with_own_charges_only(theirs.describe(), ours.describe())
   together = joined(described, newcomers)
   shares_pallets = parcels.parcels(newcomers).any(each => each.customer is none)
   for me in 0..described.customers.size {
     alone = papers_of(described, me)
+    in_company = papers_of(together, newcomers.customers.size + me)
 
     // Shared pallets are numbered across the shipment, so theirs may change the numbers of mine.
-    if shares_pallets and alone.contains("shared pallet") { continue }
-    expect papers_of(together, newcomers.customers.size + me) == alone
+    if shares_pallets and alone.contains("shared pallet") {
+      expect renumbered(in_company) == renumbered(alone)
+    } else {
+      expect in_company == alone
+    }
   }
 }
 
