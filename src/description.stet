@@ -114,6 +114,16 @@ pub fn Mistake.text(self) -> Text {
   if @place.is_empty() { @reason } else { "{@place}: {@reason}" }
 }
 
+pub fn refuse(place: Str, reason: Str) -> never { fail Mistake { place, reason } }
+
+pub fn refuse_repeats(names: [Text], place: Str) {
+  var seen = Set<Text>()
+  for at, name in names {
+    if seen.has(name) { refuse("{place}[{at}]", "{name} is listed twice") }
+    seen.add(name)
+  }
+}
+
 pub fn read(source: Str) -> Description {
   json.decode_strict<Description>(source) catch e {
     if e.cause is :not_json {

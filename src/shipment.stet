@@ -1,8 +1,11 @@
 // Checks that the parts of a description fit together, and looks up the names in it.
 import time
+import ./catalog { Catalog, asked_for, is_named_by }
 import ./charges { Charge }
-import ./description { ContainerNumber, Customer, Description, Figure, Mistake, multiplied_out }
-import ./packing { Goods, Item, Kind, Package, SharedPallets, count_in, packed }
+import ./description {
+  ContainerNumber, Customer, Description, Figure, multiplied_out, refuse, refuse_repeats,
+}
+import ./packing { Goods, Item, Kind, Package, SharedPallets, count_in, own_part, packed }
 
 // What's true of the whole shipment, and may be shown to every customer.
 pub data Voyage {
@@ -13,6 +16,16 @@ pub data Voyage {
   from: Text,
   to: Text,
   currency: Text,
+}
+
+spec fn Voyage.is_as(self, described: Description) -> Bool {
+  @reference == described.reference
+    and @date == described.date
+    and @forwarder == described.forwarder
+    and @vessel == described.vessel
+    and @from == described.from
+    and @to == described.to
+    and @currency == described.currency
 }
 
 pub type Container {
@@ -89,6 +102,18 @@ spec fn Container.is_as(self, described: description.Container) -> Bool {
     }
 }
 
+// It has no more pieces of any item than the description packs in it.
+spec fn Container.has_no_strays(
+  self,
+  described: description.Container,
+  customers: [Customer],
+) -> Bool {
+  every item: Frozen<Item> {
+    packed(@packages, :pieces_of(item))
+      <= described.packages.sum(package => asked_for(package, item, customers))
+  }
+}
+
 spec fn is_charged_as(
   charge: Charge,
   described: description.Charge,
@@ -112,11 +137,19 @@ spec fn is_charged_as(
 
 pub fn Shipment.new(described: Description) -> Shipment {
   claim if succeeds { result.customers == described.customers }
+  claim if succeeds { result.voyage.is_as(described) }
 
   // Each container has the pieces, packages and packaging that were described for it, once each.
   claim if succeeds {
     result.containers.size == described.containers.size
       and every at, container in result.containers { container.is_as(described.containers[at]) }
+  }
+
+  // No piece is given another owner, SKU, order, code, origin, price or weight than was described.
+  claim if succeeds {
+    every at, container in result.containers {
+      container.has_no_strays(described.containers[at], described.customers)
+    }
   }
 
   // Each charge has the amount that was described, and falls on the customer or container it named.
@@ -130,19 +163,17 @@ pub fn Shipment.new(described: Description) -> Shipment {
   refuse_repeats(described.customers.map(customer => customer.id), "customers")
   refuse_repeats(described.containers.map(container => container.number), "containers")
 
-  var reader = Reader {}
-  for at, customer in described.customers { reader.add_customer(at, customer) }
-
-  var containers = List<Container>()
+  items = Catalog(described.customers)
+  var reader = Reader {}, containers = List<Container>()
   for at, container in described.containers {
     invariant reader.shared_pallets == containers.sum(each => pallet_count(each.shared_pallets))
 
-    containers.push(reader.container(container, "containers[{at}]"))
+    containers.push(reader.container(container, items, "containers[{at}]"))
   }
 
   // Goods that were forgotten would travel with no papers.
-  if reader.unpacked.keys().min() is some(first) {
-    refuse(reader.unpacked[first], "this item isn't in any package")
+  for position, place in items.places {
+    if not reader.packed_items.has(position) { refuse(place, "this item isn't in any package") }
   }
 
   var checked_charges = List<Charge>()
@@ -155,16 +186,6 @@ pub fn Shipment.new(described: Description) -> Shipment {
   Shipment { voyage, customers, containers, charges: checked_charges }
 }
 
-fn refuse(place: Str, reason: Str) -> never { fail Mistake { place, reason } }
-
-fn refuse_repeats(names: [Text], place: Str) {
-  var seen = Set<Text>()
-  for at, name in names {
-    if seen.has(name) { refuse("{place}[{at}]", "{name} is listed twice") }
-    seen.add(name)
-  }
-}
-
 // Returns `count * each`, and adds that to one of the shipment's totals.
 fn tally(edit total: Int, count: Int, each: Int, place: Str) -> Int {
   too_large = "the shipment is too large to add up"
@@ -174,46 +195,23 @@ fn tally(edit total: Int, count: Int, each: Int, place: Str) -> Int {
 }
 
 type Reader {
-  // By customer id and SKU, and then by order, since several orders may have the same SKU.
-  items: Map<(Text, Text), Map<Text, Frozen<Item>>> = Map(),
-  // Where each item is described, by its position, until it's found in a package.
-  unpacked: Map<Size, Text> = Map(),
+  packed_items: Set<Size> = Set(),  // by their positions
   grams: Int = 0,
   cents: Int = 0,
   counted: Int = 0,  // packages and pieces
   shared_pallets: Int = 0,
 }
 
-fn Reader.add_customer(edit self, at: Size, customer: Customer) {
-  place = "customers[{at}].orders"
-  if customer.orders.is_empty() { refuse(place, "a customer needs an order") }
-  refuse_repeats(customer.orders.map(order => order.number), place)
-
-  for order_at, order in customer.orders {
-    items_place = "{place}[{order_at}].items"
-    if order.items.is_empty() { refuse(items_place, "an order needs an item") }
-    refuse_repeats(order.items.map(item => item.sku), items_place)
-
-    for item_at, item in order.items {
-      position = @unpacked.size
-      @unpacked[position] = "{items_place}[{item_at}]"
-      @items.get_or_insert((customer.id, item.sku), Map())[order.number] = Frozen.of(Item {
-        customer: at,
-        position,
-        order: order.number,
-        sku: item.sku,
-        description: item.description,
-        code: item.code,
-        origin: item.origin,
-        price: item.price.units,
-        net: item.net_grams,
-      })
-    }
+fn Reader.container(
+  edit self,
+  described: description.Container,
+  items: Catalog,
+  place: Str,
+) -> Container {
+  claim if succeeds {
+    result.is_as(described) and result.has_no_strays(described, items.customers)
   }
-}
 
-fn Reader.container(edit self, described: description.Container, place: Str) -> Container {
-  claim if succeeds { result.is_as(described) }
   claim if succeeds {
     is_numbered_after(result.shared_pallets, old @shared_pallets)
       and @shared_pallets == old @shared_pallets + pallet_count(result.shared_pallets)
@@ -229,8 +227,13 @@ fn Reader.container(edit self, described: description.Container, place: Str) -> 
         == described.packages[..at].sum(done => multiplied_out(done, figure))
     }
 
+    invariant every item: Frozen<Item> {
+      packed(packages, :pieces_of(item))
+        <= described.packages[..at].sum(done => asked_for(done, item, items.customers))
+    }
+
     package_place = "{place}.packages[{at}]"
-    filled = @fill(package, none, 1, package_place)
+    filled = @fill(package, none, 1, items, package_place)
     spec whole = filled
     if filled.is_shared_pallet() {
       pallets = SharedPallets {
@@ -271,6 +274,10 @@ spec fn Filled.total(self, figure: Figure) -> Int {
   own + held(@packages, figure)
 }
 
+spec fn Filled.pieces_of(self, item: Frozen<Item>) -> Int {
+  own_part(@goods, @tare, :pieces_of(item)) + packed(@packages, :pieces_of(item))
+}
+
 fn Filled.is_shared_pallet(self) -> Bool {
   @kind is :pallet
     and @goods.is_empty()
@@ -281,6 +288,9 @@ fn Filled.for_one_customer(take self, place: Str) -> Package {
   claim if succeeds {
     result.kind == (old self).kind
       and every figure: Figure { held([result], figure) == (old self).total(figure) }
+      and every item: Frozen<Item> {
+        packed([result], :pieces_of(item)) == (old self).pieces_of(item)
+      }
   }
 
   Filled { kind, count, tare, goods, packages } = take self
@@ -309,6 +319,7 @@ fn Reader.fill(
   described: description.Package,
   holder: Kind?,
   holders: Int,
+  items: Catalog,
   place: Str,
 ) -> Filled {
   claim @shared_pallets == old @shared_pallets
@@ -316,6 +327,12 @@ fn Reader.fill(
   claim if succeeds {
     every figure: Figure {
       result.total(figure) == holders * multiplied_out(described, figure)
+    }
+  }
+
+  claim if succeeds and holders >= 0 {
+    every item: Frozen<Item> {
+      result.pieces_of(item) <= holders * asked_for(described, item, items.customers)
     }
   }
 
@@ -329,7 +346,15 @@ fn Reader.fill(
     invariant goods.sum(done => done.pieces)
       == count * described.goods[..at].sum(done => done.quantity)
 
-    goods.push(@goods(each, count, "{place}.goods[{at}]"))
+    invariant if holders >= 0 {
+      every item: Frozen<Item> {
+        own_part(goods, tare, :pieces_of(item))
+          <= count
+            * described.goods[..at].sum(done => catalog.quantity_of(done, item, items.customers))
+      }
+    }
+
+    goods.push(@goods(each, count, items, "{place}.goods[{at}]"))
   }
 
   for at, each in described.packages {
@@ -338,33 +363,35 @@ fn Reader.fill(
         == count * described.packages[..at].sum(done => multiplied_out(done, figure))
     }
 
+    invariant if holders >= 0 {
+      every item: Frozen<Item> {
+        packed(packages, :pieces_of(item))
+          <= count * described.packages[..at].sum(done => asked_for(done, item, items.customers))
+      }
+    }
+
     inner_place = "{place}.packages[{at}]"
-    packages.push(@fill(each, kind, count, inner_place).for_one_customer(inner_place))
+    packages.push(@fill(each, kind, count, items, inner_place).for_one_customer(inner_place))
   }
 
   Filled { kind, count, tare, goods, packages }
 }
 
-fn Reader.goods(edit self, described: description.Goods, holders: Int, place: Str) -> Goods {
-  item = @find_item(described, place)
-  _ = @unpacked.swap_remove(item.position)
+fn Reader.goods(
+  edit self,
+  described: description.Goods,
+  holders: Int,
+  items: Catalog,
+  place: Str,
+) -> Goods {
+  claim if succeeds { is_named_by(result.item, described, items.customers) }
+
+  item = items.find(described, place)
+  @packed_items.add(item.position)
   pieces = tally(edit @counted, holders, described.quantity, place)
   _ = tally(edit @grams, pieces, item.net, place)
   _ = tally(edit @cents, pieces, item.price, place)
   Goods { item, pieces }
-}
-
-fn Reader.find_item(self, wanted: description.Goods, place: Str) -> Frozen<Item> {
-  description.Goods { customer, order, sku, .. } = wanted
-  items = @items.get((customer, sku)) else refuse(place, "no customer {customer} has an item {sku}")
-  if order is some(number) {
-    return items.get(number)
-      else refuse(place, "{customer} has no order {number} with an item {sku}")
-  }
-
-  [only] =
-    items.values() else refuse(place, "{customer} has {sku} in several orders, so name the order")
-  only
 }
 
 fn Reader.charge(

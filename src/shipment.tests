@@ -113,7 +113,10 @@ test "a charge needs someone to pay it" {
   var described = description.read(example())
   described.containers[0].packages.push(described.containers[1].packages.remove(2))
   described.charges[1].customer = "birch"
-  expect Shipment(described) fails Mistake { reason: "birch has nothing in HLFU2000026", .. }
+  expect Shipment(described) fails description.Mistake {
+    reason: "birch has nothing in HLFU2000026",
+    ..,
+  }
 }
 
 test "nothing may be empty" {

@@ -1,0 +1,112 @@
+// Checks the customers' orders, and finds the item that a package's goods name.
+import ./description { Customer, refuse, refuse_repeats }
+import ./packing { Item }
+
+pub type Catalog {
+  pub readonly customers: List<Customer>,
+  pub readonly places: List<Text>,  // where each item is described, by its position
+  // By customer id and SKU, and then by order, since several orders may have the same SKU.
+  items: Map<(Text, Text), Map<Text, Frozen<Item>>>,
+}
+  claim is_filed_rightly(@items, @customers)
+
+spec fn is_filed_rightly(
+  items: Map<(Text, Text), Map<Text, Frozen<Item>>>,
+  customers: [Customer],
+) -> Bool {
+  every key, orders in items {
+    every number, item in orders {
+      is_described(item, key.0, customers) and item.sku == key.1 and item.order == number
+    }
+  }
+}
+
+// The item belongs to the customer with this id, and is just as that customer's order has it.
+pub spec fn is_described(item: Item, id: Text, customers: [Customer]) -> Bool {
+  item.customer < customers.size
+    and customers[item.customer].id == id
+    and any order in customers[item.customer].orders {
+      order.number == item.order and any line in order.items {
+        line.sku == item.sku
+          and line.description == item.description
+          and line.code == item.code
+          and line.origin == item.origin
+          and line.price.units == item.price
+          and line.net_grams == item.net
+      }
+    }
+}
+
+pub spec fn is_named_by(item: Item, goods: description.Goods, customers: [Customer]) -> Bool {
+  is_described(item, goods.customer, customers)
+    and item.sku == goods.sku
+    and (goods.order is none or goods.order == item.order)
+}
+
+pub spec fn quantity_of(goods: description.Goods, item: Item, customers: [Customer]) -> Int {
+  if is_named_by(item, goods, customers) { goods.quantity } else { 0 }
+}
+
+// How many pieces in these packages are said to be this item.
+pub spec fn asked_for(package: description.Package, item: Item, customers: [Customer]) -> Int {
+  package.count * (
+    package.goods.sum(goods => quantity_of(goods, item, customers))
+      + package.packages.sum(inner => asked_for(inner, item, customers))
+  )
+}
+
+pub fn Catalog.new(customers: List<Customer>) -> Catalog {
+  claim if succeeds { result.customers == customers }
+
+  var items = Map<(Text, Text), Map<Text, Frozen<Item>>>(), places = List<Text>()
+  for at, customer in customers {
+    invariant is_filed_rightly(items, customers)
+
+    place = "customers[{at}].orders"
+    if customer.orders.is_empty() { refuse(place, "a customer needs an order") }
+    refuse_repeats(customer.orders.map(order => order.number), place)
+
+    for order_at, order in customer.orders {
+      invariant is_filed_rightly(items, customers)
+
+      items_place = "{place}[{order_at}].items"
+      if order.items.is_empty() { refuse(items_place, "an order needs an item") }
+      refuse_repeats(order.items.map(item => item.sku), items_place)
+
+      for item_at, item in order.items {
+        invariant is_filed_rightly(items, customers)
+
+        items.get_or_insert((customer.id, item.sku), Map())[order.number] = Frozen.of(Item {
+          customer: at,
+          position: places.size,
+          order: order.number,
+          sku: item.sku,
+          description: item.description,
+          code: item.code,
+          origin: item.origin,
+          price: item.price.units,
+          net: item.net_grams,
+        })
+
+        places.push("{items_place}[{item_at}]")
+      }
+    }
+  }
+
+  Catalog { customers, places, items }
+}
+
+pub fn Catalog.find(self, wanted: description.Goods, place: Str) -> Frozen<Item> {
+  claim if succeeds { is_named_by(result, wanted, @customers) }
+
+  description.Goods { customer, order, sku, .. } = wanted
+  items = @items.get((customer, sku)) else refuse(place, "no customer {customer} has an item {sku}")
+  if order is some(number) {
+    return items.get(number)
+      else refuse(place, "{customer} has no order {number} with an item {sku}")
+  }
+
+  [only] =
+    items.values() else refuse(place, "{customer} has {sku} in several orders, so name the order")
+  only
+}
