@@ -1,6 +1,6 @@
 // Adds up each customer's shares of the shipment's charges.
 import ./charges { Charge, Stake }
-import ./shipment { Shipment }
+import ./shipment { Container, Shipment }
 
 // A customer's share of one charge. The whole charge isn't here, so it can't be printed.
 pub data ChargeShare { name: Text, container: Text?, cents: Int }
@@ -14,12 +14,39 @@ pub spec fn Bill.is_balanced(self) -> Bool { @by_load.sum() == @shares.sum(share
 pub spec fn is_billed(
   shares: [ChargeShare],
   all_charges: [Charge],
+  containers: [Container],
   own: [Stake],
   stakes: [List<Stake>],
 ) -> Bool {
   due = all_charges.filter(charge => charge.reaches(own))
   shares.size == due.size and every at, share in shares {
-    share.name == due[at].name and due[at].is_fair(share.cents, own, stakes)
+    share.name == due[at].name
+      and names_container(share, due[at], containers)
+      and due[at].is_fair(share.cents, own, stakes)
+  }
+}
+
+spec fn names_container(share: ChargeShare, charge: Charge, containers: [Container]) -> Bool {
+  match charge.container {
+    some(at) => at < containers.size and share.container == containers[at].number
+    none => share.container is none
+  }
+}
+
+// The most that can fall on a container: all the shares but those of other containers' charges.
+pub spec fn chargeable(shares: [ChargeShare], container: Text) -> Int {
+  shares.sum(share => if share.container is none or share.container == container {
+    share.cents
+  } else {
+    0
+  })
+}
+
+spec fn Bill.spares_other_containers(self, own: [Stake], containers: [Container]) -> Bool {
+  @by_load.size == own.size and every at, stake in own {
+    if stake.container < containers.size {
+      0 <= @by_load[at] <= chargeable(@shares, containers[stake.container].number)
+    }
   }
 }
 
@@ -28,13 +55,23 @@ pub fn bill(shipment: Shipment, stakes: [List<Stake>]) -> List<Bill> {
   claim result.size == stakes.size
   claim every at, each in result { each.by_load.size == stakes[at].size and each.is_balanced() }
   claim result.sum(each => each.by_load.sum()) == shipment.charges.sum(charge => charge.cents)
-  claim every at, each in result { is_billed(each.shares, shipment.charges, stakes[at], stakes) }
+  claim every at, each in result {
+    is_billed(each.shares, shipment.charges, shipment.containers, stakes[at], stakes)
+  }
+
+  claim every at, each in result {
+    each.spares_other_containers(stakes[at], shipment.containers)
+  }
 
   var bills = stakes.map(own => Bill { shares: [], by_load: List.filled(own.size, 0) })
   for done, charge in shipment.charges {
     // Everyone has been billed for the earlier charges. The inner loop adds this one, bill by bill.
     invariant every at, each in bills {
-      is_billed(each.shares, shipment.charges[..done], stakes[at], stakes)
+      is_billed(each.shares, shipment.charges[..done], shipment.containers, stakes[at], stakes)
+    }
+
+    invariant every at, each in bills {
+      each.spares_other_containers(stakes[at], shipment.containers)
     }
 
     spec before = bills.sum(each => each.by_load.sum())
@@ -46,7 +83,11 @@ pub fn bill(shipment: Shipment, stakes: [List<Stake>]) -> List<Bill> {
 
       invariant every other, each in bills {
         billed = shipment.charges[..if other < at { done + 1 } else { done }]
-        is_billed(each.shares, billed, stakes[other], stakes)
+        is_billed(each.shares, billed, shipment.containers, stakes[other], stakes)
+      }
+
+      invariant every other, each in bills {
+        each.spares_other_containers(stakes[other], shipment.containers)
       }
 
       spec earlier = bills[at].shares
@@ -69,6 +110,9 @@ fn Bill.add(edit self, name: Str, container: Text?, cents_by_load: [Int]) {
   claim @by_load.sum() == (old @by_load).sum() + cents_by_load.sum()
   claim @shares.size == (old @shares).size + 1 and @shares[..(old @shares).size] == old @shares
   claim @shares.last() is some(added) and added.name == name and added.cents == cents_by_load.sum()
+  claim @shares == old @shares + [@shares[@shares.size - 1]]
+    and @shares[@shares.size - 1].container == container
+  claim every at, cents in cents_by_load { @by_load[at] == (old @by_load)[at] + cents }
   claim if (old self).is_balanced() { @is_balanced() }
 
   @shares.push(ChargeShare { name, container, cents: cents_by_load.sum() })

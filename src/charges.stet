@@ -3,8 +3,10 @@
 import ./description { Basis }
 import ./sharing
 
+pub type Cents = Int where it >= 0
+
 // A charge that names a container or a customer applies only to that one's cargo.
-pub data Charge { name: Text, cents: Int, basis: Basis, container: Size?, customer: Size? }
+pub data Charge { name: Text, cents: Cents, basis: Basis, container: Size?, customer: Size? }
 
 // One customer's cargo in one container.
 pub data Stake { customer: Size, container: Size, gross: Int }
@@ -23,6 +25,10 @@ pub fn Charge.applies_to(self, stake: Stake) -> Bool {
 pub fn Charge.share(self, customers: [List<Stake>]) -> List<List<Int>> {
   // The shares add up to the charge.
   claim result.size == customers.size and result.sum(shares => shares.sum()) == @cents
+
+  claim every shares in result {
+    every share in shares { share >= 0 }
+  }
 
   // Nobody pays for a container that they aren't in, or for another customer's own charge.
   claim every at, shares in result { spares_others(self, customers[at], shares) }
@@ -77,6 +83,9 @@ fn Charge.weight_of(self, stakes: [Stake]) -> Int {
 // Splits one customer's share between its containers.
 fn Charge.share_within(self, stakes: [Stake], cents: Int) -> List<Int> {
   claim result.sum() == cents and spares_others(self, stakes, result)
+  claim if cents >= 0 {
+    every share in result { share >= 0 }
+  }
 
   if cents == 0 { return List.filled(stakes.size, 0) }
   sharing.split(cents, stakes.map(stake => @charged_grams(stake)))

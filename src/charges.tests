@@ -10,7 +10,7 @@ fn stakes() -> List<List<Stake>> {
   ]
 }
 
-fn shares(cents: Int, basis: Basis, container: Size? = none, customer: Size? = none) -> Text {
+fn shares(cents: Cents, basis: Basis, container: Size? = none, customer: Size? = none) -> Text {
   "{Charge { name: "Freight", cents, basis, container, customer }.share(stakes())}"
 }
 

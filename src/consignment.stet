@@ -1,6 +1,6 @@
 // Separates a shipment into one consignment for each customer. A customer's papers are made from
 // its consignment and the voyage alone.
-import ./billing { ChargeShare, is_billed }
+import ./billing { ChargeShare, chargeable, is_billed }
 import ./charges { Stake }
 import ./description { Customer }
 import ./lots { Lot, sum_of }
@@ -114,8 +114,13 @@ pub fn separate(shipment: Shipment) -> List<Consignment> {
   // It's billed its fair share of each charge on its cargo, and sees no other charge.
   claim any weighed: List<List<Stake>> {
     are_stakes(weighed, shipment) and every at, own in result {
-      is_billed(own.charges, shipment.charges, weighed[at], weighed)
+      is_billed(own.charges, shipment.charges, shipment.containers, weighed[at], weighed)
     }
+  }
+
+  // A container's charge never falls on its cargo in another container.
+  claim every own in result {
+    every load in own.loads { 0 <= load.freight <= chargeable(own.charges, load.container) }
   }
 
   // A customer's numbers carry on from one container to the next.
@@ -287,7 +292,7 @@ fn make_loads(cargo: [Stowed], freight: [Int], containers: [Container]) -> List<
   }
 
   claim result.size == cargo.size and every at, load in result {
-    shows(load, containers[cargo[at].container], cargo[at].packages)
+    shows(load, containers[cargo[at].container], cargo[at].packages) and load.freight == freight[at]
   }
 
   claim is_one_series(result.flat_map(load => load.runs))
@@ -317,7 +322,7 @@ fn make_load(
     if (every package in packages { package.customer == customer }) { is_all_for(result, customer) }
   }
 
-  claim shows(result, container, packages)
+  claim shows(result, container, packages) and result.freight == freight
   claim numbering.runs == old numbering.runs + result.runs
 
   Load {
