@@ -114,11 +114,14 @@ pub fn gross(packages: [Package]) -> Int {
 pub data SharedPallets { first_number: Int, count: Positive, tare: Int, cartons: List<Package> }
 
 // The package has these pallets' numbers, and all of one customer's cartons on them and no more.
+// Its share of their weight is less than a gram from its exact part.
 pub spec fn Package.is_share_of(self, pallets: SharedPallets) -> Bool {
+  whole = gross_of(pallets.cartons)
   @kind == :pallet_share(pallets.first_number)
     and @count == pallets.count
     and @goods.size == 0
     and @packages == pallets.cartons.filter(carton => carton.customer == @customer)
+    and -whole < @tare * whole - pallets.tare * gross_of(@packages) < whole
 }
 
 // Gives each customer a package with just its own cartons, and its share of the pallets' weight.
@@ -136,12 +139,6 @@ pub fn SharedPallets.shares(self) -> List<Package> {
     if kind is not :pallet_share(_) { count_in(result, kind) == count_in(@cartons, kind) }
   }
 
-  // Each share of the weight is less than a gram from its exact part.
-  spec whole = gross_of(@cartons)
-  claim every share in result {
-    -whole < share.tare * whole - @tare * gross_of(share.packages) < whole
-  }
-
   by_customer = @cartons.group_by(carton => carton.customer)
   groups = by_customer.entry_list()
   weights = groups.map(group => gross(group.value))
@@ -157,7 +154,7 @@ pub fn SharedPallets.shares(self) -> List<Package> {
     sum_by_groups(@cartons, each => each.customer, by_customer, each => nested_count(each, kind))
   }
 
-  prove weights.sum() == whole
+  prove weights.sum() == gross_of(@cartons)
   tares = sharing.split(@tare, weights)
 
   var shares = List<Package>()

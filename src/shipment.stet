@@ -35,7 +35,7 @@ pub type Container {
   pub readonly packages: List<Package>,  // including each customer's share of the shared pallets
   pub readonly shared_pallets: List<SharedPallets>,
 }
-  // A customer's papers give a shared pallet the number that the forwarder's mark does.
+  // A customer's papers give a shared pallet the forwarder's number, and a fair part of its weight.
   claim every package in @packages {
     if package.kind is :pallet_share(_) {
       any pallets in @shared_pallets { package.is_share_of(pallets) }

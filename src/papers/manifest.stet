@@ -25,6 +25,13 @@ pub fn gather(consignments: [Consignment]) -> Map<Text, List<Entry>> {
     every entry in entries { entry.load.container == number }
   }
 
+  // Each entry is one of a customer's own loads, under that customer's name.
+  claim every _, entries in result {
+    every entry in entries {
+      any own in consignments { entry.customer == own.customer and own.loads.has(entry.load) }
+    }
+  }
+
   var entries = List<Entry>()
   for each in consignments {
     containers = containers_by_order(each)
