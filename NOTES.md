@@ -3,17 +3,31 @@
 ## Open questions about the spec
 - **May customers share a package?** We let them share a pallet, but not a carton, since a carton
   carries one customer's mark. A shared pallet is the forwarder's: it's counted once, on the
-  manifest, and each customer counts its own cartons on it as packages.
+  manifest, and each customer counts its own cartons on it as packages. The customer's gross weight
+  includes its share of the pallet, so it's more than its own marks add up to: 158.326 kg against
+  148.920 kg for Birch in the example. We could leave the pallet's weight to the manifest instead.
 - **Is a share of a cost a leak?** A customer who knows the whole of a charge, or a shared pallet's
   weight, can work out from its share what the others' cargo weighs in all, or how many they are. We
   allow that, since no fair share avoids it. We never share by value, which would give away prices.
   A shared pallet's number also tells its customers how many shared pallets come before it.
 - **Does freight belong on the invoice?** That depends on the terms of sale, which we only print.
   Every invoice gives the goods' value, the customer's share of each charge, and their sum.
+- **May two customers have the same mark?** We allow it, and two sellers who ship to one buyer get
+  that by default. Each has its own C1, and only the order number, if it differs, says whose a carton
+  is. We could refuse it, or put the invoice number on each mark. Nor do we refuse an invoice number
+  that's used twice, even by one seller.
+- **Should invisible characters be refused?** A code that's pasted with a zero-width space in it gets
+  a customs line of its own, which looks like a repeat. We allow them, since names in some languages
+  need them. We could refuse them in codes, SKUs and order numbers alone.
+- **Is there a most that a shipment can hold?** We set no limit but what can be added up. So `check`
+  accepts a mistyped count of a billion cartons, and `write` makes marks until the disk is full.
+- **Should an empty folder be accepted for the papers?** It's replaced, and loses its group and access
+  list, so people who couldn't read it may be able to afterwards. We could insist on a new name.
 
 ## Rules that must always hold
 1. My invoice, packing list, customs lines and marks, and the manifests, all give the same package
-   counts, grams and cents, even when my order spans containers.
+   counts, grams and cents, even when my order spans containers. My share of a shared pallet's weight
+   is on that pallet's mark, and not on mine.
 2. Every carton, pallet and container's own weight is counted exactly once.
 3. The shares of a charge add up to the charge, and I never pay for a container that I'm not in.
 4. Goods share a customs line only when both their code and their origin match.

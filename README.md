@@ -14,9 +14,12 @@ The papers are plain text, and [example/papers](example/papers) has the example'
 | customers/ID | invoice, packing list, customs lines, marks | that customer |
 | forwarder | manifests, a summary, marks for any shared pallets | no customer |
 
-The folder has to be new or empty, so an amended shipment gets a folder of its own. The exit code is
-1 for a mistake in the description, 2 for a wrong command or a file that can't be read, and 3 if the
-papers can't be written.
+The folder has to be new or empty, so an amended shipment gets a folder of its own, and the folder
+above it has to exist. An empty folder is replaced, so it can't be `.` or a link, and it loses its
+group and access list. To limit who can read the papers, set those on the folder above.
+
+The exit code is 1 for a mistake in the description, 2 for a wrong command or a file that can't be
+read, and 3 if the papers can't be written.
 
 ## Describing a shipment
 A description is JSON, as in [example/shipment.json](example/shipment.json). Names in *italics* may
@@ -49,24 +52,30 @@ and they don't say that a description is accepted, or that the program can't cra
 
 **Reading**
 - Each container has the pieces, pallets, cartons and packaging weight that were described for it,
-  with nested counts multiplied out, and its own described weight. Which item each piece is, and so
-  whose it is and what it weighs and costs, is only tested.
+  with nested counts multiplied out, and its own described weight.
+- No container has more pieces of an item than were described for it. Each piece has the owner, SKU,
+  description, code, origin, price and weight of the item that was named, and its order if one was.
+- The shipment keeps its reference, date, forwarder, vessel, ports and currency.
 - Each charge keeps its name, its amount, its split, and the customer or container that it names.
 
 **Goods and weights**
 - In each container, a customer's figures are those of its own packages there: the pieces of each
   item, the net weight, the packaging, the value, and the numbers of pallets, cartons and inner
-  cartons. The packing list has the same pieces and grams as the invoice and the customs lines.
+  cartons. The packing list has the same pieces, net weight and packaging as the invoice and the
+  customs lines.
 - The customers' figures add up to every piece, gram and cent of the packed cargo and the charges,
-  with each pallet's and carton's weight counted once. So do the manifests' figures.
-- Each item of each order has one invoice line, even if another has the same SKU. Its net weight and
-  value are its pieces times that item's own weight and price.
+  with each pallet's and carton's weight counted once. So do the manifests' figures, and each part
+  of a manifest is cargo in that container, under its own customer's name.
+- Each packed item of each order has one invoice line, even if another has the same SKU. Its net
+  weight and value are its pieces times that item's own weight and price.
 - A customs line holds just the goods with its code and origin, its figures are their sums, and the
   lines add up to the whole.
 
 **Shares**
 - A customer is billed for just those charges that apply to its cargo. The shares of a charge add up
   to it, and each is less than a cent from its exact part.
+- A customer's freight in a container is never negative, and never more than its shares of the
+  charges that are limited to that container or to none.
 - The shares of a shared pallet's weight add up to it, and each is less than a gram from its exact
   part. Identical pallets that are described together count as one weight.
 
@@ -87,15 +96,18 @@ and they don't say that a description is accepted, or that the program can't cra
 Tests print the papers of generated shipments, read them back, and compare them with two slow models
 that share no code with the program: [ledger.tests](src/papers/ledger.tests) for the figures, and
 [parcels.tests](src/papers/parcels.tests) for the single packages.
-- Reading the JSON, looking up each item, accepting a valid description and refusing a mistake.
-- How packaging and freight are shared among a customer's containers and items, and who gets a gram
-  or a cent that's left over.
+- Reading the JSON, accepting a valid description, and refusing a mistake, such as an item that's
+  never packed or a SKU that could be from either of two orders.
+- Just how packaging and freight are shared among a customer's containers and items, and who gets a
+  gram or a cent that's left over.
 - Which packages count as outer ones, and which cartons as inner ones.
+- The gross weight of a single package or a run of them, on a packing list or a mark.
 - The printing of every row, total and mark, including the containers' own weights, a mark's orders,
   origins and weights, and which pallet a carton is on. A number means the same package on a packing
-  list, a mark and a manifest. Headings and addresses are only compared with the example's papers.
+  list, a mark and a manifest. Titles, terms and buyers' addresses are only compared with the
+  example's papers.
 - That a customer's papers stay the same when others' goods, prices, quantities, packing or own
   charges change, so long as their weight in each container and on each shared pallet doesn't. Cargo
   that it shares no charge or pallet with can change only the numbers of its shared pallets.
 - That each paper is saved in its owner's folder, and that the folder appears whole or not at all,
-  despite a kill, a power cut or a second run.
+  despite a kill, a power cut or a second run. A run that's asked to stop leaves nothing else.
