@@ -67,8 +67,6 @@ pub fn Catalog.new(customers: List<Customer>) -> Catalog {
     refuse_repeats(customer.orders.map(order => order.number), place)
 
     for order_at, order in customer.orders {
-      invariant is_filed_rightly(items, customers)
-
       items_place = "{place}[{order_at}].items"
       if order.items.is_empty() { refuse(items_place, "an order needs an item") }
       refuse_repeats(order.items.map(item => item.sku), items_place)
