@@ -132,9 +132,16 @@ pub fn separate(shipment: Shipment) -> List<Consignment> {
 
   var consignments = List<Consignment>()
   for at, customer in shipment.customers {
+    // The loads carry just what's billed. Without these two steps, that takes a long search.
+    invariant every own in consignments {
+      own.charges.sum(share => share.cents) == carried(own.loads, :freight)
+    }
+
+    loads = make_loads(cargo[at], bills[at].by_load, shipment.containers)
+    prove stowed_total(cargo[at], :freight) == 0  // Packages have no freight of their own.
     consignments.push(Consignment {
       customer: Frozen.of(customer),
-      loads: make_loads(cargo[at], bills[at].by_load, shipment.containers),
+      loads,
       charges: bills[at].shares,
     })
   }
