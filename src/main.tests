@@ -8,7 +8,7 @@ import server/scenarios {
 }
 import ./papers/printed
 import ./papers/sketches { Sketch }
-import ./samples { example, example_with }
+import ./samples { example, example_with, two_cartons }
 
 const expected: [(Str, [u8])] = embed "../example/papers/"
 
@@ -167,4 +167,40 @@ test "whenever a run is asked to stop, it leaves all the papers or nothing" (del
     expect writer.stderr() == ""
     expect file_names() == everything.sorted() or (was_running and file_names() == ["in.json"])
   })
+}
+
+fn expect_refused(source: Str, message: Str) {
+  with_tool(() => {
+    write_file("in.json", source)
+    expect run_command(each("check in.json", "write in.json out"))
+      == CommandResult { exit_code: 1, stderr: "papers: {message}\n" }
+    expect file_names() == ["in.json"]
+  })
+}
+
+test "two customers can't both be marked with one buyer's name" with scenarios {
+  var described = two_cartons()
+  described.customers[1].buyer.name = "Alder Ltd"
+  expect_refused(
+    json.encode_deep(described),
+    "customers[1]: acme and bolt both have the mark Alder Ltd, ignoring spaces and case, "
+      + "so give one of them a different mark",
+  )
+}
+
+test "spaces, case and another container don't make a mark different" with scenarios {
+  var described = two_cartons()
+  described.customers[1].mark = "ALDERLTD"
+  carton = described.containers[0].packages.remove(1)
+  described.containers.push(description.Container {
+    ..described.containers[0],
+    number: "BOX2",
+    packages: [carton],
+  })
+
+  expect_refused(
+    json.encode_deep(described),
+    "customers[1]: acme and bolt both have the mark ALDERLTD, ignoring spaces and case, "
+      + "so give one of them a different mark",
+  )
 }
