@@ -60,6 +60,13 @@ pub type Shipment {
   pub readonly containers: List<Container>,
   pub readonly charges: List<Charge>,
 }
+  // Each customer has its own C1, so only the mark says whose a package is.
+  claim every at, later in @customers {
+    every earlier in @customers[..at] {
+      (earlier.mark else earlier.buyer.name) != (later.mark else later.buyer.name)
+    }
+  }
+
   // Shared pallets are numbered from 1 across the containers, with no gap or repeat.
   claim every at, container in @containers {
     earlier = @containers[..at].sum(each => pallet_count(each.shared_pallets))

@@ -1,5 +1,8 @@
 import ../consignment
+import ../description { Mistake }
 import ../samples { example_shipment }
+import ./printed { values }
+import ./sketches { Sketch }
 
 fn alder_marks() -> List<Text> {
   shipment = example_shipment()
@@ -24,4 +27,60 @@ test "a shared pallet has one mark, with its whole weight and no customer's name
   write_shared(example_shipment(), mark => marks.push(mark.utf8_lossy()))
   expect marks.size == 1 and marks[0].contains("Cartons        8\nGross          85.920 kg\n")
   expect not marks[0].lower_ascii().contains(each("alder", "birch"))
+}
+
+// Part of a mark as it's written, and what's left of it when marks are compared.
+table Letter     | written: Str | compared: Str {
+  small_z        | "z"          | "z"
+  capital_z      | "Z"          | "z"
+  space          | " "          | ""
+  no_break_space | "\u{a0}"     | ""
+  small_umlaut   | "ä"          | "ä"
+  capital_umlaut | "Ä"          | "Ä"
+  hyphen         | "-"          | "-"
+}
+
+type Letters = List<Letter> where it.size <= 2
+
+// If it isn't given as the mark, it's the buyer's name.
+data Spelling { letters: Letters, is_given: Bool }
+
+fn Spelling.written(self) -> Text { "A{@letters.map(letter => letter.written).join("")}1" }
+fn Spelling.compared(self) -> Text { @letters.map(letter => letter.compared).join("") }
+
+test "marks are refused just if they're alike, so no two packages have one mark and number" (
+  sketch: Sketch,
+  spellings: [Spelling; 3],
+) {
+  var described = sketch.describe()
+  described.forwarder = spellings[0].written()  // This is the mark on shared pallets.
+  for at, edit customer in described.customers {
+    spelling = spellings[at]
+    customer.mark = if spelling.is_given { spelling.written() } else { none }
+    customer.buyer.name = if spelling.is_given { "A1" } else { spelling.written() }
+  }
+
+  for at, later in described.customers {
+    twin =
+      spellings[..at].find_where(each => each.compared() == spellings[at].compared()) else continue
+    reason = "{described.customers[twin].id} and {later.id} both have the mark "
+      + "{spellings[at].written()}, ignoring spaces and case, so give one of them a different mark"
+    expect printed.print(described) fails Mistake { place: "customers[{at}]", reason }
+    return
+  }
+
+  papers = printed.print(described)
+  var seen = papers.shared_marks.map(mark => title_and_number(mark, "Shared pallet"))
+  for at, customer in described.customers {
+    own = papers.customers[customer.id].marks.map(mark => title_and_number(mark, "Package"))
+    expect own.all(((title, _)) => title == spellings[at].written())
+    seen.append(own)
+  }
+
+  expect Set.of(seen).size == seen.size
+}
+
+// The number is without its "of 3", which is no help to someone who asks for C1.
+fn title_and_number(mark: Str, row: Str) -> (Text, Text) {
+  ("{mark.lines()[0]}", "{values(mark, row)[0].cut(' ').0}")
 }
