@@ -12,10 +12,7 @@
   A shared pallet's number also tells its customers how many shared pallets come before it.
 - **Does freight belong on the invoice?** That depends on the terms of sale, which we only print.
   Every invoice gives the goods' value, the customer's share of each charge, and their sum.
-- **May two customers have the same mark?** We allow it, and two sellers who ship to one buyer get
-  that by default. Each has its own C1, and only the order number, if it differs, says whose a carton
-  is. We could refuse it, or put the invoice number on each mark. Nor do we refuse an invoice number
-  that's used twice, even by one seller.
+- **May an invoice number be used twice?** We don't refuse it, even from one seller.
 - **Should invisible characters be refused?** A code that's pasted with a zero-width space in it gets
   a customs line of its own, which looks like a repeat. We allow them, since names in some languages
   need them. We could refuse them in codes, SKUs and order numbers alone.
@@ -34,6 +31,7 @@
 5. My papers never reveal another customer's goods or prices.
 6. My packages are numbered from 1 with no gap, and no two of a kind have the same number.
 7. I get a whole set of papers from one description, or none. Old and new papers are never mixed.
+8. No two packages in a shipment carry the same mark and number.
 
 ## Other rules
 - A shipment has one currency, which is always printed with two decimal places. A part that costs
@@ -47,6 +45,7 @@
 - A container's own weight is only on the forwarder's papers, and bears no freight.
 - An invoice shows the name of each charge that applies to the customer, and its share, but never the
   whole amount. So a charge whose name is private should be limited to its customer.
+- When marks are compared, every kind of space is ignored, such as a no-break space.
 - Packing lists and marks show no prices, and marks don't say what the goods are.
 - Inner cartons are counted and weighed, but have no numbers or marks.
 - Identical cartons are numbered together and fill their pallets in order. With two pallets that

@@ -42,6 +42,10 @@ A pallet holds cartons or goods, and a carton holds goods or inner cartons. A pa
 several customers is a *shared pallet*. A charge is split between the customers that it applies to,
 by gross weight unless it says `"split": "equal"`.
 
+Customers may share a buyer, but no two may have the same mark, even in different containers. Marks
+are printed as written, but compared without spaces or the case of A to Z, so ALDERLTD is the same
+as Alder Ltd.
+
 Each customer's pallets are numbered from P1 and its cartons from C1. Shared pallets are numbered
 from S1 across the shipment. A customer's *outer packages* are its pallets, and the cartons that
 aren't on those.
@@ -82,6 +86,7 @@ and they don't say that a description is accepted, or that the program can't cra
 **Numbers**
 - A customer's pallets and cartons are each numbered from 1, with no gap or repeat, in one series
   across its containers. So are the shipment's shared pallets.
+- No two customers have exactly the same mark, whether it's given or is the buyer's name.
 - A customer's share of a shared pallet has that pallet's number, and just its own cartons on it.
 
 **Privacy**
@@ -98,6 +103,8 @@ that share no code with the program: [ledger.tests](src/papers/ledger.tests) for
 [parcels.tests](src/papers/parcels.tests) for the single packages.
 - Reading the JSON, accepting a valid description, and refusing a mistake, such as an item that's
   never packed or a SKU that could be from either of two orders.
+- That marks are refused if they differ only in spaces or case, and that no two packages are printed
+  with the same mark and number.
 - Just how packaging and freight are shared among a customer's containers and items, and who gets a
   gram or a cent that's left over.
 - Which packages count as outer ones, and which cartons as inner ones.

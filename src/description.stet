@@ -47,6 +47,8 @@ pub data Customer {
   orders: List<Order>,
 }
 
+pub fn Customer.printed_mark(self) -> Text { @mark else @buyer.name }
+
 pub data Party { name: Label, address: List<Label> }
 pub data Order { number: Label, items: List<Item> }
 
@@ -117,11 +119,25 @@ pub fn Mistake.text(self) -> Text {
 pub fn refuse(place: Str, reason: Str) -> never { fail Mistake { place, reason } }
 
 pub fn refuse_repeats(names: [Text], place: Str) {
-  var seen = Set<Text>()
-  for at, name in names {
-    if seen.has(name) { refuse("{place}[{at}]", "{name} is listed twice") }
-    seen.add(name)
+  if first_repeat(names) is some((_, at)) { refuse("{place}[{at}]", "{names[at]} is listed twice") }
+}
+
+// Finds the first key that's a repeat. Returns the position of its original, and then its own.
+pub fn first_repeat<K: Key + Copy>(keys: [K]) -> (Size, Size)? {
+  claim match result {
+    some((earlier, later)) => earlier < later < keys.size and keys[earlier] == keys[later]
+    none => every later in 0..keys.size {
+      every earlier in 0..later { keys[earlier] != keys[later] }
+    }
   }
+
+  var seen = Map<K, Size>()
+  for at, key in keys {
+    if seen.get(key) is some(earlier) { return (earlier, at) }
+    seen[key] = at
+  }
+
+  none
 }
 
 pub fn read(source: Str) -> Description {

@@ -1,9 +1,11 @@
 // Checks that the parts of a description fit together, and looks up the names in it.
 import time
+import unicode
 import ./catalog { Catalog, asked_for, is_named_by }
 import ./charges { Charge }
 import ./description {
-  ContainerNumber, Customer, Description, Figure, multiplied_out, refuse, refuse_repeats,
+  ContainerNumber, Customer, Description, Figure, first_repeat, multiplied_out, refuse,
+  refuse_repeats,
 }
 import ./packing { Goods, Item, Kind, Package, SharedPallets, count_in, own_part, packed }
 
@@ -169,6 +171,7 @@ pub fn Shipment.new(described: Description) -> Shipment {
   if described.containers.is_empty() { refuse("containers", "a shipment needs a container") }
   refuse_repeats(described.customers.map(customer => customer.id), "customers")
   refuse_repeats(described.containers.map(container => container.number), "containers")
+  refuse_same_marks(described.customers)
 
   items = Catalog(described.customers)
   var reader = Reader {}, containers = List<Container>()
@@ -192,6 +195,20 @@ pub fn Shipment.new(described: Description) -> Shipment {
   voyage = Voyage { reference, date, forwarder, vessel, from, to, currency }
   Shipment { voyage, customers, containers, charges: checked_charges }
 }
+
+fn refuse_same_marks(customers: [Customer]) {
+  keys = customers.map(customer => mark_key(customer.printed_mark()))
+  (earlier, later) = first_repeat(keys) else return
+  refuse(
+    "customers[{later}]",
+    "{customers[earlier].id} and {customers[later].id} both have the mark "
+      + "{customers[later].printed_mark()}, ignoring spaces and case, "
+      + "so give one of them a different mark",
+  )
+}
+
+// Marks that differ only in spaces, or in the case of A to Z, are too easily taken for each other.
+fn mark_key(mark: Str) -> Text { unicode.words(mark).join("").lower_ascii() }
 
 // Returns `count * each`, and adds that to one of the shipment's totals.
 fn tally(edit total: Int, count: Int, each: Int, place: Str) -> Int {

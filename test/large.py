@@ -28,7 +28,7 @@ for c in range(CUSTOMERS):
         expected["Cartons"] += CARTONS_PER_RUN
         expected["Gross weight"] += CARTONS_PER_RUN * (401 + 12 * grams)
         expected["Goods value"] += CARTONS_PER_RUN * 12 * dollars * 100
-    customers.append({"id": f"c{c}", "invoice": f"I{c}", "seller": party, "buyer": party,
+    customers.append({"id": f"c{c}", "invoice": f"I{c}", "mark": f"M{c}", "seller": party, "buyer": party,
                       "orders": [{"number": "PO-1", "items": items}]})
 
 for container in containers:

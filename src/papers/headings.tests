@@ -44,9 +44,9 @@ test "every page is headed by the voyage that was described" (sketch: Sketch, nu
 }
 
 fn expect_parties(page: Str, customer: Customer) {
-  Customer { invoice, seller, buyer, .. } = customer
+  Customer { invoice, mark, seller, buyer, .. } = customer
   expect ["Invoice", "Mark", "Seller", "Buyer"].flat_map(name => values(page, name))
-    == [invoice, buyer.name, seller.name, buyer.name]
+    == [invoice, mark else buyer.name, seller.name, buyer.name]
   expect page.contains("{seller.name}\n         {seller.address[0]}\nBuyer")
 }
 

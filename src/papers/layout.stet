@@ -59,11 +59,9 @@ pub fn customer_heading(title: Str, voyage: Voyage, customer: Customer) -> Text 
 pub fn customer_fields(customer: Customer) -> Text {
   var rows: List<Row> = [["Invoice", customer.invoice]]
   if customer.terms is some(terms) { rows.push(["Terms", terms]) }
-  rows.push(["Mark", mark(customer)])
+  rows.push(["Mark", customer.printed_mark()])
   fields(rows + party_rows("Seller", customer.seller) + party_rows("Buyer", customer.buyer))
 }
-
-pub fn mark(customer: Customer) -> Text { customer.mark else customer.buyer.name }
 
 fn party_rows(role: Str, party: Party) -> List<Row> {
   var rows: List<Row> = [[role, party.name]]

@@ -23,7 +23,7 @@ pub fn write<E>(voyage: Voyage, consignment: Consignment, add: fn([u8]) fails E)
           rows.push(["On pallet", pallets.number(index / (run.span.count / pallets.count))])
         }
 
-        add(mark(layout.mark(consignment.customer), voyage, rows + copy common))
+        add(mark(consignment.customer.printed_mark(), voyage, rows + copy common))
       }
     }
   }

@@ -37,7 +37,7 @@ test "my papers are the same whatever the others' goods are, and whatever they c
     var changed = copy described
     for at, edit other in changed.customers {
       if at == me { continue }
-      other.buyer.name = "Someone else"
+      other.buyer.name = "Someone else {at}"
       for edit order in other.orders {
         order.number = "{order.number}-changed"
         for edit item in order.items {
@@ -118,7 +118,7 @@ test "my papers are the same whatever the others' SKUs, quantities, packing and 
         id: other.id,
         invoice: "Another",
         terms: "Others",
-        mark: "Other",
+        mark: "Other {at}",
         seller: stranger,
         buyer: stranger,
         orders: [Order { number: "1", items: [sand] }],
@@ -129,9 +129,13 @@ test "my papers are the same whatever the others' SKUs, quantities, packing and 
   }
 }
 
-// Puts the newcomers and their cargo ahead of the others, under ids of their own.
+// Puts the newcomers and their cargo ahead of the others, under ids and marks of their own.
 fn joined(described: Description, take newcomers: Description) -> Description {
-  for edit customer in newcomers.customers { customer.id = "new-{customer.id}" }
+  for edit customer in newcomers.customers {
+    customer.id = "new-{customer.id}"
+    customer.mark = customer.id
+  }
+
   for edit charge in newcomers.charges {
     if charge.customer is some(id) { charge.customer = "new-{id}" }
   }

@@ -107,7 +107,10 @@ fn Sketch.customer(self, who: Who, goods: [Goods]) -> Customer {
 
   seller = Party { name: "{id} and sons", address: ["1 {id} road"] }
   buyer = Party { name: if @has_one_buyer { "Importer" } else { "{id} stores" }, address: [] }
-  Customer { id, invoice: "{id}/1", terms: none, mark: none, seller, buyer, orders }
+
+  // Of those who share a buyer, only one can be marked with its name.
+  mark: description.Label? = if @has_one_buyer and who != :ann { "For {id}" } else { none }
+  Customer { id, invoice: "{id}/1", terms: none, mark, seller, buyer, orders }
 }
 
 // Only the cups name their order, since only they may need to.
