@@ -92,6 +92,28 @@ test "earlier papers are never overwritten or added to" with scenarios {
   })
 }
 
+fn name_is_taken(name: Str) -> CommandResult {
+  CommandResult {
+    exit_code: 3,
+    stderr: "papers: can't write {name}: it already exists, so give the folder a new name\n",
+  }
+}
+
+test "an empty folder isn't replaced" with scenarios {
+  with_tool(() => {
+    main_host().edit_disk((edit disk) => disk.folders["out"] = true)
+    expect run_command("write in.json out") == name_is_taken("out")
+    expect file_names() == ["in.json"]
+  })
+}
+
+test "the folder that I'm in already exists" with scenarios {
+  with_tool(() => {
+    expect run_command("write in.json .") == name_is_taken(".")
+    expect file_names() == ["in.json"]
+  })
+}
+
 test "whatever fails, there are all the papers or none" with scenarios {
   set_time_limit(120s)
   with_tool(() => check_all_or_nothing("write in.json out"))
