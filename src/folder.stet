@@ -12,6 +12,12 @@ import ./shipment { Shipment, Voyage }
 
 // Fails if the folder already holds anything, so that old papers can't end up among the new.
 pub fn save(shipment: Shipment, folder: Path) {
+  // It writes only through a save that can't replace anything, even a folder that's made meanwhile.
+  claim never uses files except [file_trees.save_tree_with, TreeWriter.add_file]
+  claim before file_trees.save_tree_with(_, asked, _) {
+    not asked.allow_empty_target and not asked.replace_target
+  }
+
   consignments = consignment.separate(shipment)
   manifests = manifest.gather(consignments)
   options = system.TreeOptions {

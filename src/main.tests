@@ -191,6 +191,23 @@ test "whenever a run is asked to stop, it leaves all the papers or nothing" (del
   })
 }
 
+test "whenever I make the folder before the papers are done, it's left alone" (delay: Micros)
+    with scenarios {
+  with_tool(() => {
+    writer = start_command("write in.json out")
+    _ = tasks.sleep(1us * delay)
+    is_mine = main_host().edit_disk((edit disk) => {
+      if disk.is_folder("out") { return false }
+      disk.folders["out"] = true
+      true
+    })
+
+    expect writer.wait_for_exit(10s) == if is_mine { 3 } else { 0 }
+    if is_mine { expect writer.stderr() == name_is_taken("out").stderr }
+    expect file_names().size == 1 + if is_mine { 0 } else { expected.size }
+  })
+}
+
 fn expect_refused(source: Str, message: Str) {
   with_tool(() => {
     write_file("in.json", source)
