@@ -18,8 +18,10 @@
   need them. We could refuse them in codes, SKUs and order numbers alone.
 - **Is there a most that a shipment can hold?** We set no limit but what can be added up. So `check`
   accepts a mistyped count of a billion cartons, and `write` makes marks until the disk is full.
-- **Should an empty folder be accepted for the papers?** It's replaced, and loses its group and access
-  list, so people who couldn't read it may be able to afterwards. We could insist on a new name.
+- **May the name .partial-tree-of-NAME be kept for the program?** We take it to be, as the one
+  exception to rule 9, since `write` works there before NAME appears. If you make a folder with that
+  name, its files are kept, but it's worked in, and if it's empty and private it's removed. To refuse
+  it instead would mean clearing up by hand after every `kill -9` or power cut.
 
 ## Rules that must always hold
 1. My invoice, packing list, customs lines and marks, and the manifests, all give the same package
@@ -32,6 +34,7 @@
 6. My packages are numbered from 1 with no gap, and no two of a kind have the same number.
 7. I get a whole set of papers from one description, or none. Old and new papers are never mixed.
 8. No two packages in a shipment carry the same mark and number.
+9. Writing papers never replaces or changes a folder that I made.
 
 ## Other rules
 - A shipment has one currency, which is always printed with two decimal places. A part that costs

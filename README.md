@@ -14,9 +14,9 @@ The papers are plain text, and [example/papers](example/papers) has the example'
 | customers/ID | invoice, packing list, customs lines, marks | that customer |
 | forwarder | manifests, a summary, marks for any shared pallets | no customer |
 
-The folder has to be new or empty, so an amended shipment gets a folder of its own, and the folder
-above it has to exist. An empty folder is replaced, so it can't be `.` or a link, and it loses its
-group and access list. To limit who can read the papers, set those on the folder above.
+The folder has to be new, so an amended shipment gets a folder of its own. If anything has that
+name, even an empty folder, a link or `.`, `write` leaves it untouched and exits with 3. The folder
+above it has to exist. To limit who can read the papers, set that one's group and access list.
 
 The exit code is 1 for a mistake in the description, 2 for a wrong command or a file that can't be
 read, and 3 if the papers can't be written.
@@ -92,6 +92,10 @@ and they don't say that a description is accepted, or that the program can't cra
 **Privacy**
 - What's handed to a customer's papers includes no other customer's details, items or prices, and
   no charge that's limited to another customer.
+
+**Saving**
+- The papers are saved only by a library call that's told to replace nothing, not even an empty
+  folder. That it leaves what's there untouched is only tested.
 
 ## What's checked on every run
 - Each value is in its range, and the shipment's totals are small enough to add up.

@@ -10,7 +10,8 @@ import ./papers/packing_list
 import ./papers/summary
 import ./shipment { Shipment, Voyage }
 
-// Fails if the folder already holds anything, so that old papers can't end up among the new.
+// Fails if anything has that name. Old papers could end up among the new, and even an empty folder
+// would lose its group and access list.
 pub fn save(shipment: Shipment, folder: Path) {
   // It writes only through a save that can't replace anything, even a folder that's made meanwhile.
   claim never uses files except [file_trees.save_tree_with, TreeWriter.add_file]
@@ -24,7 +25,6 @@ pub fn save(shipment: Shipment, folder: Path) {
     max_total_bytes: Size.largest(),
     max_entries: Size.largest(),
     mode: 0o666,
-    allow_empty_target: true,
   }
 
   file_trees.save_tree_with(folder, options, (edit tree) => {

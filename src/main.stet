@@ -44,10 +44,17 @@ fn run(command: Command) {
 }
 
 fn save(checked: Shipment, target: Path) {
+  taken = NotWritten {
+    message: "can't write {target}: it already exists, so give the folder a new name",
+  }
+
+  // The save would call a name such as `.` invalid. If we can't even look, it will say why.
+  if (io.exists(target) catch _ { false }) { fail taken }
+
   folder.save(checked, target) catch e {
     if tasks.is_canceled() { return }  // The signal ends the program.
-    advice = if e.code == "exists" { ", so name a new or empty folder" } else { "" }
-    fail NotWritten { message: "can't write {target}: {e}{advice}" }
+    if e.code == "exists" { fail taken }
+    fail NotWritten { message: "can't write {target}: {e}" }
   }
 }
 

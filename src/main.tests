@@ -82,11 +82,7 @@ test "a refused description leaves no papers" with scenarios {
 test "earlier papers are never overwritten or added to" with scenarios {
   with_tool(() => {
     write_file("out/old.txt", "old")
-    expect run_command("write in.json out") == CommandResult {
-      exit_code: 3,
-      stderr: "papers: can't write out: it already exists, so name a new or empty folder\n",
-    }
-
+    expect run_command("write in.json out") == name_is_taken("out")
     expect read_file("out/old.txt") == "old"
     expect read_file("out/customers/alder/invoice.txt") is none
   })

@@ -29,9 +29,8 @@ diff -r "$example/papers" papers
 expect_exit 3 "$PROGRAM" write "$example/shipment.json" papers
 expect_text err 'already exists'
 
-mkdir empty
-expect_exit 0 "$PROGRAM" write "$example/shipment.json" empty/
-diff -r papers empty
+expect_exit 0 "$PROGRAM" write "$example/shipment.json" new/
+diff -r papers new
 
 expect_exit 2 "$PROGRAM" check missing
 expect_text err 'no such file or folder'

@@ -30,6 +30,7 @@ before = everything()
 for name in sorted(names):
     for spelling in [name, f"{name}/"]:
         run = subprocess.run([os.environ["PROGRAM"], "write", example, spelling], capture_output=True, text=True)
-        message = f"papers: can't write {spelling}: it already exists, so give the folder a new name\n"
+        shown = spelling.replace("/./", "/")  # A path is printed without these.
+        message = f"papers: can't write {shown}: it already exists, so give the folder a new name\n"
         assert (run.returncode, run.stdout, run.stderr) == (3, "", message), run
         assert everything() == before, spelling
