@@ -239,3 +239,16 @@ test "spaces, case and another container don't make a mark different" with scena
       + "so give one of them a different mark",
   )
 }
+
+test "a code with a zero-width space after it is refused" with scenarios {
+  var described = two_cartons()
+  edit items = described.customers[0].orders[0].items
+  items.push(description.Item { ..items[0], sku: "CUP", code: "PASTED" })
+  edit goods = described.containers[0].packages[0].goods
+  goods.push(description.Goods { ..goods[0], sku: "CUP" })
+  expect_refused(
+    json.encode_deep(described).replace("PASTED", `6912.00\u200b`),
+    "line 1, customers[0].orders[0].items[1].code: must be printable ASCII (space to ~), "
+      + "so type it again if it was pasted",
+  )
+}
