@@ -1,3 +1,4 @@
+import json
 import ./samples { example, example_with }
 
 fn refusal(from: Str, to: Str) -> Text {
@@ -39,4 +40,29 @@ test "a label can't forge a line or hide a difference" {
   label = each(`a\nb`, `a\tb`, `a\u2028b`, `a\u202eb`, `a\u001bb`, " a", `a\u00a0`, "")
   expect refusal("Stoneware mug", label).ends_with("with no space at either end")
   expect refusal("Stoneware mug", "陶器 mug, größe 2") == "accepted"
+}
+
+fn expect_only_codes_are_ascii(c: Char) {
+  text: Text = each("{c}6912", "69{c}12", "6912{c}")
+  quoted = json.encode(text)
+  as_label = refusal(`"Stoneware mug"`, quoted)
+  expect (as_label == "accepted")
+    == not (c.is_unsafe_to_print() or (c.is_space() and not text.starts_with("69{c}")))
+
+  expect refusal(`"6912.00"`, quoted)
+    == if as_label != "accepted" or 32 <= Int(c) <= 126 {
+      as_label.replace(".description:", ".code:")
+    } else {
+      "line 20, customers[0].orders[0].items[0].code: must be printable ASCII (space to ~), "
+        + "so type it again if it was pasted"
+    }
+}
+
+test "a code is a label that holds only printable ASCII" (c: Char) {
+  expect_only_codes_are_ascii(c)
+}
+
+test "a code can hold all of space to ~, but nothing near them, invisible or like a digit" {
+  number = each(each(0..256), 0x200b, 0xfeff, 0xff16)
+  expect_only_codes_are_ascii(Char.of(u32(number)) else panic("that's a character"))
 }
