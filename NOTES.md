@@ -13,9 +13,6 @@
 - **Does freight belong on the invoice?** That depends on the terms of sale, which we only print.
   Every invoice gives the goods' value, the customer's share of each charge, and their sum.
 - **May an invoice number be used twice?** We don't refuse it, even from one seller.
-- **Should invisible characters be refused?** A code that's pasted with a zero-width space in it gets
-  a customs line of its own, which looks like a repeat. We allow them, since names in some languages
-  need them. We could refuse them in codes, SKUs and order numbers alone.
 - **Is there a most that a shipment can hold?** We set no limit but what can be added up. So `check`
   accepts a mistyped count of a billion cartons, and `write` makes marks until the disk is full.
 - **May the name .partial-tree-of-NAME be kept for the program?** We take it to be, as the one
@@ -41,6 +38,8 @@
   less than a cent has to be described by the box.
 - Customs codes are never looked up or corrected, and are compared as written, so 6912.00 and 691200
   get separate lines. Different customers' goods never share a line, even on a manifest.
+- Any text but a code may hold invisible characters, since names in some languages need them. They
+  count when texts are compared, so two marks that differ only by one are accepted.
 - A package's weight, and a customer's freight in a container, are shared among the goods by gross
   weight. A gram or cent that's left over goes to the largest remainder, and on a tie to the earlier.
   Identical packages that are described together are shared as one weight, and so rounded once.

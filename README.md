@@ -31,7 +31,7 @@ be left out. Weights are whole grams, and money has up to two decimal places.
 | a customer | id (a-z, 0-9 and -), invoice (its number), *terms*, *mark* (or else the buyer's name), seller, buyer, orders |
 | a seller or buyer | name, address (a list of lines) |
 | an order | number, items |
-| an item | sku, description, code (for customs, as text), origin (as in CN), and the price and net_grams of one piece |
+| an item | sku, description, code (for customs, as text in printable ASCII), origin (as in CN), and the price and net_grams of one piece |
 | a container | number (A-Z, 0-9 and -), *seal*, tare_grams, packages |
 | a package | kind (pallet or carton), *count* (or else 1), and the tare_grams, *goods* and *packages* of each one |
 | goods | customer, sku, quantity, and *order* if that customer has the SKU in several |
@@ -98,7 +98,8 @@ and they don't say that a description is accepted, or that the program can't cra
   folder. That it leaves what's there untouched is only tested.
 
 ## What's checked on every run
-- Each value is in its range, and the shipment's totals are small enough to add up.
+- Each value is in its range, a customs code holds only printable ASCII, and the shipment's totals
+  are small enough to add up.
 - A package holds only one customer's goods, unless it's a shared pallet. The proofs rely on this.
 
 ## What's only tested

@@ -7,6 +7,11 @@ import unicode
 // Text that's printed on a paper. It can't break a line, and so can't forge one.
 pub type Label = Text where is_label(it), "must be one line of text, with no space at either end"
 
+// Codes are compared as written, so two that read the same mustn't differ by something invisible.
+pub type CustomsCode = Label
+  where it.bytes.all(byte => byte is ' '..='~'),
+    "must be printable ASCII (space to ~), so type it again if it was pasted"
+
 const max_file_name_bytes = 255  // This is the limit on most disks.
 
 // These two name files, so each has one case only, for disks that ignore case.
@@ -56,7 +61,7 @@ pub data Order { number: Label, items: List<Item> }
 pub data Item {
   sku: Label,
   description: Label,
-  code: Label,
+  code: CustomsCode,
   origin: Country,
   price: Money,
   net_grams: Positive,
