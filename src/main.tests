@@ -252,3 +252,14 @@ test "a code with a zero-width space after it is refused" with scenarios {
       + "so type it again if it was pasted",
   )
 }
+
+test "one seller can't give two customers the same invoice number" with scenarios {
+  var described = two_cartons()
+  described.customers[1].seller.name = "Acme"
+  described.customers[1].invoice = "1"
+  expect_refused(
+    json.encode_deep(described),
+    "customers[1]: acme and bolt both have invoice 1 from Acme, "
+      + "so give one of them a different number",
+  )
+}
