@@ -69,6 +69,13 @@ pub type Shipment {
     }
   }
 
+  // A seller's name and an invoice number name one invoice.
+  claim every at, later in @customers {
+    every earlier in @customers[..at] {
+      earlier.seller.name != later.seller.name or earlier.invoice != later.invoice
+    }
+  }
+
   // Shared pallets are numbered from 1 across the containers, with no gap or repeat.
   claim every at, container in @containers {
     earlier = @containers[..at].sum(each => pallet_count(each.shared_pallets))

@@ -26,6 +26,37 @@ test "a name can't be used twice" {
   expect refusal("HLFU2000026", "HLFU1000013") == "containers[1]: HLFU1000013 is listed twice"
 }
 
+// Some of these differ only in case or a space, or come to the same text if they're joined.
+table Invoice  | seller: Str | number: Str {
+  plain        | "Acme"      | "1a"
+  other_number | "Acme"      | "1A"
+  other_seller | "ACME"      | "1a"
+  spaced       | "Acme"      | "1 a"
+  run_together | "Acme1"     | "a"
+}
+
+test "invoices are refused just if both seller and number are the same, as written" (
+  sketch: Sketch,
+  invoices: [Invoice; 3],
+) {
+  var described = sketch.describe()
+  for at, edit customer in described.customers {
+    customer.seller.name = invoices[at].seller
+    customer.invoice = invoices[at].number
+  }
+
+  var reasons = List<Text>()
+  for at, later in described.customers {
+    twin = invoices[..at].find(invoices[at]) else continue
+    reasons.push(
+      "customers[{at}]: {described.customers[twin].id} and {later.id} both have invoice "
+        + "{later.invoice} from {later.seller.name}, so give one of them a different number"
+    )
+  }
+
+  expect refusal_of(json.encode_deep(described)) == (reasons.first() else "accepted")
+}
+
 test "goods have to name exactly one of their customer's items" {
   place = "{first_carton}.goods[0]"
   expect refusal(mugs, mugs.replace("alder", "birch"))
