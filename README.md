@@ -44,7 +44,8 @@ by gross weight unless it says `"split": "equal"`.
 
 Customers may share a buyer, but no two may have the same mark, even in different containers. Marks
 are printed as written, but compared without spaces or the case of A to Z, so ALDERLTD is the same
-as Alder Ltd.
+as Alder Ltd. Nor may two customers have both the same seller's name and the same invoice number,
+each compared as written.
 
 Each customer's pallets are numbered from P1 and its cartons from C1. Shared pallets are numbered
 from S1 across the shipment. A customer's *outer packages* are its pallets, and the cartons that
@@ -86,7 +87,8 @@ and they don't say that a description is accepted, or that the program can't cra
 **Numbers**
 - A customer's pallets and cartons are each numbered from 1, with no gap or repeat, in one series
   across its containers. So are the shipment's shared pallets.
-- No two customers have exactly the same mark, whether it's given or is the buyer's name.
+- No two customers have exactly the same mark, whether it's given or is the buyer's name. No two
+  have both the same seller's name and the same invoice number.
 - A customer's share of a shared pallet has that pallet's number, and just its own cartons on it.
 
 **Privacy**

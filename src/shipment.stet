@@ -179,6 +179,7 @@ pub fn Shipment.new(described: Description) -> Shipment {
   refuse_repeats(described.customers.map(customer => customer.id), "customers")
   refuse_repeats(described.containers.map(container => container.number), "containers")
   refuse_same_marks(described.customers)
+  refuse_same_invoices(described.customers)
 
   items = Catalog(described.customers)
   var reader = Reader {}, containers = List<Container>()
@@ -216,6 +217,17 @@ fn refuse_same_marks(customers: [Customer]) {
 
 // Marks that differ only in spaces, or in the case of A to Z, are too easily taken for each other.
 fn mark_key(mark: Str) -> Text { unicode.words(mark).join("").lower_ascii() }
+
+fn refuse_same_invoices(customers: [Customer]) {
+  keys = customers.map(customer => (copy customer.seller.name, copy customer.invoice))
+  (earlier, later) = first_repeat(keys) else return
+  (seller, invoice) = keys[later]
+  refuse(
+    "customers[{later}]",
+    "{customers[earlier].id} and {customers[later].id} both have invoice {invoice} from {seller}, "
+      + "so give one of them a different number",
+  )
+}
 
 // Returns `count * each`, and adds that to one of the shipment's totals.
 fn tally(edit total: Int, count: Int, each: Int, place: Str) -> Int {

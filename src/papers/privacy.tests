@@ -116,7 +116,7 @@ test "my papers are the same whatever the others' SKUs, quantities, packing and 
       if at == me { continue }
       other = description.Customer {
         id: other.id,
-        invoice: "Another",
+        invoice: "Another {at}",
         terms: "Others",
         mark: "Other {at}",
         seller: stranger,
@@ -129,11 +129,13 @@ test "my papers are the same whatever the others' SKUs, quantities, packing and 
   }
 }
 
-// Puts the newcomers and their cargo ahead of the others, under ids and marks of their own.
+// Puts the newcomers and their cargo ahead of the others, under ids, marks and invoices of their
+// own.
 fn joined(described: Description, take newcomers: Description) -> Description {
   for edit customer in newcomers.customers {
     customer.id = "new-{customer.id}"
     customer.mark = customer.id
+    customer.invoice = customer.id
   }
 
   for edit charge in newcomers.charges {
