@@ -76,11 +76,20 @@ pub type Shipment {
     }
   }
 
+  // Each pallet and carton gets a mark, so there can't be enough of them to fill a disk.
+  claim @containers.sum(each => marked(each.packages) + pallet_count(each.shared_pallets))
+    <= 1_000_000
+
   // Shared pallets are numbered from 1 across the containers, with no gap or repeat.
   claim every at, container in @containers {
     earlier = @containers[..at].sum(each => pallet_count(each.shared_pallets))
     is_numbered_after(container.shared_pallets, earlier)
   }
+
+// Leaves out inner cartons, and shares of pallets.
+spec fn marked(packages: [Package]) -> Int {
+  count_in(packages, :pallet) + count_in(packages, :carton)
+}
 
 spec fn held(packages: [Package], figure: Figure) -> Int {
   match figure {

@@ -1,5 +1,6 @@
 import json
-import ./papers/sketches { Sketch }
+import ./papers/parcels { parcels }
+import ./papers/sketches { Sketch, goods_in }
 import ./samples { example, example_with }
 
 fn refusal_of(source: Str) -> Text {
@@ -172,4 +173,39 @@ test "totals that would overflow are refused" {
     ("2200000", "9223372036854775807"),
   )
   expect refusal(from, to).ends_with("the shipment is too large to add up")
+}
+
+const over_the_limit =
+  "this takes the shipment over its limit of 1,000,000 pallets and cartons, so check the counts"
+
+test "however it's packed, a shipment can have a million marks and no more" (sketch: Sketch) {
+  var described = sketch.describe()
+  total = each(1_000_000, 1_000_001)
+  filler = description.Package {
+    kind: :carton,
+    count: total - parcels(described).size,
+    tare_grams: 0,
+    goods: [goods_in(described.containers[0].packages[0])[0]],
+  }
+
+  // If it's first, it's one of the drawn packages that reaches the limit.
+  described.containers[each(0, described.containers.size - 1)].packages.insert(0, filler)
+  expect refusal_of(json.encode_deep(described))
+    .ends_with(if total == 1_000_000 { "accepted" } else { over_the_limit })
+}
+
+test "a mistyped count is refused at its place, even if it's too large to multiply" {
+  (count, place) = each(
+    (`"count": 2,`, "containers[0].packages[0]"),
+    (`"count": 20,`, first_carton),
+    (`"count": 3,`, "containers[0].packages[1].packages[1]"),
+    (`"count": 8,`, "containers[1].packages[1]"),
+  )
+  mistyped = each(1_000_000_000, Int.max_value())
+  expect refusal(count, "\"count\": {mistyped},") == "{place}: {over_the_limit}"
+}
+
+test "inner cartons and pieces don't count toward the limit" {
+  expect refusal(`"count": 4,`, `"count": 1000000000,`) == "accepted"
+  expect refusal(`"quantity": 24`, `"quantity": 1000000000`) == "accepted"
 }
