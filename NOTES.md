@@ -12,8 +12,6 @@
   A shared pallet's number also tells its customers how many shared pallets come before it.
 - **Does freight belong on the invoice?** That depends on the terms of sale, which we only print.
   Every invoice gives the goods' value, the customer's share of each charge, and their sum.
-- **Is there a most that a shipment can hold?** We set no limit but what can be added up. So `check`
-  accepts a mistyped count of a billion cartons, and `write` makes marks until the disk is full.
 - **May the name .partial-tree-of-NAME be kept for the program?** We take it to be, as the one
   exception to rule 9, since `write` works there before NAME appears. If you make a folder with that
   name, its files are kept, but it's worked in, and if it's empty and private it's removed. To refuse

@@ -42,6 +42,9 @@ A pallet holds cartons or goods, and a carton holds goods or inner cartons. A pa
 several customers is a *shared pallet*. A charge is split between the customers that it applies to,
 by gross weight unless it says `"split": "equal"`.
 
+A shipment can have at most 1,000,000 pallets and cartons in all, with nested counts multiplied out.
+A shared pallet counts once, and inner cartons and pieces don't count.
+
 Customers may share a buyer, but no two may have the same mark, even in different containers. Marks
 are printed as written, but compared without spaces or the case of A to Z, so ALDERLTD is the same
 as Alder Ltd. Nor may two customers have both the same seller's name and the same invoice number,
@@ -87,6 +90,7 @@ and they don't say that a description is accepted, or that the program can't cra
 **Numbers**
 - A customer's pallets and cartons are each numbered from 1, with no gap or repeat, in one series
   across its containers. So are the shipment's shared pallets.
+- A shipment has at most 1,000,000 pallets and cartons, leaving out inner cartons.
 - No two customers have exactly the same mark, whether it's given or is the buyer's name. No two
   have both the same seller's name and the same invoice number.
 - A customer's share of a shared pallet has that pallet's number, and just its own cartons on it.

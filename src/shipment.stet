@@ -9,6 +9,8 @@ import ./description {
 }
 import ./packing { Goods, Item, Kind, Package, SharedPallets, count_in, own_part, packed }
 
+const max_marked = 1_000_000  // pallets and cartons, leaving out inner cartons
+
 // What's true of the whole shipment, and may be shown to every customer.
 pub data Voyage {
   reference: Text,
@@ -76,7 +78,7 @@ pub type Shipment {
     }
   }
 
-  // Each pallet and carton gets a mark, so there can't be enough of them to fill a disk.
+  // Each pallet and carton gets a mark, so a mistyped count mustn't call for them without end.
   claim @containers.sum(each => marked(each.packages) + pallet_count(each.shared_pallets))
     <= 1_000_000
 
@@ -194,6 +196,8 @@ pub fn Shipment.new(described: Description) -> Shipment {
   var reader = Reader {}, containers = List<Container>()
   for at, container in described.containers {
     invariant reader.shared_pallets == containers.sum(each => pallet_count(each.shared_pallets))
+    invariant reader.marked
+      == containers.sum(each => marked(each.packages) + pallet_count(each.shared_pallets))
 
     containers.push(reader.container(container, items, "containers[{at}]"))
   }
@@ -251,7 +255,22 @@ type Reader {
   grams: Int = 0,
   cents: Int = 0,
   counted: Int = 0,  // packages and pieces
+  marked: Int = 0,   // pallets and cartons
   shared_pallets: Int = 0,
+}
+  claim @marked <= max_marked
+
+fn Reader.add_marked(edit self, holders: Int, each: Int, place: Str) {
+  count = i128(holders) * each
+  if count > max_marked - @marked {
+    refuse(
+      place,
+      "this takes the shipment over its limit of {max_marked.with_commas()} pallets and cartons, "
+        + "so check the counts",
+    )
+  }
+
+  @marked += Int(count)
 }
 
 fn Reader.container(
@@ -269,6 +288,10 @@ fn Reader.container(
       and @shared_pallets == old @shared_pallets + pallet_count(result.shared_pallets)
   }
 
+  claim if succeeds {
+    @marked == old @marked + marked(result.packages) + pallet_count(result.shared_pallets)
+  }
+
   if described.packages.is_empty() { refuse(place, "this container is empty") }
   tare = tally(edit @grams, 1, described.tare_grams, place)
 
@@ -283,6 +306,8 @@ fn Reader.container(
       packed(packages, :pieces_of(item))
         <= described.packages[..at].sum(done => asked_for(done, item, items.customers))
     }
+
+    invariant @marked == old @marked + marked(packages) + pallet_count(shared_pallets)
 
     package_place = "{place}.packages[{at}]"
     filled = @fill(package, none, 1, items, package_place)
@@ -330,6 +355,10 @@ spec fn Filled.pieces_of(self, item: Frozen<Item>) -> Int {
   own_part(@goods, @tare, :pieces_of(item)) + packed(@packages, :pieces_of(item))
 }
 
+spec fn Filled.marked(self) -> Int {
+  (if @kind is :pallet | :carton { @count } else { 0 }) + marked(@packages)
+}
+
 fn Filled.is_shared_pallet(self) -> Bool {
   @kind is :pallet
     and @goods.is_empty()
@@ -339,6 +368,7 @@ fn Filled.is_shared_pallet(self) -> Bool {
 fn Filled.for_one_customer(take self, place: Str) -> Package {
   claim if succeeds {
     result.kind == (old self).kind
+      and marked([result]) == (old self).marked()
       and every figure: Figure { held([result], figure) == (old self).total(figure) }
       and every item: Frozen<Item> {
         packed([result], :pieces_of(item)) == (old self).pieces_of(item)
@@ -375,6 +405,7 @@ fn Reader.fill(
   place: Str,
 ) -> Filled {
   claim @shared_pallets == old @shared_pallets
+  claim if succeeds { @marked == old @marked + result.marked() }
   claim if succeeds { result.kind is not :pallet_share(_) }
   claim if succeeds {
     every figure: Figure {
@@ -390,6 +421,7 @@ fn Reader.fill(
 
   kind = kind_inside(holder, described.kind)
     else refuse(place, "a pallet can't be inside another package")
+  if kind is not :inner_carton { @add_marked(holders, described.count, place) }
   count = tally(edit @counted, holders, described.count, place)
   tare = tally(edit @grams, count, described.tare_grams, place)
 
@@ -421,6 +453,9 @@ fn Reader.fill(
           <= count * described.packages[..at].sum(done => asked_for(done, item, items.customers))
       }
     }
+
+    invariant @marked
+      == old @marked + (if kind is :inner_carton { 0 } else { count }) + marked(packages)
 
     inner_place = "{place}.packages[{at}]"
     packages.push(@fill(each, kind, count, items, inner_place).for_one_customer(inner_place))

@@ -166,7 +166,7 @@ test "nothing may be empty" {
 
 test "totals that would overflow are refused" {
   (from, to) = each(
-    (`"count": 20`, `"count": 9000000000000000000`),
+    (`"count": 4`, `"count": 9000000000000000000`),
     (`"quantity": 24`, `"quantity": 9000000000000000`),
     ("2.40", "90000000000000000"),
     ("1850.00", "92233720368547758.07"),
