@@ -122,8 +122,9 @@ that share no code with the program: [ledger.tests](src/papers/ledger.tests) for
 - The gross weight of a single package or a run of them, on a packing list or a mark.
 - The printing of every row, total and mark, including the containers' own weights, a mark's orders,
   origins and weights, and which pallet a carton is on. A number means the same package on a packing
-  list, a mark and a manifest. Titles, terms and buyers' addresses are only compared with the
-  example's papers.
+  list, a mark and a manifest. Titles and terms are only compared with the example's papers.
+- That every line of a seller's and a buyer's address is printed, in order, on the invoice, the
+  packing list, the customs lines and the manifests. Only the making of an address's rows is proved.
 - That a customer's papers stay the same when others' goods, prices, quantities, packing or own
   charges change, so long as their weight in each container and on each shared pallet doesn't. Cargo
   that it shares no charge or pallet with can change only the numbers of its shared pallets.

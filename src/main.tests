@@ -339,3 +339,40 @@ test "one more carton is refused" with scenarios {
       + "cartons, so check the counts",
   )
 }
+
+test "a long address is whole on every paper, for customers who share a buyer" with scenarios {
+  var described = two_cartons()
+  described.customers[0].seller.address = ["Unit 4", "1 Kiln Rd", "Ningbo 315000", "China"]
+  described.customers[0].buyer.address = [
+    "Goods inward", "2 Quay St", "Leith", "Edinburgh EH6 6QQ", "United Kingdom",
+  ]
+  described.customers[1].invoice = "1"
+  described.customers[1].buyer.name = "Alder Ltd"
+  described.customers[1].mark = "Alder Ltd 2"
+  parties = """
+    Seller   Acme
+             Unit 4
+             1 Kiln Rd
+             Ningbo 315000
+             China
+    Buyer    Alder Ltd
+             Goods inward
+             2 Quay St
+             Leith
+             Edinburgh EH6 6QQ
+             United Kingdom
+    """
+  with_tool(() => {
+    write_file("in.json", json.encode_deep(described))
+    expect run_command("write in.json out") == CommandResult {}
+    for name in [
+      "out/customers/acme/invoice.txt",
+      "out/customers/acme/packing-list.txt",
+      "out/customers/acme/customs.txt",
+      "out/forwarder/manifest-BOX1.txt",
+    ] {
+      paper = read_file(name) else panic("that's one of the papers")
+      expect paper.contains("\n{parties}\n\n")
+    }
+  })
+}

@@ -1,6 +1,6 @@
 // Checks the words around the figures, which the example's papers show for only one shipment.
 import time
-import ../description { Customer, Description }
+import ../description { Customer, Description, Party }
 import ./printed { Papers, section_of, values }
 import ./sketches { Sketch }
 
@@ -47,11 +47,30 @@ fn expect_parties(page: Str, customer: Customer) {
   Customer { invoice, mark, seller, buyer, .. } = customer
   expect ["Invoice", "Mark", "Seller", "Buyer"].flat_map(name => values(page, name))
     == [invoice, mark else buyer.name, seller.name, buyer.name]
-  expect page.contains("{seller.name}\n         {seller.address[0]}\nBuyer")
+  expect page.contains("\nSeller   {party_lines(seller)}\nBuyer    {party_lines(buyer)}\n\n")
 }
 
-test "a customer's parties and a container's seal are the same on every paper" (sketch: Sketch) {
-  described = sketch.describe()
+fn party_lines(party: Party) -> Text {
+  "{party.name}{party.address.map(line => "\n         {line}").join("")}"
+}
+
+// There are few kinds of line, so that they're often repeated, as in "Singapore, Singapore".
+type Line = street | town | country
+
+fn address(owner: Str, lines: [Line]) -> List<description.Label> {
+  lines.map(line => "The {line.name} of {owner}")
+}
+
+test "a customer's parties and a container's seal are the same on every paper" (
+  sketch: Sketch,
+  addresses: [(List<Line>, List<Line>); 3],
+) {
+  var described = sketch.describe()
+  for at, edit customer in described.customers {
+    customer.seller.address = address(customer.seller.name, addresses[at].0)
+    customer.buyer.address = address(customer.buyer.name, addresses[at].1)
+  }
+
   papers = printed.print(described)
   for customer in described.customers {
     own = papers.customers[customer.id]

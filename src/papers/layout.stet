@@ -64,6 +64,10 @@ pub fn customer_fields(customer: Customer) -> Text {
 }
 
 fn party_rows(role: Str, party: Party) -> List<Row> {
+  // Every line of the address follows the name, in order.
+  claim result.size == 1 + party.address.size
+    and every at, line in party.address { result[1 + at] == ["", line] }
+
   var rows: List<Row> = [[role, party.name]]
   for line in party.address { rows.push(["", line]) }
   rows
