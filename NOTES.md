@@ -1,17 +1,9 @@
 # Notes
 
 ## Open questions about the spec
-- **May customers share a package?** We let them share a pallet, but not a carton, since a carton
-  carries one customer's mark. A shared pallet is the forwarder's: it's counted once, on the
-  manifest, and each customer counts its own cartons on it as packages. The customer's gross weight
-  includes its share of the pallet, so it's more than its own marks add up to: 158.326 kg against
-  148.920 kg for Birch in the example. We could leave the pallet's weight to the manifest instead.
-- **Is a share of a cost a leak?** A customer who knows the whole of a charge, or a shared pallet's
-  weight, can work out from its share what the others' cargo weighs in all, or how many they are. We
-  allow that, since no fair share avoids it. We never share by value, which would give away prices.
-  A shared pallet's number also tells its customers how many shared pallets come before it.
-- **Does freight belong on the invoice?** That depends on the terms of sale, which we only print.
-  Every invoice gives the goods' value, the customer's share of each charge, and their sum.
+- **Should marks be compared without their invisible characters?** We ignore only whitespace and the
+  case of A to Z. So two marks that differ just by a zero-width space are accepted, though they print
+  alike. So are two such invoice numbers from one seller, since they're compared as written.
 - **May the name .partial-tree-of-NAME be kept for the program?** We take it to be, as the one
   exception to rule 9, since `write` works there before NAME appears. If you make a folder with that
   name, its files are kept, but it's worked in, and if it's empty and private it's removed. To refuse
@@ -31,12 +23,17 @@
 9. Writing papers never replaces or changes a folder that I made.
 
 ## Other rules
+- Customers may share a pallet, but never a carton. A shared pallet is the forwarder's: it's counted
+  once, on the manifest, and each customer counts its own cartons on it as packages. A customer's
+  gross weight includes its share of that pallet, so it's more than its own marks add up to.
+- A share of a charge or a pallet, or a shared pallet's number, may hint at the others' total weight
+  or number. Nothing is shared by value, which would give away prices.
+- Every invoice gives the goods' value, the freight and their sum, whatever its terms.
 - A shipment has one currency, which is always printed with two decimal places. A part that costs
   less than a cent has to be described by the box.
 - Customs codes are never looked up or corrected, and are compared as written, so 6912.00 and 691200
   get separate lines. Different customers' goods never share a line, even on a manifest.
-- Any text but a code may hold invisible characters, since names in some languages need them. They
-  count when texts are compared, so two marks that differ only by one are accepted.
+- Any text but a code may hold invisible characters, since names in some languages need them.
 - A package's weight, and a customer's freight in a container, are shared among the goods by gross
   weight. A gram or cent that's left over goes to the largest remainder, and on a tie to the earlier.
   Identical packages that are described together are shared as one weight, and so rounded once.
@@ -44,7 +41,7 @@
 - A container's own weight is only on the forwarder's papers, and bears no freight.
 - An invoice shows the name of each charge that applies to the customer, and its share, but never the
   whole amount. So a charge whose name is private should be limited to its customer.
-- When marks are compared, every kind of space is ignored, such as a no-break space.
+- When marks are compared, all of Unicode's whitespace is ignored, such as a no-break space.
 - Packing lists and marks show no prices, and marks don't say what the goods are.
 - Inner cartons are counted and weighed, but have no numbers or marks.
 - Identical cartons are numbered together and fill their pallets in order. With two pallets that
