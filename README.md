@@ -55,8 +55,8 @@ from S1 across the shipment. A customer's *outer packages* are its pallets, and 
 aren't on those.
 
 ## What's proved
-These are about the figures that the papers are printed from. They stop short of the printed text,
-and they don't say that a description is accepted, or that the program can't crash.
+Most of these are about the figures that the papers are printed from. They stop short of the printed
+text, and they don't say that a description is accepted, or that the program can't crash.
 
 **Reading**
 - Each container has the pieces, pallets, cartons and packaging weight that were described for it,

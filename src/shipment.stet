@@ -302,6 +302,7 @@ fn Reader.container(
         == described.packages[..at].sum(done => multiplied_out(done, figure))
     }
 
+    // This is why the container has no strays.
     invariant every item: Frozen<Item> {
       packed(packages, :pieces_of(item))
         <= described.packages[..at].sum(done => asked_for(done, item, items.customers))
