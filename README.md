@@ -18,6 +18,10 @@ The folder has to be new, so an amended shipment gets a folder of its own. If an
 name, even an empty folder, a link or `.`, `write` leaves it untouched and exits with 3. The folder
 above it has to exist. To limit who can read the papers, set that one's group and access list.
 
+The name .partial-tree-of-NAME, beside the folder NAME, is kept for the program, which works there
+until the papers are whole. Don't give it to a folder of your own: its files would be kept, but it
+would be worked in, and removed if it's empty and private.
+
 The exit code is 1 for a mistake in the description, 2 for a wrong command or a file that can't be
 read, and 3 if the papers can't be written.
 
@@ -48,7 +52,8 @@ A shared pallet counts once, and inner cartons and pieces don't count.
 Customers may share a buyer, but no two may have the same mark, even in different containers. Marks
 are printed as written, but compared without spaces or the case of A to Z, so ALDERLTD is the same
 as Alder Ltd. Nor may two customers have both the same seller's name and the same invoice number,
-each compared as written.
+each compared as written. Marks or invoice numbers that differ by an invisible or look-alike
+character, such as a zero-width space or a Cyrillic A, count as different, though they print alike.
 
 Each customer's pallets are numbered from P1 and its cartons from C1. Shared pallets are numbered
 from S1 across the shipment. A customer's *outer packages* are its pallets, and the cartons that
