@@ -28,6 +28,10 @@ pub type Currency = Text where it.size == 3 and is_word(it, capitals), "must be 
 pub type Money = Decimal(2) where it >= 0, "can't be negative"
 pub type Positive = Int where it >= 1, "must be at least 1"
 pub type Tare = Int where it >= 0, "can't be negative"
+pub type Side = Int where 1 <= it <= 2000, "must be from 1 to 2,000"
+
+// The outside of a package as it's loaded, in centimetres.
+pub type Dimensions = [Side; 3]
 
 pub data Description is Json {
   reference: Label,
@@ -81,6 +85,7 @@ pub data Package {
   kind: Kind,
   count: Positive = 1,
   tare_grams: Tare,
+  size_cm: Dimensions? = none,
   goods: List<Goods> = [],
   packages: List<Package> = [],
 }

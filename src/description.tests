@@ -66,3 +66,16 @@ test "a code can hold all of space to ~, but nothing near them, invisible or lik
   number = each(each(0..256), 0x200b, 0xfeff, 0xff16)
   expect_only_codes_are_ascii(Char.of(u32(number)) else panic("that's a character"))
 }
+
+fn size_refusal(size: Str) -> Text { refusal(": 22000,", ": 22000, \"size_cm\": {size},") }
+
+test "a size is three whole numbers from 1 to 2,000" {
+  place = "line 57, containers[0].packages[0].size_cm"
+  expect size_refusal("[1, 2000, 30]") == "accepted"
+  expect size_refusal(each("[60, 0, 30]", "[60, -40, 30]", "[60, 2001, 30]"))
+    == "{place}[1]: must be from 1 to 2,000"
+  expect size_refusal(each("[60, 40.5, 30]", `[60, "40", 30]`, "[60, null, 30]"))
+    .starts_with("{place}[1]: ")
+  expect size_refusal(each("[]", "[60, 40]", "60", `"60x40x30"`)).starts_with("{place}: ")
+  expect size_refusal("[60, 40, 30, 20]") == "{place}[3]: has the wrong number of items"
+}

@@ -9,7 +9,7 @@ import server/scenarios {
 import ./description { Container, Description, Goods, Item, Package }
 import ./papers/printed
 import ./papers/sketches { Sketch }
-import ./samples { example, example_with, two_cartons }
+import ./samples { example, example_with, pillows_and_bolts, two_cartons, two_shared_pallets }
 
 const expected: [(Str, [u8])] = embed "../example/papers/"
 
@@ -375,4 +375,24 @@ test "a long address is whole on every paper, for customers who share a buyer" w
       expect paper.contains("\n{parties}\n\n")
     }
   })
+}
+
+test "a carton on a shared pallet needs its size" with scenarios {
+  var described = two_shared_pallets()
+  described.containers[0].packages[0].packages[1].size_cm = none
+  expect_refused(
+    json.encode_deep(described),
+    "containers[0].packages[0].packages[1]: this package needs a size_cm, since another in the "
+      + "shipment has one",
+  )
+}
+
+test "a pallet that's given its bare height is refused" with scenarios {
+  var described = pillows_and_bolts()
+  described.containers[0].packages[1].size_cm = [120, 100, 15]
+  expect_refused(
+    json.encode_deep(described),
+    "containers[0].packages[1]: this package is 180,000 cm3, but those in it take 600,000 cm3, "
+      + "so give its size as loaded",
+  )
 }

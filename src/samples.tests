@@ -1,6 +1,8 @@
 // Descriptions that the tests share.
 import time
-import ./description { Container, Customer, Description, Goods, Item, Order, Package, Party }
+import ./description {
+  Container, Customer, Description, Dimensions, Goods, Item, Order, Package, Party, Positive, Tare,
+}
 import ./shipment { Shipment }
 
 const example_bytes: [u8] = embed "../example/shipment.json"
@@ -59,4 +61,80 @@ fn mug_customer(id: Str, invoice: Str, seller: Str, buyer: Str) -> Customer {
 fn mug_carton(customer: Str) -> Package {
   mugs = Goods { customer, order: none, sku: "MUG", quantity: 10 }
   Package { kind: :carton, tare_grams: 500, goods: [mugs] }
+}
+
+// Alder's pillows are light for their size, and Birch's bolts are heavy. Cedar sends mugs.
+table Trader | title: Str | sku: Str | goods: Str | code: Str | cents: Int | grams: Int {
+  alder      | "Alder"    | "PILLOW" | "Pillow"   | "9404.90" | 400        | 800
+  birch      | "Birch"    | "BOLT"   | "Bolt"     | "7318.15" | 10         | 50
+  cedar      | "Cedar"    | "MUG"    | "Mug"      | "6912.00" | 250        | 400
+}
+
+fn Trader.customer(self) -> Customer {
+  var customer = mug_customer(@name, "1", "{@title} Works", "{@title} Ltd")
+  customer.orders[0].items[0] = Item {
+    sku: @sku,
+    description: @goods,
+    code: @code,
+    origin: "CN",
+    price: description.Money.units(@cents),
+    net_grams: @grams,
+  }
+
+  customer
+}
+
+fn Trader.cartons(
+  self,
+  count: Positive,
+  tare_grams: Tare,
+  size_cm: Dimensions,
+  quantity: Positive,
+) -> Package {
+  goods = Goods { customer: @name, order: none, sku: @sku, quantity }
+  Package { kind: :carton, count, tare_grams, size_cm, goods: [goods] }
+}
+
+fn pillows(count: Positive) -> Package { Trader.alder.cartons(count, 1000, [80, 60, 40], 10) }
+
+fn bolts(count: Positive, size: Dimensions) -> Package {
+  Trader.birch.cartons(count, 650, size, 375)
+}
+
+fn mugs(count: Positive, size: Dimensions) -> Package { Trader.cedar.cartons(count, 500, size, 12) }
+
+fn pallets(count: Positive, tare_grams: Tare, size_cm: Dimensions, packages: [Package]) -> Package {
+  Package { kind: :pallet, count, tare_grams, size_cm, packages }
+}
+
+fn shipment_of(traders: [Trader], loads: [List<Package>]) -> Description {
+  Description {
+    ..two_cartons(),
+    customers: traders.map(trader => trader.customer()),
+    containers: List.filled_by(loads.size, at => Container {
+      number: "BOX{at + 1}",
+      seal: none,
+      tare_grams: 2_200_000,
+      packages: loads[at],
+    }),
+  }
+}
+
+// The pillows take 80% of the space, and are 18% of the weight.
+pub fn pillows_and_bolts() -> Description {
+  stacked = pallets(5, 25_000, [120, 100, 80], [bolts(40, [30, 25, 20])])
+  shipment_of([:alder, :birch], [[pillows(100), stacked]])
+}
+
+// Cedar's litres exceed its kilograms in BOX1 and over both containers, but not in BOX2.
+pub fn mugs_in_two_containers() -> Description {
+  bare = Package { ..Trader.cedar.cartons(1, 20_000, [100, 100, 100], 3450), kind: :pallet }
+  stacked = pallets(1, 25_000, [120, 100, 60], [bolts(40, [30, 25, 20])])
+  shipment_of(Trader.all, [[pillows(10), mugs(10, [50, 40, 40])], [stacked, bare]])
+}
+
+// All three share two pallets, and Cedar has loose cartons too. No run is a whole number of litres.
+pub fn two_shared_pallets() -> Description {
+  cartons: List<Package> = [pillows(2), bolts(7, [31, 25, 21]), mugs(3, [45, 33, 27])]
+  shipment_of(Trader.all, [[pallets(2, 20_000, [121, 81, 103], cartons), mugs(9, [45, 33, 27])]])
 }

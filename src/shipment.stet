@@ -8,6 +8,7 @@ import ./description {
   refuse_repeats,
 }
 import ./packing { Goods, Item, Kind, Package, SharedPallets, count_in, own_part, packed }
+import ./sizes
 
 const max_marked = 1_000_000  // pallets and cartons, leaving out inner cartons
 
@@ -193,7 +194,8 @@ pub fn Shipment.new(described: Description) -> Shipment {
   refuse_same_invoices(described.customers)
 
   items = Catalog(described.customers)
-  var reader = Reader {}, containers = List<Container>()
+  has_sizes = sizes.are_given(described)
+  var reader = Reader { has_sizes }, containers = List<Container>()
   for at, container in described.containers {
     invariant reader.shared_pallets == containers.sum(each => pallet_count(each.shared_pallets))
     invariant reader.marked
@@ -251,6 +253,7 @@ fn tally(edit total: Int, count: Int, each: Int, place: Str) -> Int {
 }
 
 type Reader {
+  has_sizes: Bool,
   packed_items: Set<Size> = Set(),  // by their positions
   grams: Int = 0,
   cents: Int = 0,
@@ -312,6 +315,10 @@ fn Reader.container(
 
     package_place = "{place}.packages[{at}]"
     filled = @fill(package, none, 1, items, package_place)
+    if @has_sizes {
+      sizes.refuse_missing(package, filled.is_shared_pallet(), package_place)
+    }
+
     spec whole = filled
     if filled.is_shared_pallet() {
       pallets = SharedPallets {
@@ -462,6 +469,7 @@ fn Reader.fill(
     packages.push(@fill(each, kind, count, items, inner_place).for_one_customer(inner_place))
   }
 
+  sizes.refuse_too_small(described, place)
   Filled { kind, count, tare, goods, packages }
 }
 
