@@ -1,6 +1,7 @@
 // Goods and the packages that they're nested in. Weights are in grams, and money is in cents.
-import ./description { Positive }
+import ./description { Dimensions, Positive }
 import ./sharing
+import ./sizes
 
 // One line of a customer's order. The price and the weight are those of one piece. Items sort
 // in the order of the description.
@@ -35,12 +36,15 @@ pub fn Kind.name(self) -> Text {
 }
 
 // A run of identical packages. `count` and `tare` are totals for the run, so ten cartons on each of
-// two pallets have a count of 20.
+// two pallets have a count of 20. `litres` is the space that the run adds to its container, so it's
+// 0 if the run is inside another package.
 pub data Package {
   customer: Size,
   kind: Kind,
   count: Positive,
   tare: Int,
+  size: Dimensions?,
+  litres: Int,
   goods: List<Goods>,
   packages: List<Package>,
 } where holds_only(customer, goods, packages)
@@ -109,9 +113,23 @@ pub fn gross(packages: [Package]) -> Int {
   packages.sum(package => package.gross())
 }
 
-// A run of identical pallets that each hold cartons of several customers. `tare` is the run's
-// total.
-pub data SharedPallets { first_number: Int, count: Positive, tare: Int, cartons: List<Package> }
+pub fn litres(packages: [Package]) -> Int { packages.sum(package => package.litres) }
+
+// The unrounded volume of those that have a size.
+fn cubic_cm(packages: [Package]) -> Int {
+  packages.sum(package => package.count * (package.size.map(sizes.cubic_cm) else 0))
+}
+
+// A run of identical pallets that each hold cartons of several customers. `tare` and `litres` are
+// the run's totals.
+pub data SharedPallets {
+  first_number: Int,
+  count: Positive,
+  tare: Int,
+  size: Dimensions?,
+  litres: Int,
+  cartons: List<Package>,
+}
 
 // The package has these pallets' numbers, and all of one customer's cartons on them and no more.
 // Its share of their weight is less than a gram from its exact part.
@@ -124,8 +142,8 @@ pub spec fn Package.is_share_of(self, pallets: SharedPallets) -> Bool {
     and -whole < @tare * whole - pallets.tare * gross_of(@packages) < whole
 }
 
-// Gives each customer a package with just its own cartons, and its share of the pallets' weight.
-// From here on, no package holds anything of another customer's.
+// Gives each customer a package with just its own cartons, and its share of the pallets' weight and
+// volume. From here on, no package holds anything of another customer's.
 pub fn SharedPallets.shares(self) -> List<Package> {
   claim every share in result { share.is_share_of(self) }
 
@@ -156,6 +174,11 @@ pub fn SharedPallets.shares(self) -> List<Package> {
 
   prove weights.sum() == gross_of(@cartons)
   tares = sharing.split(@tare, weights)
+  volumes = if @litres == 0 {
+    List.filled(groups.size, 0)
+  } else {
+    sharing.split(@litres, groups.map(group => cubic_cm(group.value)))
+  }
 
   var shares = List<Package>()
   for at, group in groups {
@@ -176,6 +199,8 @@ pub fn SharedPallets.shares(self) -> List<Package> {
       kind: :pallet_share(@first_number),
       count: @count,
       tare: tares[at],
+      size: none,  // The pallets' size is for the forwarder alone.
+      litres: volumes[at],
       goods: [],
       packages: group.value,
     })

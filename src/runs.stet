@@ -21,13 +21,21 @@ pub fn Span.numbers(self) -> Text {
   "{@number(0)}-{@number(@count - 1)}"
 }
 
-// The packages inside a run are the runs that follow it at a greater depth. The weights are totals
-// for the run, and `gross` includes all that's inside.
-pub data Run { span: Span, holder: Span?, depth: Int, tare: Int, gross: Int, goods: List<Goods> }
+// The packages inside a run are the runs that follow it at a greater depth. The weights and the
+// litres are totals for the run, and `gross` includes all that's inside.
+pub data Run {
+  span: Span,
+  holder: Span?,
+  depth: Int,
+  tare: Int,
+  gross: Int,
+  litres: Int,
+  goods: List<Goods>,
+}
 
 // `packages` are the outermost ones that are the customer's own: its pallets, and the cartons that
-// aren't on those.
-pub data Counts { packages: Int, pallets: Int, cartons: Int, inner_cartons: Int }
+// aren't on those. `litres` is the space that they all take.
+pub data Counts { packages: Int, pallets: Int, cartons: Int, inner_cartons: Int, litres: Int }
 
 pub fn Run.is_outermost(self) -> Bool {
   match @span.kind {
@@ -52,6 +60,7 @@ pub fn counts(runs: [Run]) -> Counts {
     pallets: count_kind(runs, :pallet),
     cartons: count_kind(runs, :carton),
     inner_cartons: count_kind(runs, :inner_carton),
+    litres: runs.sum(run => if run.holder is none { run.litres } else { 0 }),
   }
 }
 
@@ -171,7 +180,7 @@ fn Numbering.add_run(edit self, package: Package, holder: Span?, depth: Int) -> 
 
   claim is_for(@runs[(old @runs).size], package.customer)
 
-  Package { kind, count, tare, goods, .. } = package
+  Package { kind, count, tare, litres, goods, .. } = package
   first = match kind {
     :pallet => @pallets + 1
     :carton => @cartons + 1
@@ -180,7 +189,7 @@ fn Numbering.add_run(edit self, package: Package, holder: Span?, depth: Int) -> 
   }
 
   span = Span { kind, first, count }
-  @runs.push(Run { span, holder, depth, tare, gross: package.gross(), goods })
+  @runs.push(Run { span, holder, depth, tare, gross: package.gross(), litres, goods })
   if kind is :pallet { @pallets += count }
   if kind is :carton { @cartons += count }
   span

@@ -4,7 +4,7 @@ import unicode
 import ./catalog { Catalog, asked_for, is_named_by }
 import ./charges { Charge }
 import ./description {
-  ContainerNumber, Customer, Description, Figure, first_repeat, multiplied_out, refuse,
+  ContainerNumber, Customer, Description, Dimensions, Figure, first_repeat, multiplied_out, refuse,
   refuse_repeats,
 }
 import ./packing { Goods, Item, Kind, Package, SharedPallets, count_in, own_part, packed }
@@ -21,6 +21,7 @@ pub data Voyage {
   from: Text,
   to: Text,
   currency: Text,
+  has_sizes: Bool,
 }
 
 spec fn Voyage.is_as(self, described: Description) -> Bool {
@@ -215,7 +216,7 @@ pub fn Shipment.new(described: Description) -> Shipment {
   }
 
   Description { reference, date, forwarder, vessel, from, to, currency, customers, .. } = described
-  voyage = Voyage { reference, date, forwarder, vessel, from, to, currency }
+  voyage = Voyage { reference, date, forwarder, vessel, from, to, currency, has_sizes }
   Shipment { voyage, customers, containers, charges: checked_charges }
 }
 
@@ -325,6 +326,8 @@ fn Reader.container(
         first_number: @shared_pallets + 1,
         count: filled.count,
         tare: filled.tare,
+        size: filled.size,
+        litres: filled.litres,
         cartons: filled.packages,
       }
 
@@ -346,7 +349,15 @@ fn Reader.container(
 }
 
 // A run of packages, before we know whose it is.
-data Filled { kind: Kind, count: Int, tare: Int, goods: List<Goods>, packages: List<Package> }
+data Filled {
+  kind: Kind,
+  count: Int,
+  tare: Int,
+  size: Dimensions?,
+  litres: Int,
+  goods: List<Goods>,
+  packages: List<Package>,
+}
 
 spec fn Filled.total(self, figure: Figure) -> Int {
   own = match figure {
@@ -383,7 +394,7 @@ fn Filled.for_one_customer(take self, place: Str) -> Package {
       }
   }
 
-  Filled { kind, count, tare, goods, packages } = take self
+  Filled { kind, count, tare, size, litres, goods, packages } = take self
   customer = goods.first()?.item.customer
     else packages.first()?.customer
     else refuse(place, "this package is empty")
@@ -391,7 +402,7 @@ fn Filled.for_one_customer(take self, place: Str) -> Package {
     refuse(place, "customers may only share a pallet, with all of its goods in their own cartons")
   }
 
-  Package { customer, kind, count, tare, goods, packages }
+  Package { customer, kind, count, tare, size, litres, goods, packages }
 }
 
 // Returns none if that kind of package can't go in `holder`, which is none for a container.
@@ -470,7 +481,9 @@ fn Reader.fill(
   }
 
   sizes.refuse_too_small(described, place)
-  Filled { kind, count, tare, goods, packages }
+  size = described.size_cm
+  litres = if holder is none and size is some(outside) { sizes.litres(count, outside) } else { 0 }
+  Filled { kind, count, tare, size, litres, goods, packages }
 }
 
 fn Reader.goods(

@@ -185,6 +185,7 @@ test "however it's packed, a shipment can have a million marks and no more" (ske
     kind: :carton,
     count: total - parcels(described).size,
     tare_grams: 0,
+    size_cm: if sketch.has_sizes { [2000, 2000, 2000] } else { none },
     goods: [goods_in(described.containers[0].packages[0])[0]],
   }
 

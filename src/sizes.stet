@@ -3,6 +3,9 @@ import ./description { Description, Dimensions, Package, refuse }
 
 pub fn cubic_cm(size: Dimensions) -> Int { size[0] * size[1] * size[2] }
 
+// Identical packages are measured together, and rounded up once.
+pub fn litres(count: Int, size: Dimensions) -> Int { (count * cubic_cm(size)).ceil_div(1000) }
+
 pub fn are_given(described: Description) -> Bool {
   described.containers.any(container => container.packages.any(has_any_size))
 }

@@ -154,7 +154,8 @@ test "the manifests match a count by hand, and add up to the invoices" (sketch: 
       == counted(found, "Gross weight") + container.tare_grams
   }
 
-  for figure in exact + shared_out + ["Goods value", "Freight", "Goods and freight"] {
+  volume: List<Text> = if sketch.has_sizes { ["Volume"] } else { [] }
+  for figure in exact + shared_out + volume + ["Goods value", "Freight", "Goods and freight"] {
     expect manifests.sum(paper => stated(paper, figure)) == stated(whole, figure)
     expect invoices.sum(paper => stated(paper, figure)) == stated(whole, figure)
   }
@@ -168,10 +169,10 @@ test "the manifests match a count by hand, and add up to the invoices" (sketch: 
         .filter(line => line.starts_with("{own.customer.id}  "))
         .map(line => cells(line))
     )
-    figures = [
-      "Outer packages", "Pallets", "Cartons", "Pieces", "Net weight", "Gross weight", "Goods value",
-      "Freight",
+    cargo: List<Text> = [
+      "Outer packages", "Pallets", "Cartons", "Pieces", "Net weight", "Gross weight",
     ]
+    figures = cargo + volume + ["Goods value", "Freight"]
     for column, figure in figures {
       expect rows.sum(row => number(row[column + 1])) == stated(invoices[at], figure)
     }

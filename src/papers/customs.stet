@@ -37,7 +37,7 @@ pub fn render(voyage: Voyage, consignment: Consignment) -> Text {
     layout.customer_heading("CUSTOMS LINES", voyage, consignment.customer),
     layout.fields(consignment.loads.map(load => ["Container", load.container])),
     columns(goods, voyage.currency),
-    layout.totals(runs.counts(consignment.runs()), lots.total(goods), voyage.currency),
+    layout.totals(runs.counts(consignment.runs()), lots.total(goods), voyage),
   ])
 }
 

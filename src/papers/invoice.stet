@@ -14,7 +14,7 @@ pub fn render(voyage: Voyage, consignment: Consignment) -> Text {
   if not consignment.charges.is_empty() { sections.push(charges(consignment, currency)) }
   sections.push(orders(consignment, currency))
   sections.push(
-    layout.totals(runs.counts(consignment.runs()), lots.total(consignment.lots()), currency)
+    layout.totals(runs.counts(consignment.runs()), lots.total(consignment.lots()), voyage)
   )
   layout.page(sections)
 }

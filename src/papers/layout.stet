@@ -9,6 +9,7 @@ import ../shipment { Voyage }
 pub type Row = List<Text>
 
 pub fn kg(grams: Int) -> Text { decimal.text(grams, 3).with_commas() }
+pub fn m3(litres: Int) -> Text { decimal.text(litres, 3).with_commas() }
 pub fn money(cents: Int) -> Text { decimal.text(cents, 2).with_commas() }
 
 expect kg(1_234_005) == "1,234.005" and kg(7) == "0.007" and money(100_050) == "1,000.50"
@@ -74,8 +75,8 @@ fn party_rows(role: Str, party: Party) -> List<Row> {
 }
 
 // Every paper gives its totals in these words, so that they're easy to compare.
-pub fn cargo_totals(counts: Counts, amounts: Amounts) -> List<Row> {
-  [
+pub fn cargo_totals(counts: Counts, amounts: Amounts, voyage: Voyage) -> List<Row> {
+  var rows: List<Row> = [
     ["Outer packages", counts.packages.with_commas()],
     ["Pallets", counts.pallets.with_commas()],
     ["Cartons", counts.cartons.with_commas()],
@@ -85,6 +86,8 @@ pub fn cargo_totals(counts: Counts, amounts: Amounts) -> List<Row> {
     ["Packaging", kg(amounts.tare), "kg"],
     ["Gross weight", kg(amounts.gross()), "kg"],
   ]
+  if voyage.has_sizes { rows.push(["Volume", m3(counts.litres), "m3"]) }
+  rows
 }
 
 pub fn money_totals(amounts: Amounts, currency: Str) -> List<Row> {
@@ -95,30 +98,35 @@ pub fn money_totals(amounts: Amounts, currency: Str) -> List<Row> {
   ]
 }
 
-pub fn totals(counts: Counts, amounts: Amounts, currency: Str) -> Text {
-  figures(cargo_totals(counts, amounts) + money_totals(amounts, currency))
+pub fn totals(counts: Counts, amounts: Amounts, voyage: Voyage) -> Text {
+  figures(cargo_totals(counts, amounts, voyage) + money_totals(amounts, voyage.currency))
 }
 
-// Each row is a name, its `count_cells` and its `amount_cells`.
-pub fn overview(kind: Str, rows: [Row], total: Row, currency: Str) -> Text {
-  header: Row = [kind, "Outer packages", "Pallets", "Cartons"]
-  columns(header + amount_headers(currency), text_columns: 1, rows, total)
+// Each row is a name and its `overview_cells`.
+pub fn overview(kind: Str, rows: [Row], total: Row, voyage: Voyage) -> Text {
+  var header: Row = [kind, "Outer packages", "Pallets", "Cartons"] + cargo_headers
+  if voyage.has_sizes { header.push("Volume m3") }
+  columns(header + money_headers(voyage.currency), text_columns: 1, rows, total)
 }
 
-pub fn count_cells(counts: Counts) -> Row {
+pub fn overview_cells(counts: Counts, amounts: Amounts, voyage: Voyage) -> Row {
+  var cells = count_cells(counts) + cargo_cells(amounts)
+  if voyage.has_sizes { cells.push(m3(counts.litres)) }
+  cells + money_cells(amounts)
+}
+
+fn count_cells(counts: Counts) -> Row {
   [counts.packages.with_commas(), counts.pallets.with_commas(), counts.cartons.with_commas()]
 }
 
-pub fn amount_headers(currency: Str) -> Row {
-  ["Pieces", "Net kg", "Gross kg", "Value {currency}", "Freight {currency}"]
+pub fn amount_headers(currency: Str) -> Row { cargo_headers + money_headers(currency) }
+pub fn amount_cells(amounts: Amounts) -> Row { cargo_cells(amounts) + money_cells(amounts) }
+
+const cargo_headers: Row = ["Pieces", "Net kg", "Gross kg"]
+
+fn cargo_cells(amounts: Amounts) -> Row {
+  [amounts.pieces.with_commas(), kg(amounts.net), kg(amounts.gross())]
 }
 
-pub fn amount_cells(amounts: Amounts) -> Row {
-  [
-    amounts.pieces.with_commas(),
-    kg(amounts.net),
-    kg(amounts.gross()),
-    money(amounts.value),
-    money(amounts.freight),
-  ]
-}
+fn money_headers(currency: Str) -> Row { ["Value {currency}", "Freight {currency}"] }
+fn money_cells(amounts: Amounts) -> Row { [money(amounts.value), money(amounts.freight)] }

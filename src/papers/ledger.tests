@@ -1,6 +1,7 @@
-// A slow model of every item's weights, value and freight. It's written from NOTES.md, and shares
-// no code with the program.
+// A slow model of every item's weights, value and freight, and of each customer's space. It's
+// written from NOTES.md, and shares no code with the program.
 import ../description { Charge, Description, Goods, Item, Package }
+import ./sketches { cubic_cm, owners_of }
 
 // Some pieces of one item, in one container.
 pub data Part {
@@ -20,8 +21,11 @@ pub fn Part.value(self) -> Int { @pieces * @item.price.units }
 // What a customer pays of one charge, for its cargo in one container.
 pub data Payment { charge: Charge, customer: Text, container: Text, cents: Int }
 
+// What one customer's packages, or its share of some pallets, take in a container.
+pub data Space { container: Text, customer: Text, litres: Int }
+
 // There's one part for each item in each container, in the order of the description.
-pub data Ledger { parts: List<Part>, payments: List<Payment> }
+pub data Ledger { parts: List<Part>, spaces: List<Space>, payments: List<Payment> }
 
 pub fn Ledger.new(described: Description) -> Ledger {
   var parts = List<Part>()
@@ -38,6 +42,7 @@ pub fn Ledger.new(described: Description) -> Ledger {
     }
   }
 
+  spaces = measure(described)
   payments = described.charges.flat_map(charge => pay(described, charge, parts))
   var loaded = List<Part>()
   for (container, customer), own in parts.group_by(part => (part.container, part.customer)) {
@@ -46,7 +51,36 @@ pub fn Ledger.new(described: Description) -> Ledger {
     for at, part in own { loaded.push(Part { ..part, freight: cents[at] }) }
   }
 
-  Ledger { parts: loaded, payments }
+  Ledger { parts: loaded, spaces, payments }
+}
+
+// Returns the spaces in the order of the packages, and none if there are no sizes.
+fn measure(described: Description) -> List<Space> {
+  var spaces = List<Space>()
+  for container in described.containers {
+    for package in container.packages.filter(each => each.size_cm is not none) {
+      whole = (cubic_cm(package) + 999) / 1000
+      owners = owners_of(package)
+      volumes = owners.map(owner => {
+        package.packages.filter(carton => owners_of(carton) == [owner]).sum(cubic_cm)
+      })
+
+      for at, litres in divide(whole, if owners.size == 1 { [1] } else { volumes }) {
+        spaces.push(Space { container: container.number, customer: owners[at], litres })
+      }
+    }
+  }
+
+  spaces
+}
+
+// The litres of the customers and containers that these parts are from.
+pub fn litres_with(spaces: [Space], parts: [Part]) -> Int {
+  spaces
+    .filter(space => {
+      parts.any(part => part.container == space.container and part.customer == space.customer)
+    })
+    .sum(space => space.litres)
 }
 
 // Rounds each share down, and hands out what's left by the largest remainder, then to the earlier.

@@ -93,23 +93,23 @@ pub fn render(voyage: Voyage, container: Container, entries: [Entry]) -> Text {
     layout.heading("CONTAINER MANIFEST", voyage, details),
     layout.overview(
       "Customer",
-      entries.map(entry => overview_line(entry.customer.id, [entry])),
-      overview_line("Total", entries),
-      voyage.currency,
+      entries.map(entry => overview_line(entry.customer.id, [entry], voyage)),
+      overview_line("Total", entries, voyage),
+      voyage,
     ),
-    totals([container], entries, voyage.currency),
+    totals([container], entries, voyage),
   ]
   if not container.shared_pallets.is_empty() { sections.push(shared_pallets(entries)) }
   for entry in entries { sections.append(customer_sections(entry, voyage.currency)) }
   layout.page(sections)
 }
 
-pub fn overview_line(name: Str, entries: [Entry]) -> Row {
-  [name] + layout.count_cells(counts(entries)) + layout.amount_cells(amounts(entries))
+pub fn overview_line(name: Str, entries: [Entry], voyage: Voyage) -> Row {
+  [name] + layout.overview_cells(counts(entries), amounts(entries), voyage)
 }
 
 // Adds to the customers' totals the things that are no one customer's.
-pub fn totals(containers: [Container], entries: [Entry], currency: Str) -> Text {
+pub fn totals(containers: [Container], entries: [Entry], voyage: Voyage) -> Text {
   cargo = amounts(entries)
   shared = containers.sum(container => container.shared_pallet_count())
   tare = containers.sum(container => container.tare)
@@ -119,7 +119,9 @@ pub fn totals(containers: [Container], entries: [Entry], currency: Str) -> Text 
     ["Cargo and container", kg(cargo.gross() + tare), "kg"],
   ]
   layout.figures(
-    layout.cargo_totals(counts(entries), cargo) + layout.money_totals(cargo, currency) + own
+    layout.cargo_totals(counts(entries), cargo, voyage)
+      + layout.money_totals(cargo, voyage.currency)
+      + own
   )
 }
 

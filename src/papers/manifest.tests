@@ -33,7 +33,10 @@ test "no paper's columns widen with the number of packages" (sketch: Sketch, is_
   var described = sketch.describe()
   for edit container in described.containers {
     if is_on_pallets {
-      for edit package in container.packages { package.packages = many(package.packages) }
+      for edit package in container.packages {
+        package.packages = many(package.packages)
+        package.size_cm = package.size_cm.map(_ => [2000, 2000, 2000])  // It has to hold them all.
+      }
     } else {
       container.packages = many(container.packages)
     }

@@ -8,7 +8,8 @@ import ./layout { Row, kg }
 
 pub fn render(voyage: Voyage, consignment: Consignment) -> Text {
   heading = layout.customer_heading("PACKING LIST", voyage, consignment.customer)
-  totals = layout.cargo_totals(runs.counts(consignment.runs()), lots.total(consignment.lots()))
+  totals =
+    layout.cargo_totals(runs.counts(consignment.runs()), lots.total(consignment.lots()), voyage)
   layout.page([heading] + consignment.loads.map(container_section) + [layout.figures(totals)])
 }
 

@@ -50,7 +50,7 @@ pub fn cells(line: Str) -> Row {
   line.split_text("  ").filter(cell => cell != "").map(cell => "{cell.trim()}")
 }
 
-// Reads 1,234.500 kg as grams, and 12.50 as cents.
+// Reads 1,234.500 kg as grams, 0.754 as litres, and 12.50 as cents.
 pub fn number(cell: Str) -> Int {
   cell.trim_suffix(" kg").replace(",", "").replace(".", "").to_int() else panic("that's a number")
 }
@@ -94,5 +94,7 @@ pub fn section_of(manifest_text: Str, customer: Str) -> Text? {
 pub fn kg(grams: Int) -> Text {
   "{(grams / 1000).with_commas()}.{(grams % 1000).zero_pad(3)}"
 }
+
+pub fn m3(litres: Int) -> Text { kg(litres) }
 
 pub fn money(cents: Int) -> Text { "{(cents / 100).with_commas()}.{(cents % 100).zero_pad(2)}" }

@@ -1,5 +1,5 @@
 import ../consignment
-import ../description { Description, Goods, Item, Order, Package, Party }
+import ../description { Description, Dimensions, Goods, Item, Order, Package, Party }
 import ../shipment { Shipment }
 import ./customs
 import ./invoice
@@ -67,7 +67,19 @@ fn sand_for(described: Description, packages: [Package]) -> Package {
   Package { kind: :carton, tare_grams: 0, goods: [sand] }
 }
 
-// Leaves only what the others weigh in each container and on each shared pallet.
+// With sizes, each run becomes a run of sand that's stood on another side, to take the same space.
+fn as_sand(described: Description, packages: [Package]) -> List<Package> {
+  if packages[0].size_cm is none { return [sand_for(described, packages)] }
+  packages.map(each => Package {
+    ..sand_for(described, [Package { ..each, count: 1 }]),
+    count: each.count,
+    size_cm: turned(each.size_cm),
+  })
+}
+
+fn turned(size: Dimensions?) -> Dimensions? { size.map(sides => [sides[1], sides[2], sides[0]]) }
+
+// Leaves only the others' weight and volume in each container and on each shared pallet.
 fn disguise(described: Description, packages: [Package], me: Str) -> List<Package> {
   var disguised = List<Package>(), theirs = List<Package>()
   for package in packages {
@@ -76,8 +88,9 @@ fn disguise(described: Description, packages: [Package], me: Str) -> List<Packag
       cartons = package.packages.group_by(carton => goods_in(carton)[0].customer)
       disguised.push(Package {
         ..package,
+        size_cm: turned(package.size_cm),
         packages: cartons
-          .map((id, own) => if id == me { copy own } else { [sand_for(described, own)] })
+          .map((id, own) => if id == me { copy own } else { as_sand(described, own) })
           .flat_map(own => own),
       })
     } else if owners.keys()[0] == me {
@@ -88,7 +101,7 @@ fn disguise(described: Description, packages: [Package], me: Str) -> List<Packag
   }
 
   by_owner = theirs.group_by(package => goods_in(package)[0].customer)
-  by_owner.map((_, own) => sand_for(described, own)) + disguised
+  by_owner.values().flat_map(own => as_sand(described, own)) + disguised
 }
 
 test "my papers are the same whatever the others' SKUs, quantities, packing and own charges" (
@@ -197,8 +210,10 @@ test "cargo that I share no charge or pallet with might as well not be there" (
   ours: Sketch,
   theirs: Sketch,
 ) {
-  described = with_own_charges_only(ours.describe(), theirs.describe())
-  newcomers = with_own_charges_only(theirs.describe(), ours.describe())
+  // A shipment in which only some of the cargo has sizes is refused.
+  others = Sketch { ..theirs, has_sizes: ours.has_sizes }.describe()
+  described = with_own_charges_only(ours.describe(), others)
+  newcomers = with_own_charges_only(others, ours.describe())
   together = joined(described, newcomers)
   shares_pallets = parcels.parcels(newcomers).any(each => each.customer is none)
   for me in 0..described.customers.size {

@@ -2,8 +2,8 @@
 import ../description
 import ../samples { example, example_with }
 import ./layout { Row }
-import ./ledger { Ledger, Part }
-import ./printed { kg, money, rows_under, section_of, stated }
+import ./ledger { Ledger, Part, litres_with }
+import ./printed { kg, m3, money, rows_under, section_of, stated }
 import ./sketches { Sketch }
 
 fn figures(parts: [Part]) -> Row {
@@ -14,6 +14,26 @@ fn figures(parts: [Part]) -> Row {
     money(parts.sum(part => part.value())),
     money(parts.sum(part => part.freight)),
   ]
+}
+
+// With sizes, the volume follows the gross weight.
+fn overview_figures(ledger: Ledger, parts: [Part]) -> Row {
+  var row = figures(parts)
+  if not ledger.spaces.is_empty() { row.insert(3, m3(litres_with(ledger.spaces, parts))) }
+  row
+}
+
+// The paper's totals give the volume once, just after the gross weight, or else never mention it.
+fn expect_volume(paper: Str, ledger: Ledger, parts: [Part]) {
+  if ledger.spaces.is_empty() {
+    expect not paper.contains("Volume")
+    return
+  }
+
+  lines = paper.lines()
+  at = lines.find_where(line => line.starts_with("Gross weight  ")) else panic("that's a total")
+  expect printed.cells(lines[at + 1]) == ["Volume", m3(litres_with(ledger.spaces, parts)), "m3"]
+  expect printed.values(paper, "Volume").size == 1
 }
 
 // A line names each kind of goods on it, in the order of the description.
@@ -77,6 +97,7 @@ fn expect_own_rows(described: description.Description) {
     for paper in [own.invoice, own.customs, own.packing_list] {
       expect stated(paper, "Packaging") == parts.sum(part => part.tare)
       expect stated(paper, "Gross weight") == parts.sum(part => part.gross())
+      expect_volume(paper, ledger, parts)
     }
   }
 }
@@ -86,8 +107,10 @@ fn expect_forwarder_rows(described: description.Description) {
   papers = printed.print(described)
   for container, paper in papers.manifests {
     stowed = ledger.parts.filter(part => part.container == container)
-    expect overview(paper, "Customer")
-      == stowed.group_by(part => part.customer).map((id, parts) => [id] + figures(parts))
+    expect overview(paper, "Customer") == stowed
+      .group_by(part => part.customer)
+      .map((id, parts) => [id] + overview_figures(ledger, parts))
+    expect_volume(paper, ledger, stowed)
 
     for customer in described.customers {
       everywhere = ledger.parts.filter(part => part.customer == customer.id)
@@ -106,9 +129,11 @@ fn expect_forwarder_rows(described: description.Description) {
 
   accounts = ledger.parts.group_by(part => part.customer)
   expect overview(papers.summary, "Customer")
-    == described.customers.map(each => ["{each.id}"] + figures(accounts[each.id]))
-  expect overview(papers.summary, "Container")
-    == ledger.parts.group_by(part => part.container).map((name, parts) => [name] + figures(parts))
+    == described.customers.map(each => ["{each.id}"] + overview_figures(ledger, accounts[each.id]))
+  expect overview(papers.summary, "Container") == ledger.parts
+    .group_by(part => part.container)
+    .map((name, parts) => [name] + overview_figures(ledger, parts))
+  expect_volume(papers.summary, ledger, ledger.parts)
 }
 
 // Leaves out the package counts.

@@ -2,7 +2,7 @@
 // containers, so that they often meet.
 import time
 import ../description {
-  Basis, Charge, Container, Customer, Description, Goods, Item, Order, Package, Party,
+  Basis, Charge, Container, Customer, Description, Dimensions, Goods, Item, Order, Package, Party,
 }
 
 pub type Who = cyd | ann | bob
@@ -45,7 +45,21 @@ pub data Fee { cents: u16, basis: Basis, names_container: Bool, names_customer: 
 pub data Unit { container: Few, count: Few, tare: u16, shape: Shape, fee: Fee? }
 pub type Units = List<Unit> where it.size <= 6
 pub data Catalog { prices: [u16; 7], nets: [u8; 7] }
-pub data Sketch { first: Unit, rest: Units, catalogs: [Catalog; 3], has_one_buyer: Bool }
+
+// Packages take these sizes in turn, if the shipment has sizes. They're small, so that a litre is
+// often more than a carton, and kilograms and litres are close. A package that needn't have a size
+// may skip its turn.
+pub type Side = Int where 1 <= it <= 24
+pub data Outline { sides: [Side; 3], is_skipped: Bool }
+
+pub data Sketch {
+  first: Unit,
+  rest: Units,
+  catalogs: [Catalog; 3],
+  has_one_buyer: Bool,
+  has_sizes: Bool,
+  outlines: [Outline; 5],
+}
 
 pub fn Sketch.describe(self) -> Description {
   units = [@first] + @rest
@@ -57,6 +71,13 @@ pub fn Sketch.describe(self) -> Description {
       tare_grams: 1000 * number,
       packages: own.map(unit_package),
     })
+  }
+
+  if @has_sizes {
+    var turn = 0
+    for edit container in containers {
+      for edit package in container.packages { @give_sizes(edit package, true, edit turn) }
+    }
   }
 
   packed = containers.flat_map(container => container.packages.flat_map(goods_in))
@@ -83,6 +104,33 @@ pub fn Sketch.describe(self) -> Description {
 
 pub fn goods_in(package: Package) -> List<Goods> {
   package.goods + package.packages.flat_map(goods_in)
+}
+
+pub fn owners_of(package: Package) -> List<description.CustomerId> {
+  Set.of(goods_in(package).map(goods => goods.customer)).keys()
+}
+
+// The volume of all `count` of these packages in one holder, or 0 if they have no size.
+pub fn cubic_cm(package: Package) -> Int {
+  [length, width, height] = package.size_cm else return 0
+  package.count * length * width * height
+}
+
+// A size is stretched until it holds what's inside.
+fn Sketch.give_sizes(self, edit package: Package, is_needed: Bool, edit turn: Int) {
+  is_shared = owners_of(package).size > 1
+  for edit inner in package.packages { @give_sizes(edit inner, is_shared, edit turn) }
+
+  outline = @outlines[turn % @outlines.size]
+  turn += 1
+  if outline.is_skipped and not is_needed { return }
+
+  var size: Dimensions = [outline.sides[0], outline.sides[1], outline.sides[2]]
+  while size[0] * size[1] * size[2] < package.packages.sum(cubic_cm) {
+    size[size.find_min_by(side => side) else panic("there are three")] *= 2
+  }
+
+  package.size_cm = size
 }
 
 fn Sketch.customer(self, who: Who, goods: [Goods]) -> Customer {
