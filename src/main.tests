@@ -396,3 +396,34 @@ test "a pallet that's given its bare height is refused" with scenarios {
       + "so give its size as loaded",
   )
 }
+
+test "a customer sees its share of shared pallets, and only their marks give their size"
+    with scenarios {
+  rows = """
+    Numbers  Contents                        Pieces  Net kg  Packaging kg  Gross kg  Gross kg each   Size cm  Volume m3
+    -------  ------------------------------  ------  ------  ------------  --------  -------------  --------  ---------
+    S1-S2    2 shared pallets, each holding                         3.748    35.548                               0.393
+    C1-C6      3 cartons, each holding                              3.000                    5.300  45x33x27
+                 12 x MUG Mug, order PO-1        72  28.800
+    C7-C15   9 cartons, each holding                                4.500    47.700          5.300  45x33x27      0.361
+               12 x MUG Mug, order PO-1         108  43.200
+    -------  ------------------------------  ------  ------  ------------  --------  -------------  --------  ---------
+    Total    15 outer packages                  180  72.000        11.248    83.248                               0.754
+    """
+  with_tool(() => {
+    write_file("in.json", json.encode_deep(two_shared_pallets()))
+    expect run_command("write in.json out") == CommandResult {}
+    expect read_paper("customers/cedar/packing-list.txt").contains(rows)
+    expect read_paper("customers/cedar/marks.txt").count("\nSize       45x33x27 cm\n\n- - -") == 15
+    expect read_paper("forwarder/shared-pallet-marks.txt")
+        .count("\nSize           121x81x103 cm\n\n- - -")
+      == 2
+    expect file_names()
+        .filter(name => (read_file(name) else panic("it's listed")).contains("121x81x103"))
+      == ["out/forwarder/shared-pallet-marks.txt"]
+  })
+}
+
+fn read_paper(name: Str) -> Text {
+  read_file("out/{name}") else panic("that's one of the papers")
+}

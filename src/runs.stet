@@ -1,5 +1,5 @@
 // Lists a customer's packages in order, and numbers them.
-import ./description { Positive }
+import ./description { Dimensions, Positive }
 import ./packing { Goods, Kind, Measure, Package, count_in, counted_once, own_part }
 
 // Identical packages with consecutive numbers. Inner cartons aren't numbered, and have a `first`
@@ -29,6 +29,7 @@ pub data Run {
   depth: Int,
   tare: Int,
   gross: Int,
+  size: Dimensions?,
   litres: Int,
   goods: List<Goods>,
 }
@@ -180,7 +181,7 @@ fn Numbering.add_run(edit self, package: Package, holder: Span?, depth: Int) -> 
 
   claim is_for(@runs[(old @runs).size], package.customer)
 
-  Package { kind, count, tare, litres, goods, .. } = package
+  Package { kind, count, tare, size, litres, goods, .. } = package
   first = match kind {
     :pallet => @pallets + 1
     :carton => @cartons + 1
@@ -189,7 +190,7 @@ fn Numbering.add_run(edit self, package: Package, holder: Span?, depth: Int) -> 
   }
 
   span = Span { kind, first, count }
-  @runs.push(Run { span, holder, depth, tare, gross: package.gross(), litres, goods })
+  @runs.push(Run { span, holder, depth, tare, gross: package.gross(), size, litres, goods })
   if kind is :pallet { @pallets += count }
   if kind is :carton { @cartons += count }
   span

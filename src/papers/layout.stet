@@ -1,7 +1,7 @@
 // The parts that several papers share. Papers are plain text, in aligned columns.
 import decimal
 import unicode
-import ../description { Customer, Party }
+import ../description { Customer, Dimensions, Party }
 import ../lots { Amounts }
 import ../runs { Counts }
 import ../shipment { Voyage }
@@ -11,6 +11,7 @@ pub type Row = List<Text>
 pub fn kg(grams: Int) -> Text { decimal.text(grams, 3).with_commas() }
 pub fn m3(litres: Int) -> Text { decimal.text(litres, 3).with_commas() }
 pub fn money(cents: Int) -> Text { decimal.text(cents, 2).with_commas() }
+pub fn cm(size: Dimensions) -> Text { "{size[0]}x{size[1]}x{size[2]}" }
 
 expect kg(1_234_005) == "1,234.005" and kg(7) == "0.007" and money(100_050) == "1,000.50"
 

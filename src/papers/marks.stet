@@ -1,6 +1,7 @@
 // One mark for each pallet and carton. Anyone who handles a package can read its mark, so a mark
 // doesn't say what the goods are or what they cost.
 import ../consignment { Consignment }
+import ../description { Dimensions }
 import ../runs { Run, Span }
 import ../shipment { Shipment, Voyage }
 import ./layout { Row, kg }
@@ -44,12 +45,13 @@ pub fn write_shared<E>(shipment: Shipment, add: fn([u8]) fails E) {
       cartons = pallets.cartons.sum(carton => carton.count)
       gross = pallets.tare + pallets.cartons.sum(carton => carton.gross())
       for index in 0..span.count {
-        add(mark(voyage.forwarder, voyage, [
+        rows: List<Row> = [
           ["Shared pallet", "{span.number(index)} of {out_of}"],
           ["Container", container.number],
           ["Cartons", (cartons / span.count).with_commas()],
           ["Gross", "{kg(gross / span.count)} kg"],
-        ]))
+        ]
+        add(mark(voyage.forwarder, voyage, rows + size_rows(pallets.size)))
       }
     }
   }
@@ -70,5 +72,9 @@ fn contents(run: Run, inside: [Run]) -> List<Row> {
     ["Made in", Set.of(goods.map(each => each.item.origin)).keys().join(", ")],
     ["Net", "{kg(net / run.span.count)} kg"],
     ["Gross", "{kg(run.gross / run.span.count)} kg"],
-  ]
+  ] + size_rows(run.size)
+}
+
+fn size_rows(size: Dimensions?) -> List<Row> {
+  if size is some(sides) { [["Size", "{layout.cm(sides)} cm"]] } else { [] }
 }

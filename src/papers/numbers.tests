@@ -1,12 +1,12 @@
 // A number has to mean the same package on every paper. Each paper is read back package by package,
 // and compared with the model.
-import ../description { Description }
+import ../description { Description, Package }
 import ../samples { example, example_with }
 import ./layout { Row }
-import ./ledger { Part }
-import ./parcels { Parcel, parcels }
-import ./printed { cells, kg, number, rows_under, section_of, table_lines, values }
-import ./sketches { Sketch }
+import ./ledger { Ledger, Part }
+import ./parcels { Parcel, parcels, written_size }
+import ./printed { cells, kg, m3, number, rows_under, section_of, table_lines, values }
+import ./sketches { Sketch, owners_of }
 
 // Reads "P1, C3-C5" as P1, C3, C4 and C5.
 fn expand(ranges: Str) -> List<Text> {
@@ -30,6 +30,7 @@ fn expected_mark(described: Description, all: [Parcel], parcel: Parcel) -> List<
   out_of =
     all.count(each => each.customer == parcel.customer and each.number[0] == parcel.number[0])
   voyage: List<Row> = [["To", described.to], ["Shipment", described.reference]]
+  size: List<Row> = if parcel.size is some(sides) { [["Size", "{sides} cm"]] } else { [] }
   owner = described.customers.first_where(each => parcel.customer == "{each.id}") else {
     shared: List<Row> = [
       ["Shared pallet", "{parcel.number} of {out_of}"],
@@ -37,7 +38,7 @@ fn expected_mark(described: Description, all: [Parcel], parcel: Parcel) -> List<
       ["Cartons", "{all.count(each => each.pallet == parcel.number)}"],
       ["Gross", "{kg(parcel.gross)} kg"],
     ]
-    return [[described.forwarder]] + voyage + shared
+    return [[described.forwarder]] + voyage + shared + size
   }
 
   var rows: List<Row> = [[owner.mark else owner.buyer.name]] + voyage
@@ -50,7 +51,7 @@ fn expected_mark(described: Description, all: [Parcel], parcel: Parcel) -> List<
     ["Net", "{kg(parcel.goods.sum(part => part.net()))} kg"],
     ["Gross", "{kg(parcel.gross)} kg"],
   ])
-  rows
+  rows + size
 }
 
 fn expect_marks(described: Description) {
@@ -66,14 +67,30 @@ fn expect_marks(described: Description) {
 }
 
 // A row of a packing list. `count` is how many packages or pieces are in each of its holders.
-data Listed { numbers: List<Text>, depth: Int, count: Int, name: Text, figures: Row }
+data Listed {
+  numbers: List<Text>,
+  depth: Int,
+  count: Int,
+  name: Text,
+  figures: Row,
+  size: Text,
+  volume: Text,
+}
+
+fn column_end(header: Str, title: Str) -> Int {
+  title.size + (header.find_bytes(title) else panic("that's a column"))
+}
 
 fn read_listed(packing_list: Str, container: Str) -> List<Listed> {
   section = packing_list.cut_text("\nContainer {container}").1 else return []
   table = section.cut_text("\nContainer ").0
-  start = table.lines()[2].find_bytes("Contents") else panic("that's a column")
+  header = table.lines()[2]
+  start = column_end(header, "Contents") - "Contents".size
+  weights_end = column_end(header, "Gross kg each")
+  size_end = if header.size > weights_end { column_end(header, "Size cm") } else { weights_end }
   table_lines(table, "Numbers", "Contents").map(line => {
-    (numbers, rest) = (line[..start].trim(), line[start..])
+    padded = line.pad_end(header.size)
+    (numbers, rest) = (padded[..start].trim(), padded[start..weights_end].trim_end())
     row = cells(rest)
     (count, some(name)) = row[0].cut(' ') else panic("it says how many")
     Listed {
@@ -82,6 +99,8 @@ fn read_listed(packing_list: Str, container: Str) -> List<Listed> {
       count: number(count),
       name,
       figures: row[1..],
+      size: padded[weights_end..size_end].trim(),
+      volume: padded[size_end..].trim(),
     }
   })
 }
@@ -125,6 +144,7 @@ fn expect_packing_list(rows: [Listed], own: [Parcel]) {
       expect pieces_under(rows, at) == pieces_in(parcel)
       expect row.figures[0] == kg(row.numbers.size * parcel.tare)
       expect row.figures.last() == kg(parcel.gross)
+      expect row.size == (parcel.size else "")
       seen.push(each)
     }
   }
@@ -156,6 +176,35 @@ fn expect_rows_multiply_out(rows: [Listed], own: [Parcel]) {
     expect row.figures == expected
   }
 }
+
+// The size of each of a customer's runs in this one, from the outside in. A shared pallet's is
+// hidden.
+fn sizes_shown(package: Package, customer: Str) -> List<Text> {
+  owners = owners_of(package)
+  if not owners.any(owner => owner == customer) { return [] }
+  size = if owners.size > 1 { "" } else { written_size(package) else "" }
+  [size] + package.packages.flat_map(inner => sizes_shown(inner, customer))
+}
+
+fn expect_sizes_and_volumes(described: Description) {
+  spaces = Ledger(described).spaces
+  for id, own in printed.print(described).customers {
+    for container in described.containers {
+      rows = read_listed(own.packing_list, container.number)
+      (goods, packages) = (rows.filter(is_goods), rows.filter(row => not is_goods(row)))
+      expect goods.all(row => row.size == "")
+      expect packages.map(row => row.size)
+        == container.packages.flat_map(each => sizes_shown(each, id))
+
+      taken = spaces.filter(space => space.customer == id and space.container == container.number)
+      measured = rows.filter(row => row.volume != "")
+      expect measured.all(row => row.depth == 0)
+      expect measured.map(row => row.volume) == taken.map(space => m3(space.litres))
+    }
+  }
+}
+
+fn is_goods(row: Listed) -> Bool { row.name.starts_with("x ") }
 
 // The outer packages, pallets and cartons, leaving out shared pallets.
 fn counts(all: [Parcel]) -> Row {
@@ -238,6 +287,12 @@ test "each mark says just what's true of its own package" (sketch: Sketch) {
 
 test "a number means the same package on a packing list and a manifest" (sketch: Sketch) {
   expect_lists(sketch.describe())
+}
+
+test "a packing list gives each of my sizes, and the volume of just the outermost runs" (
+  sketch: Sketch,
+) {
+  expect_sizes_and_volumes(sketch.describe())
 }
 
 test "each row that counts packages counts its own" (sketch: Sketch) {

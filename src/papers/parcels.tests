@@ -13,6 +13,7 @@ pub data Parcel {
   goods: List<Part>,
   tare: Int,
   gross: Int,
+  size: Text?,
 }
 
 // Returns them in the order in which they're numbered.
@@ -59,7 +60,12 @@ fn open(described: Description, container: Str, package: Package) -> Parcel {
     goods,
     tare: package.tare_grams,
     gross: gross(described, package),
+    size: written_size(package),
   }
+}
+
+pub fn written_size(package: Package) -> Text? {
+  package.size_cm.map(sides => sides.map(side => "{side}").join("x"))
 }
 
 fn contents(described: Description, container: Str, package: Package) -> List<Part> {
