@@ -75,6 +75,8 @@ pub data Container {
   number: ContainerNumber,
   seal: Label?,
   tare_grams: Tare,
+  capacity_litres: Positive? = none,
+  max_gross_grams: Positive? = none,  // of the cargo and the container together
   packages: List<Package>,
 }
 

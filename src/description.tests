@@ -79,3 +79,10 @@ test "a size is three whole numbers from 1 to 2,000" {
   expect size_refusal(each("[]", "[60, 40]", "60", `"60x40x30"`)).starts_with("{place}: ")
   expect size_refusal("[60, 40, 30, 20]") == "{place}[3]: has the wrong number of items"
 }
+
+test "a container's limits are whole and positive" {
+  name = each("capacity_litres", "max_gross_grams")
+  place = "line 54, containers[0].{name}"
+  expect refusal("2200000", "2200000, \"{name}\": {each(0, -1)}") == "{place}: must be at least 1"
+  expect refusal("2200000", "2200000, \"{name}\": 1.5").starts_with("{place}: ")
+}

@@ -427,3 +427,26 @@ test "a customer sees its share of shared pallets, and only their marks give the
 fn read_paper(name: Str) -> Text {
   read_file("out/{name}") else panic("that's one of the papers")
 }
+
+test "a container that's a litre over its capacity is refused" with scenarios {
+  var described = pillows_and_bolts()
+  described.containers[0].capacity_litres = 23_999
+  expect_refused(
+    json.encode_deep(described),
+    "containers[0]: BOX1 holds 24,000 litres, which is over its capacity_litres of 23,999",
+  )
+}
+
+test "a container that's a gram too heavy is refused, even without sizes" with scenarios {
+  var described = pillows_and_bolts()
+  edit container = described.containers[0]
+  container.capacity_litres = none
+  container.max_gross_grams = 7_104_999
+  for edit package in container.packages { package.size_cm = none }
+  container.packages[1].packages[0].size_cm = none
+  expect_refused(
+    json.encode_deep(described),
+    "containers[0]: BOX1 weighs 7,105,000 grams with its cargo, which is over its max_gross_grams "
+      + "of 7,104,999",
+  )
+}

@@ -120,10 +120,13 @@ fn shipment_of(traders: [Trader], loads: [List<Package>]) -> Description {
   }
 }
 
-// The pillows take 80% of the space, and are 18% of the weight.
+// The pillows take 80% of the space, and are 18% of the weight. The container is exactly full.
 pub fn pillows_and_bolts() -> Description {
   stacked = pallets(5, 25_000, [120, 100, 80], [bolts(40, [30, 25, 20])])
-  shipment_of([:alder, :birch], [[pillows(100), stacked]])
+  var described = shipment_of([:alder, :birch], [[pillows(100), stacked]])
+  described.containers[0].capacity_litres = 24_000
+  described.containers[0].max_gross_grams = 7_105_000
+  described
 }
 
 // Cedar's litres exceed its kilograms in BOX1 and over both containers, but not in BOX2.

@@ -264,6 +264,12 @@ type Reader {
 }
   claim @marked <= max_marked
 
+fn Reader.need_sizes(self, what: Str, place: Str) {
+  if not @has_sizes {
+    refuse(place, "{what} needs sizes, but no package has a size_cm")
+  }
+}
+
 fn Reader.add_marked(edit self, holders: Int, each: Int, place: Str) {
   count = i128(holders) * each
   if count > max_marked - @marked {
@@ -297,6 +303,7 @@ fn Reader.container(
   }
 
   if described.packages.is_empty() { refuse(place, "this container is empty") }
+  if described.capacity_litres is not none { @need_sizes("a capacity", "{place}.capacity_litres") }
   tare = tally(edit @grams, 1, described.tare_grams, place)
 
   var packages = List<Package>(), shared_pallets = List<SharedPallets>()
@@ -345,7 +352,29 @@ fn Reader.container(
     }
   }
 
+  refuse_overload(described, packages, place)
   Container { number: described.number, seal: described.seal, tare, packages, shared_pallets }
+}
+
+fn refuse_overload(container: description.Container, packages: [Package], place: Str) {
+  litres = packing.litres(packages)
+  if container.capacity_litres is some(capacity) and litres > capacity {
+    refuse(
+      place,
+      "{container.number} holds {litres.with_commas()} litres, "
+        + "which is over its capacity_litres of {capacity.with_commas()}",
+    )
+  }
+
+  maximum = container.max_gross_grams else return
+  grams = packing.gross(packages) + container.tare_grams
+  if grams > maximum {
+    refuse(
+      place,
+      "{container.number} weighs {grams.with_commas()} grams with its cargo, "
+        + "which is over its max_gross_grams of {maximum.with_commas()}",
+    )
+  }
 }
 
 // A run of packages, before we know whose it is.

@@ -1,4 +1,5 @@
 import json
+import ./papers/ledger { Ledger }
 import ./papers/parcels { parcels }
 import ./papers/sketches { Sketch, goods_in }
 import ./samples { example, example_with }
@@ -209,4 +210,41 @@ test "a mistyped count is refused at its place, even if it's too large to multip
 test "inner cartons and pieces don't count toward the limit" {
   expect refusal(`"count": 4,`, `"count": 1000000000,`) == "accepted"
   expect refusal(`"quantity": 24`, `"quantity": 1000000000`) == "accepted"
+}
+
+test "a capacity needs sizes" {
+  expect refusal("2250000", `2250000, "capacity_litres": 33000`)
+    == "containers[1].capacity_litres: a capacity needs sizes, but no package has a size_cm"
+}
+
+// How far a limit is above what the container holds.
+type Room = Int where -1 <= it <= 1
+
+test "just the first container that's over a limit of its own is refused" (
+  sketch: Sketch,
+  rooms: [(Room?, Room?); 3],
+) {
+  var described = sketch.describe(), reasons = List<Text>()
+  ledger = Ledger(described)
+  for at, edit container in described.containers {
+    number = copy container.number
+    litres = ledger.spaces.filter(each => each.container == number).sum(each => each.litres)
+    if rooms[at].0 is some(room) and sketch.has_sizes and litres + room > 0 {
+      container.capacity_litres = litres + room
+      if room < 0 {
+        reasons.push("containers[{at}]: {number} holds {litres.with_commas()} litres")
+      }
+    }
+
+    cargo = ledger.parts.filter(part => part.container == number).sum(part => part.gross())
+    grams = container.tare_grams + cargo
+    if rooms[at].1 is some(room) {
+      container.max_gross_grams = grams + room
+      if room < 0 {
+        reasons.push("containers[{at}]: {number} weighs {grams.with_commas()} grams")
+      }
+    }
+  }
+
+  expect refusal_of(json.encode_deep(described)).starts_with(reasons.first() else "accepted")
 }
