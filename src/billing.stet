@@ -1,9 +1,9 @@
 // Adds up each customer's shares of the shipment's charges.
-import ./charges { Charge, Stake }
+import ./charges { Charge, Counted, Stake }
 import ./shipment { Container, Shipment }
 
 // A customer's share of one charge. The whole charge isn't here, so it can't be printed.
-pub data ChargeShare { name: Text, container: Text?, cents: Int }
+pub data ChargeShare { name: Text, container: Text?, counted: Counted, cents: Int }
 
 // What one customer owes, by charge for its invoice and by load for the manifests.
 pub data Bill { shares: List<ChargeShare>, by_load: List<Int> }
@@ -77,9 +77,9 @@ pub fn bill(shipment: Shipment, stakes: [List<Stake>]) -> List<Bill> {
     spec before = bills.sum(each => each.by_load.sum())
     container = charge.container.map(at => shipment.containers[at].number)
     shares = charge.share(stakes)
-    for at, cents in shares {
+    for at, share in shares {
       invariant bills.sum(each => each.by_load.sum())
-        == before + shares[..at].sum(each => each.sum())
+        == before + shares[..at].sum(each => each.cents.sum())
 
       invariant every other, each in bills {
         billed = shipment.charges[..if other < at { done + 1 } else { done }]
@@ -92,7 +92,7 @@ pub fn bill(shipment: Shipment, stakes: [List<Stake>]) -> List<Bill> {
 
       spec earlier = bills[at].shares
       if stakes[at].any(stake => charge.applies_to(stake)) {
-        bills[at].add(charge.name, container, cents)
+        bills[at].add(charge.name, container, share.counted, share.cents)
       }
 
       spec added = bills[at].shares[earlier.size..]
@@ -103,7 +103,7 @@ pub fn bill(shipment: Shipment, stakes: [List<Stake>]) -> List<Bill> {
   bills
 }
 
-fn Bill.add(edit self, name: Str, container: Text?, cents_by_load: [Int]) {
+fn Bill.add(edit self, name: Str, container: Text?, counted: Counted, cents_by_load: [Int]) {
   require cents_by_load.size == @by_load.size
 
   claim @by_load.size == (old @by_load).size
@@ -115,6 +115,6 @@ fn Bill.add(edit self, name: Str, container: Text?, cents_by_load: [Int]) {
   claim every at, cents in cents_by_load { @by_load[at] == (old @by_load)[at] + cents }
   claim if (old self).is_balanced() { @is_balanced() }
 
-  @shares.push(ChargeShare { name, container, cents: cents_by_load.sum() })
+  @shares.push(ChargeShare { name, container, counted, cents: cents_by_load.sum() })
   for at, cents in cents_by_load { @by_load[at] += cents }
 }

@@ -1,4 +1,4 @@
-// Shares out freight charges. This sees only what each customer's cargo weighs, so no share can
+// Shares out freight charges. This sees only each customer's weight and volume, so no share can
 // give away anyone's goods or prices.
 import ./description { Basis }
 import ./sharing
@@ -9,7 +9,15 @@ pub type Cents = Int where it >= 0
 pub data Charge { name: Text, cents: Cents, basis: Basis, container: Size?, customer: Size? }
 
 // One customer's cargo in one container.
-pub data Stake { customer: Size, container: Size, gross: Int }
+pub data Stake { customer: Size, container: Size, gross: Int, litres: Int }
+
+// What a customer is counted for when a charge is split.
+pub data Counted { unit: Unit, amount: Int }
+
+pub type Unit = grams | litres | equal_parts
+
+// What one customer pays of a charge, with the cents for each of its stakes.
+pub data Share { counted: Counted, cents: List<Int> }
 
 pub fn Charge.applies_to(self, stake: Stake) -> Bool {
   claim result
@@ -20,26 +28,33 @@ pub fn Charge.applies_to(self, stake: Stake) -> Bool {
     and (@customer else stake.customer) == stake.customer
 }
 
-// Takes each customer's stakes, and returns the cents for each stake. The charge has to apply to at
-// least one. It's split between customers first, so that each one's share is rounded only once.
-pub fn Charge.share(self, customers: [List<Stake>]) -> List<List<Int>> {
+// Takes each customer's stakes, and returns its share. The charge has to apply to at least one
+// stake. It's split between customers first, so that each one's share is rounded only once.
+pub fn Charge.share(self, customers: [List<Stake>]) -> List<Share> {
   // The shares add up to the charge.
-  claim result.size == customers.size and result.sum(shares => shares.sum()) == @cents
+  claim result.size == customers.size and result.sum(share => share.cents.sum()) == @cents
 
-  claim every shares in result {
-    every share in shares { share >= 0 }
+  claim every share in result {
+    every cents in share.cents { cents >= 0 }
   }
 
   // Nobody pays for a container that they aren't in, or for another customer's own charge.
-  claim every at, shares in result { spares_others(self, customers[at], shares) }
+  claim every at, share in result { spares_others(self, customers[at], share.cents) }
 
-  claim every at, shares in result { @is_fair(shares.sum(), customers[at], customers) }
+  claim every at, share in result { @is_fair(share.cents.sum(), customers[at], customers) }
 
-  weights = customers.map(stakes => @weight_of(stakes))
-  prove weights.sum() == customers.sum(stakes => @part_for(stakes))
+  basis = @basis_for(customers)
+  counted = customers.map(stakes => @count(stakes, basis))
+  weights = counted.map(each => each.weight())
+  prove weights.sum() == customers.sum(stakes => @part_for(stakes, customers))
   owed = sharing.split(@cents, weights)
-  var shares = List<List<Int>>()
-  for at, stakes in customers { shares.push(@share_within(stakes, owed[at])) }
+  var shares = List<Share>()
+  for at, stakes in customers {
+    shares.push(Share {
+      counted: counted[at],
+      cents: @share_within(stakes, counted[at].unit, owed[at]),
+    })
+  }
 
   shares
 }
@@ -48,18 +63,32 @@ pub spec fn Charge.reaches(self, stakes: [Stake]) -> Bool {
   any stake in stakes { @applies_to(stake) }
 }
 
+spec fn Charge.grams_in(self, stakes: [Stake]) -> Int {
+  stakes.filter(stake => @applies_to(stake)).sum(stake => stake.gross)
+}
+
+spec fn Charge.litres_in(self, stakes: [Stake]) -> Int {
+  stakes.filter(stake => @applies_to(stake)).sum(stake => stake.litres)
+}
+
+spec fn Charge.has_litres(self, customers: [List<Stake>]) -> Bool {
+  any stakes in customers { @litres_in(stakes) > 0 }
+}
+
 // What a customer counts for when the charge is split.
-spec fn Charge.part_for(self, stakes: [Stake]) -> Int {
+spec fn Charge.part_for(self, own: [Stake], customers: [List<Stake>]) -> Int {
   match @basis {
-    :weight => stakes.filter(stake => @applies_to(stake)).sum(stake => stake.gross)
-    :equal => if @reaches(stakes) { 1 } else { 0 }
+    :weight => @grams_in(own)
+    :equal => if @reaches(own) { 1 } else { 0 }
+    :volume => if @has_litres(customers) { 1000 * @litres_in(own) } else { @grams_in(own) }
+    :weight_or_volume => max(@grams_in(own), 1000 * @litres_in(own))
   }
 }
 
 // `cents` is less than a cent from the exact part of the customer whose stakes are `own`.
 pub spec fn Charge.is_fair(self, cents: Int, own: [Stake], customers: [List<Stake>]) -> Bool {
-  whole = customers.sum(stakes => @part_for(stakes))
-  -whole < cents * whole - @cents * @part_for(own) < whole
+  whole = customers.sum(stakes => @part_for(stakes, customers))
+  -whole < cents * whole - @cents * @part_for(own, customers) < whole
 }
 
 spec fn spares_others(charge: Charge, stakes: [Stake], shares: [Int]) -> Bool {
@@ -71,22 +100,60 @@ fn Charge.charged_grams(self, stake: Stake) -> Int {
   if @applies_to(stake) { stake.gross } else { 0 }
 }
 
-fn Charge.weight_of(self, stakes: [Stake]) -> Int {
-  claim result == @part_for(stakes)
+fn Charge.charged_litres(self, stake: Stake) -> Int {
+  if @applies_to(stake) { stake.litres } else { 0 }
+}
 
-  match @basis {
-    :weight => stakes.sum(stake => @charged_grams(stake))
-    :equal => if stakes.any(stake => @applies_to(stake)) { 1 } else { 0 }
+// Cargo can have no litres if it's just a small share of a shared pallet.
+fn Charge.basis_for(self, customers: [List<Stake>]) -> Basis {
+  if @basis is :volume and customers.all(stakes => @by_volume(stakes).amount <= 0) {
+    :weight
+  } else {
+    @basis
   }
 }
 
-// Splits one customer's share between its containers.
-fn Charge.share_within(self, stakes: [Stake], cents: Int) -> List<Int> {
+fn Charge.count(self, stakes: [Stake], basis: Basis) -> Counted {
+  match basis {
+    :weight => @by_weight(stakes)
+    :equal => Counted {
+      unit: :equal_parts,
+      amount: if stakes.any(stake => @applies_to(stake)) { 1 } else { 0 },
+    }
+    :volume => @by_volume(stakes)
+    :weight_or_volume => {
+      (grams, litres) = (@by_weight(stakes), @by_volume(stakes))
+      if litres.weight() > grams.weight() { litres } else { grams }
+    }
+  }
+}
+
+fn Charge.by_weight(self, stakes: [Stake]) -> Counted {
+  Counted { unit: :grams, amount: stakes.sum(stake => @charged_grams(stake)) }
+}
+
+fn Charge.by_volume(self, stakes: [Stake]) -> Counted {
+  Counted { unit: :litres, amount: stakes.sum(stake => @charged_litres(stake)) }
+}
+
+// A litre counts for as much as a kilogram.
+fn Counted.weight(self) -> Int {
+  if @unit is :litres { 1000 * @amount } else { @amount }
+}
+
+// Splits one customer's share between its containers, by weight unless it was counted in litres.
+fn Charge.share_within(self, stakes: [Stake], unit: Unit, cents: Int) -> List<Int> {
   claim result.sum() == cents and spares_others(self, stakes, result)
   claim if cents >= 0 {
     every share in result { share >= 0 }
   }
 
   if cents == 0 { return List.filled(stakes.size, 0) }
-  sharing.split(cents, stakes.map(stake => @charged_grams(stake)))
+  weights = stakes.map(stake => if unit is :litres {
+    @charged_litres(stake)
+  } else {
+    @charged_grams(stake)
+  })
+
+  sharing.split(cents, weights)
 }

@@ -153,7 +153,12 @@ pub fn separate(shipment: Shipment) -> List<Consignment> {
 data Stowed { customer: Size, container: Size, packages: List<Package> }
 
 fn Stowed.stake(self) -> Stake {
-  Stake { customer: @customer, container: @container, gross: packing.gross(@packages) }
+  Stake {
+    customer: @customer,
+    container: @container,
+    gross: packing.gross(@packages),
+    litres: packing.litres(@packages),
+  }
 }
 
 spec fn is_cargo_of(cargo: [Stowed], customer: Int, containers: [Container]) -> Bool {

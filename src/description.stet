@@ -110,8 +110,9 @@ pub spec fn multiplied_out(package: Package, figure: Figure) -> Int {
 // `order` is only needed if the customer has the same SKU in several orders.
 pub data Goods { customer: CustomerId, order: Label?, sku: Label, quantity: Positive }
 
-// A charge is split between customers by gross weight, or in equal parts.
-pub type Basis = weight | equal
+// A charge is split between customers by gross weight, in equal parts, by litres, or by the greater
+// of each one's kilograms and litres.
+pub type Basis = weight | equal | volume | weight_or_volume
 
 pub data Charge {
   name: Label,

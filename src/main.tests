@@ -410,10 +410,20 @@ test "a customer sees its share of shared pallets, and only their marks give the
     -------  ------------------------------  ------  ------  ------------  --------  -------------  --------  ---------
     Total    15 outer packages                  180  72.000        11.248    83.248                               0.754
     """
+  charges = """
+    Charge         Container  Share USD      Basis
+    -------------  ---------  ---------  ---------
+    Ocean freight                158.34   0.754 m3
+    Haulage                       19.49  83.248 kg
+    -------------  ---------  ---------  ---------
+    Total                        177.83
+
+    """
   with_tool(() => {
     write_file("in.json", json.encode_deep(two_shared_pallets()))
     expect run_command("write in.json out") == CommandResult {}
     expect read_paper("customers/cedar/packing-list.txt").contains(rows)
+    expect read_paper("customers/cedar/invoice.txt").contains(charges)
     expect read_paper("customers/cedar/marks.txt").count("\nSize       45x33x27 cm\n\n- - -") == 15
     expect read_paper("forwarder/shared-pallet-marks.txt")
         .count("\nSize           121x81x103 cm\n\n- - -")
@@ -439,6 +449,7 @@ test "a container that's a litre over its capacity is refused" with scenarios {
 
 test "a container that's a gram too heavy is refused, even without sizes" with scenarios {
   var described = pillows_and_bolts()
+  described.charges[0].split = :weight
   edit container = described.containers[0]
   container.capacity_litres = none
   container.max_gross_grams = 7_104_999

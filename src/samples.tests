@@ -1,7 +1,8 @@
 // Descriptions that the tests share.
 import time
 import ./description {
-  Container, Customer, Description, Dimensions, Goods, Item, Order, Package, Party, Positive, Tare,
+  Basis, Charge, Container, Customer, Description, Dimensions, Goods, Item, Order, Package, Party,
+  Positive, Tare,
 }
 import ./shipment { Shipment }
 
@@ -107,7 +108,11 @@ fn pallets(count: Positive, tare_grams: Tare, size_cm: Dimensions, packages: [Pa
   Package { kind: :pallet, count, tare_grams, size_cm, packages }
 }
 
-fn shipment_of(traders: [Trader], loads: [List<Package>]) -> Description {
+fn charge(name: Str, amount: description.Money, split: Basis) -> Charge {
+  Charge { name, amount, split, container: none, customer: none }
+}
+
+fn shipment_of(traders: [Trader], loads: [List<Package>], charges: [Charge]) -> Description {
   Description {
     ..two_cartons(),
     customers: traders.map(trader => trader.customer()),
@@ -117,13 +122,15 @@ fn shipment_of(traders: [Trader], loads: [List<Package>]) -> Description {
       tare_grams: 2_200_000,
       packages: loads[at],
     }),
+    charges,
   }
 }
 
 // The pillows take 80% of the space, and are 18% of the weight. The container is exactly full.
 pub fn pillows_and_bolts() -> Description {
   stacked = pallets(5, 25_000, [120, 100, 80], [bolts(40, [30, 25, 20])])
-  var described = shipment_of([:alder, :birch], [[pillows(100), stacked]])
+  freight = charge("Ocean freight", 2000, :volume)
+  var described = shipment_of([:alder, :birch], [[pillows(100), stacked]], [freight])
   described.containers[0].capacity_litres = 24_000
   described.containers[0].max_gross_grams = 7_105_000
   described
@@ -133,11 +140,23 @@ pub fn pillows_and_bolts() -> Description {
 pub fn mugs_in_two_containers() -> Description {
   bare = Package { ..Trader.cedar.cartons(1, 20_000, [100, 100, 100], 3450), kind: :pallet }
   stacked = pallets(1, 25_000, [120, 100, 60], [bolts(40, [30, 25, 20])])
-  shipment_of(Trader.all, [[pillows(10), mugs(10, [50, 40, 40])], [stacked, bare]])
+  shipment_of(
+    Trader.all,
+    [[pillows(10), mugs(10, [50, 40, 40])], [stacked, bare]],
+    [
+      charge("Ocean freight", 1000, :weight_or_volume),
+      Charge { ..charge("Unloading", 300, :weight_or_volume), container: "BOX2" },
+      charge("Papers", 30, :equal),
+    ],
+  )
 }
 
 // All three share two pallets, and Cedar has loose cartons too. No run is a whole number of litres.
 pub fn two_shared_pallets() -> Description {
   cartons: List<Package> = [pillows(2), bolts(7, [31, 25, 21]), mugs(3, [45, 33, 27])]
-  shipment_of(Trader.all, [[pallets(2, 20_000, [121, 81, 103], cartons), mugs(9, [45, 33, 27])]])
+  shipment_of(
+    Trader.all,
+    [[pallets(2, 20_000, [121, 81, 103], cartons), mugs(9, [45, 33, 27])]],
+    [charge("Ocean freight", 500, :volume), charge("Haulage", 100, :weight)],
+  )
 }

@@ -541,6 +541,10 @@ fn Reader.charge(
 ) -> Charge {
   claim if succeeds { is_charged_as(result, described, customers, containers) }
 
+  if described.split is :volume | :weight_or_volume {
+    @need_sizes("a split by {described.split.name}", "{place}.split")
+  }
+
   customer = described.customer.map(id => {
     customers.find_where(each => each.id == id) else refuse(place, "there's no customer {id}")
   })

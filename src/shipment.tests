@@ -248,3 +248,9 @@ test "just the first container that's over a limit of its own is refused" (
 
   expect refusal_of(json.encode_deep(described)).starts_with(reasons.first() else "accepted")
 }
+
+test "a split by volume needs sizes" {
+  split = each("volume", "weight_or_volume")
+  expect refusal("equal", split)
+    == "charges[2].split: a split by {split} needs sizes, but no package has a size_cm"
+}

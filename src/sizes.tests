@@ -46,7 +46,7 @@ test "a package is compared with all that's directly in it, before rounding" {
 // Puts Birch's bolts in inner cartons, inside its cartons of 30x25x20.
 fn with_inner_cartons(count: description.Positive, size_cm: Dimensions) -> Description {
   var described = pillows_and_bolts()
-  described.containers[0].max_gross_grams = none
+  described.containers[0].max_gross_grams = none  // They hold more bolts.
   edit carton = described.containers[0].packages[1].packages[0]
   goods = description.Goods { ..carton.goods[0], quantity: 1 }
   carton.packages = [Package { kind: :carton, count, tare_grams: 0, size_cm, goods: [goods] }]

@@ -220,18 +220,25 @@ test "each customer's share of each charge is within a cent of its exact part" (
   consignments = consignment.separate(Shipment(described))
 
   for charge in described.charges {
-    weights = consignments.map(own => {
+    cargo = consignments.map(own => {
       charged = own.loads.filter(
         load => (charge.container is none or charge.container == load.container)
           and (charge.customer is none or charge.customer == own.customer.id)
       )
       grams = charged.sum(load => load.lots.sum(lot => lot.amounts.net + lot.amounts.tare))
-      if charge.split is :equal { grams.sign() } else { grams }
+      (grams, charged.sum(load => load.runs.sum(run => run.litres)))
+    })
+
+    weights = cargo.map(((grams, litres)) => match charge.split {
+      :weight => grams
+      :equal => grams.sign()
+      :volume => if cargo.any(each => each.1 > 0) { litres } else { grams }
+      :weight_or_volume => max(grams, 1000 * litres)
     })
 
     for at, own in consignments {
       shares = own.charges.filter(share => share.name == charge.name)
-      expect shares.size == weights[at].sign()
+      expect shares.size == cargo[at].0.sign()
       expect (
         shares.sum(share => share.cents) * weights.sum() - charge.amount.units * weights[at]
       ).abs() < weights.sum()

@@ -1,4 +1,5 @@
 // A commercial invoice has one line for each item of each order, wherever its pieces are packed.
+import ../charges { Counted }
 import ../consignment { Consignment }
 import ../lots
 import ../runs
@@ -11,7 +12,7 @@ pub fn render(voyage: Voyage, consignment: Consignment) -> Text {
     layout.customer_heading("COMMERCIAL INVOICE", voyage, consignment.customer),
     goods(consignment, currency),
   ]
-  if not consignment.charges.is_empty() { sections.push(charges(consignment, currency)) }
+  if not consignment.charges.is_empty() { sections.push(charge_shares(consignment, voyage)) }
   sections.push(orders(consignment, currency))
   sections.push(
     layout.totals(runs.counts(consignment.runs()), lots.total(consignment.lots()), voyage)
@@ -39,14 +40,29 @@ fn goods(consignment: Consignment, currency: Str) -> Text {
   )
 }
 
-fn charges(consignment: Consignment, currency: Str) -> Text {
+fn charge_shares(consignment: Consignment, voyage: Voyage) -> Text {
   shares = consignment.charges
-  layout.columns(
-    ["Charge", "Container", "Share {currency}"],
-    text_columns: 2,
-    shares.map(share => [share.name, share.container else "", money(share.cents)]),
-    total: ["Total", "", money(shares.sum(share => share.cents))],
-  )
+  var header: Row = ["Charge", "Container", "Share {voyage.currency}"]
+  var rows: List<Row> =
+    shares.map(share => [share.name, share.container else "", money(share.cents)])
+  if voyage.has_sizes {
+    header.push("Basis")
+    for at, share in shares { rows[at].push(basis(share.counted)) }
+  }
+
+  layout.columns(header, text_columns: 2, rows, total: [
+    "Total",
+    "",
+    money(shares.sum(share => share.cents)),
+  ])
+}
+
+fn basis(counted: Counted) -> Text {
+  match counted.unit {
+    :grams => "{layout.kg(counted.amount)} kg"
+    :litres => "{layout.m3(counted.amount)} m3"
+    :equal_parts => "equal"
+  }
 }
 
 // Shows how each order is divided between containers.

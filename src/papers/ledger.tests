@@ -18,8 +18,11 @@ pub fn Part.net(self) -> Int { @pieces * @item.net_grams }
 pub fn Part.gross(self) -> Int { @net() + @tare }
 pub fn Part.value(self) -> Int { @pieces * @item.price.units }
 
-// What a customer pays of one charge, for its cargo in one container.
-pub data Payment { charge: Charge, customer: Text, container: Text, cents: Int }
+// What a customer pays of one charge, for its cargo in one container. `basis` is what it was
+// counted for, over all of its containers.
+pub data Payment { charge: Charge, customer: Text, container: Text, basis: Basis, cents: Int }
+
+pub type Basis = grams(Int) | litres(Int) | equal
 
 // What one customer's packages, or its share of some pallets, take in a container.
 pub data Space { container: Text, customer: Text, litres: Int }
@@ -43,7 +46,7 @@ pub fn Ledger.new(described: Description) -> Ledger {
   }
 
   spaces = measure(described)
-  payments = described.charges.flat_map(charge => pay(described, charge, parts))
+  payments = described.charges.flat_map(charge => pay(described, charge, parts, spaces))
   var loaded = List<Part>()
   for (container, customer), own in parts.group_by(part => (part.container, part.customer)) {
     owed = payments.filter(each => each.container == container and each.customer == customer)
@@ -141,7 +144,7 @@ fn weigh(described: Description, container: Str, package: Package, holders: Int)
   parts
 }
 
-fn pay(described: Description, charge: Charge, parts: [Part]) -> List<Payment> {
+fn pay(described: Description, charge: Charge, parts: [Part], spaces: [Space]) -> List<Payment> {
   charged = parts.filter(
     part => (charge.container is none or charge.container == part.container)
       and (charge.customer is none or charge.customer == part.customer)
@@ -149,15 +152,37 @@ fn pay(described: Description, charge: Charge, parts: [Part]) -> List<Payment> {
   payers = described.customers
     .map(customer => charged.filter(part => part.customer == customer.id))
     .filter(own => not own.is_empty())
-  weights =
-    payers.map(own => if charge.split is :equal { 1 } else { own.sum(part => part.gross()) })
+  bases: List<Basis> = payers.map(own => {
+    (grams, litres) = (own.sum(part => part.gross()), litres_with(spaces, own))
+    match charge.split {
+      :equal => :equal
+      :volume if litres_with(spaces, charged) > 0 => :litres(litres)
+      :weight_or_volume if litres * 1000 > grams => :litres(litres)
+      else => :grams(grams)
+    }
+  })
+
+  weights = bases.map(basis => match basis {
+    :grams(grams) => grams
+    :litres(litres) => litres * 1000
+    :equal => 1
+  })
 
   var payments = List<Payment>()
   for payer, owed in divide(charge.amount.units, weights) {
     loads = payers[payer].group_by(part => part.container).values()
-    for at, cents in divide(owed, loads.map(own => own.sum(part => part.gross()))) {
+    basis = bases[payer]
+    loaded = loads.map(own => {
+      if basis is :litres(litres) and litres > 0 {
+        litres_with(spaces, own)
+      } else {
+        own.sum(part => part.gross())
+      }
+    })
+
+    for at, cents in divide(owed, loaded) {
       Part { customer, container, .. } = loads[at][0]
-      payments.push(Payment { charge, customer, container, cents })
+      payments.push(Payment { charge, customer, container, basis, cents })
     }
   }
 

@@ -75,7 +75,15 @@ fn charge_rows(ledger: Ledger, customer: Str) -> List<Row> {
   own = ledger.payments.filter(each => each.customer == customer)
   own.group_by(each => (each.charge.name, each.charge.container)).values().map(payments => {
     charge = payments[0].charge
-    row: Row = [charge.name, charge.container else "", money(payments.sum(each => each.cents))]
+    cents = payments.sum(each => each.cents)
+    basis: Text = match payments[0].basis {
+      _ if ledger.spaces.is_empty() => ""
+      :grams(grams) => "{kg(grams)} kg"
+      :litres(litres) => "{m3(litres)} m3"
+      :equal => "equal"
+    }
+
+    row: Row = [charge.name, charge.container else "", money(cents), basis]
     row.filter(cell => cell != "")
   })
 }
@@ -147,6 +155,44 @@ test "each row of a customer's invoice and customs lines has its own figures" (s
 
 test "each row of the manifests and the summary has its own figures" (sketch: Sketch) {
   expect_forwarder_rows(sketch.describe())
+}
+
+test "the rows are the model's for each split of any cargo" (sketch: Sketch, cents: u16) {
+  var described = Sketch { ..sketch, has_sizes: true }.describe()
+  described.charges.clear()
+  for split in description.Basis.all {
+    amount = description.Money.units(cents)
+    whole = description.Charge { name: split.name, amount, split, container: none, customer: none }
+    described.charges.push(whole)
+    for each in described.containers {
+      described.charges.push(description.Charge { ..whole, container: each.number })
+    }
+
+    for each in described.customers {
+      described.charges.push(description.Charge {
+        ..whole,
+        name: "{split.name} of {each.id}",
+        customer: each.id,
+      })
+    }
+  }
+
+  expect_own_rows(described)
+}
+
+test "a share of a pallet that's under a litre pays by weight only for its own charges" {
+  var described = samples.two_shared_pallets()
+  described.containers[0].packages[0].packages[1].size_cm = [1, 1, 1]
+  described.charges[1] = description.Charge {
+    ..described.charges[1],
+    split: :volume,
+    customer: "birch",
+  }
+
+  bill = printed.print(described).customers["birch"].invoice
+  expect rows_under(bill, "Charge", "Container").map(row => row.join(" | "))
+    == ["Ocean freight | 0.00 | 0.000 m3", "Haulage | 100.00 | 303.609 kg"]
+  expect_own_rows(described)
 }
 
 test "the example's rows are the model's" {

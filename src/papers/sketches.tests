@@ -85,7 +85,7 @@ pub fn Sketch.describe(self) -> Description {
     .map(who => @customer(who, packed.filter(goods => goods.customer == who.name)))
     .filter(customer => not customer.orders.is_empty())
 
-  var charges = units.filter_map(unit_charge)
+  var charges = units.filter_map(unit => unit_charge(unit, @has_sizes))
   for at, edit charge in charges { charge.name = "Fee {at}" }
 
   Description {
@@ -206,12 +206,19 @@ fn unit_package(unit: Unit) -> Package {
   }
 }
 
-fn unit_charge(unit: Unit) -> Charge? {
+// Without sizes, a split that needs them would be refused.
+table split_for(basis: Basis, has_sizes: Bool) -> Basis {
+  :volume           | false => :weight
+  :weight_or_volume | false => :equal
+  _                 | _     => basis
+}
+
+fn unit_charge(unit: Unit, has_sizes: Bool) -> Charge? {
   fee = try unit.fee
   var charge = Charge {
     name: "Fee",
     amount: description.Money.units(fee.cents),
-    split: fee.basis,
+    split: split_for(fee.basis, has_sizes),
     container: none,
     customer: none,
   }
