@@ -9,7 +9,9 @@ import server/scenarios {
 import ./description { Container, Description, Goods, Item, Package }
 import ./papers/printed
 import ./papers/sketches { Sketch }
-import ./samples { example, example_with, pillows_and_bolts, two_cartons, two_shared_pallets }
+import ./samples {
+  example, example_with, mugs_in_two_containers, pillows_and_bolts, two_cartons, two_shared_pallets,
+}
 
 const expected: [(Str, [u8])] = embed "../example/papers/"
 
@@ -460,4 +462,147 @@ test "a container that's a gram too heavy is refused, even without sizes" with s
     "containers[0]: BOX1 weighs 7,105,000 grams with its cargo, which is over its max_gross_grams "
       + "of 7,104,999",
   )
+}
+
+fn expect_summary(described: Description, stdout: Str) {
+  with_tool(() => {
+    write_file("in.json", json.encode_deep(described))
+    expect run_command("check in.json") == CommandResult { stdout }
+  })
+}
+
+test "pillows that take 80% of the space pay 80% of the freight" with scenarios {
+  stdout = """
+    SHIPMENT SUMMARY
+
+    Shipment   R1
+    Date       2027-01-09
+    Forwarder  F
+    Vessel     V
+    From       Ningbo
+    To         Leith
+
+    Customer  Outer packages  Pallets  Cartons  Pieces     Net kg   Gross kg  Volume m3  Value USD  Freight USD
+    --------  --------------  -------  -------  ------  ---------  ---------  ---------  ---------  -----------
+    alder                100        0      100   1,000    800.000    900.000     19.200   4,000.00     1,600.00
+    birch                  5        5      200  75,000  3,750.000  4,005.000      4.800   7,500.00       400.00
+    --------  --------------  -------  -------  ------  ---------  ---------  ---------  ---------  -----------
+    Total                105        5      300  76,000  4,550.000  4,905.000     24.000  11,500.00     2,000.00
+
+    Container  Outer packages  Pallets  Cartons  Pieces     Net kg   Gross kg  Volume m3  Value USD  Freight USD
+    ---------  --------------  -------  -------  ------  ---------  ---------  ---------  ---------  -----------
+    BOX1                  105        5      300  76,000  4,550.000  4,905.000     24.000  11,500.00     2,000.00
+    ---------  --------------  -------  -------  ------  ---------  ---------  ---------  ---------  -----------
+    Total                 105        5      300  76,000  4,550.000  4,905.000     24.000  11,500.00     2,000.00
+
+    Outer packages             105
+    Pallets                      5
+    Cartons                    300
+    Inner cartons                0
+    Pieces                  76,000
+    Net weight           4,550.000  kg
+    Packaging              355.000  kg
+    Gross weight         4,905.000  kg
+    Volume                  24.000  m3
+    Goods value          11,500.00  USD
+    Freight               2,000.00  USD
+    Goods and freight    13,500.00  USD
+    Shared pallets               0
+    Container tare       2,200.000  kg
+    Cargo and container  7,105.000  kg
+
+    """
+  expect_summary(pillows_and_bolts(), stdout)
+}
+
+test "each customer pays for its weight or its volume, in just the charged containers"
+    with scenarios {
+  stdout = """
+    SHIPMENT SUMMARY
+
+    Shipment   R1
+    Date       2027-01-09
+    Forwarder  F
+    Vessel     V
+    From       Ningbo
+    To         Leith
+
+    Customer  Outer packages  Pallets  Cartons  Pieces     Net kg   Gross kg  Volume m3  Value USD  Freight USD
+    --------  --------------  -------  -------  ------  ---------  ---------  ---------  ---------  -----------
+    alder                 10        0       10     100     80.000     90.000      1.920     400.00       434.69
+    birch                  1        1       40  15,000    750.000    801.000      0.720   1,500.00       296.35
+    cedar                 11        1       10   3,570  1,428.000  1,453.000      1.800   8,925.00       598.96
+    --------  --------------  -------  -------  ------  ---------  ---------  ---------  ---------  -----------
+    Total                 22        2       60  18,670  2,258.000  2,344.000      4.440  10,825.00     1,330.00
+
+    Container  Outer packages  Pallets  Cartons  Pieces     Net kg   Gross kg  Volume m3  Value USD  Freight USD
+    ---------  --------------  -------  -------  ------  ---------  ---------  ---------  ---------  -----------
+    BOX1                   20        0       20     220    128.000    143.000      2.720     700.00       612.00
+    BOX2                    2        2       40  18,450  2,130.000  2,201.000      1.720  10,125.00       718.00
+    ---------  --------------  -------  -------  ------  ---------  ---------  ---------  ---------  -----------
+    Total                  22        2       60  18,670  2,258.000  2,344.000      4.440  10,825.00     1,330.00
+
+    Outer packages              22
+    Pallets                      2
+    Cartons                     60
+    Inner cartons                0
+    Pieces                  18,670
+    Net weight           2,258.000  kg
+    Packaging               86.000  kg
+    Gross weight         2,344.000  kg
+    Volume                   4.440  m3
+    Goods value          10,825.00  USD
+    Freight               1,330.00  USD
+    Goods and freight    12,155.00  USD
+    Shared pallets               0
+    Container tare       4,400.000  kg
+    Cargo and container  6,744.000  kg
+
+    """
+  expect_summary(mugs_in_two_containers(), stdout)
+}
+
+test "shared pallets and loose cartons are each rounded up once" with scenarios {
+  stdout = """
+    SHIPMENT SUMMARY
+
+    Shipment   R1
+    Date       2027-01-09
+    Forwarder  F
+    Vessel     V
+    From       Ningbo
+    To         Leith
+
+    Customer  Outer packages  Pallets  Cartons  Pieces   Net kg  Gross kg  Volume m3  Value USD  Freight USD
+    --------  --------------  -------  -------  ------  -------  --------  ---------  ---------  -----------
+    alder                  4        0        4      40   32.000    40.243      1.255     160.00       272.96
+    birch                 14        0       14   5,250  262.500   303.609      0.372     525.00       149.21
+    cedar                 15        0       15     180   72.000    83.248      0.754     450.00       177.83
+    --------  --------------  -------  -------  ------  -------  --------  ---------  ---------  -----------
+    Total                 33        0       33   5,470  366.500   427.100      2.381   1,135.00       600.00
+
+    Container  Outer packages  Pallets  Cartons  Pieces   Net kg  Gross kg  Volume m3  Value USD  Freight USD
+    ---------  --------------  -------  -------  ------  -------  --------  ---------  ---------  -----------
+    BOX1                   33        0       33   5,470  366.500   427.100      2.381   1,135.00       600.00
+    ---------  --------------  -------  -------  ------  -------  --------  ---------  ---------  -----------
+    Total                  33        0       33   5,470  366.500   427.100      2.381   1,135.00       600.00
+
+    Outer packages              33
+    Pallets                      0
+    Cartons                     33
+    Inner cartons                0
+    Pieces                   5,470
+    Net weight             366.500  kg
+    Packaging               60.600  kg
+    Gross weight           427.100  kg
+    Volume                   2.381  m3
+    Goods value           1,135.00  USD
+    Freight                 600.00  USD
+    Goods and freight     1,735.00  USD
+    Shared pallets               2
+    Container tare       2,200.000  kg
+    Cargo and container  2,627.100  kg
+
+    """
+  expect_summary(two_shared_pallets(), stdout)
 }
