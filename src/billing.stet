@@ -10,7 +10,8 @@ pub data Bill { shares: List<ChargeShare>, by_load: List<Int> }
 
 pub spec fn Bill.is_balanced(self) -> Bool { @by_load.sum() == @shares.sum(share => share.cents) }
 
-// The shares are of just those charges that apply to `own`, in order, and each is a fair one.
+// The shares are of just those charges that apply to `own`, in order, and each is a fair one that
+// says what the customer was counted for.
 pub spec fn is_billed(
   shares: [ChargeShare],
   all_charges: [Charge],
@@ -23,6 +24,7 @@ pub spec fn is_billed(
     share.name == due[at].name
       and names_container(share, due[at], containers)
       and due[at].is_fair(share.cents, own, stakes)
+      and due[at].counts_as(share.counted, own, stakes)
   }
 }
 
@@ -112,6 +114,7 @@ fn Bill.add(edit self, name: Str, container: Text?, counted: Counted, cents_by_l
   claim @shares.last() is some(added) and added.name == name and added.cents == cents_by_load.sum()
   claim @shares == old @shares + [@shares[@shares.size - 1]]
     and @shares[@shares.size - 1].container == container
+    and @shares[@shares.size - 1].counted == counted
   claim every at, cents in cents_by_load { @by_load[at] == (old @by_load)[at] + cents }
   claim if (old self).is_balanced() { @is_balanced() }
 

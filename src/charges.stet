@@ -43,13 +43,18 @@ pub fn Charge.share(self, customers: [List<Stake>]) -> List<Share> {
 
   claim every at, share in result { @is_fair(share.cents.sum(), customers[at], customers) }
 
+  claim every at, share in result { @counts_as(share.counted, customers[at], customers) }
+
   basis = @basis_for(customers)
   counted = customers.map(stakes => @count(stakes, basis))
   weights = counted.map(each => each.weight())
+  prove every at, weight in weights { weight == @part_for(customers[at], customers) }
   prove weights.sum() == customers.sum(stakes => @part_for(stakes, customers))
   owed = sharing.split(@cents, weights)
   var shares = List<Share>()
   for at, stakes in customers {
+    invariant shares.sum(share => share.cents.sum()) == owed[..at].sum()
+
     shares.push(Share {
       counted: counted[at],
       cents: @share_within(stakes, counted[at].unit, owed[at]),
@@ -85,6 +90,22 @@ spec fn Charge.part_for(self, own: [Stake], customers: [List<Stake>]) -> Int {
   }
 }
 
+// `counted` is the customer's own litres, if they decide its part, or else its own grams.
+pub spec fn Charge.counts_as(
+  self,
+  counted: Counted,
+  own: [Stake],
+  customers: [List<Stake>],
+) -> Bool {
+  is_by_litres = (@basis is :volume and @has_litres(customers))
+    or (@basis is :weight_or_volume and 1000 * @litres_in(own) > @grams_in(own))
+  match counted.unit {
+    :equal_parts => @basis is :equal
+    :litres => is_by_litres and counted.amount == @litres_in(own)
+    :grams => @basis is not :equal and not is_by_litres and counted.amount == @grams_in(own)
+  }
+}
+
 // `cents` is less than a cent from the exact part of the customer whose stakes are `own`.
 pub spec fn Charge.is_fair(self, cents: Int, own: [Stake], customers: [List<Stake>]) -> Bool {
   whole = customers.sum(stakes => @part_for(stakes, customers))
@@ -106,6 +127,8 @@ fn Charge.charged_litres(self, stake: Stake) -> Int {
 
 // Cargo can have no litres if it's just a small share of a shared pallet.
 fn Charge.basis_for(self, customers: [List<Stake>]) -> Basis {
+  claim result == if @basis is :volume and not @has_litres(customers) { :weight } else { @basis }
+
   if @basis is :volume and customers.all(stakes => @by_volume(stakes).amount <= 0) {
     :weight
   } else {
@@ -129,10 +152,14 @@ fn Charge.count(self, stakes: [Stake], basis: Basis) -> Counted {
 }
 
 fn Charge.by_weight(self, stakes: [Stake]) -> Counted {
+  claim result.unit is :grams and result.amount == @grams_in(stakes)
+
   Counted { unit: :grams, amount: stakes.sum(stake => @charged_grams(stake)) }
 }
 
 fn Charge.by_volume(self, stakes: [Stake]) -> Counted {
+  claim result.unit is :litres and result.amount == @litres_in(stakes)
+
   Counted { unit: :litres, amount: stakes.sum(stake => @charged_litres(stake)) }
 }
 

@@ -4,7 +4,9 @@ import ./billing { ChargeShare, chargeable, is_billed }
 import ./charges { Stake }
 import ./description { Customer }
 import ./lots { Lot, sum_of }
-import ./packing { Kind, Measure, Package, count_in, counted_once, gross_of, only, packed }
+import ./packing {
+  Kind, Measure, Package, count_in, counted_once, gross_of, litres_in, only, packed,
+}
 import ./runs { Numbering, Run, how_many, is_one_series, listed }
 import ./shipment { Container, Shipment }
 
@@ -70,7 +72,8 @@ spec fn shows(load: Load, container: Container, packages: [Package]) -> Bool {
     and every kind: Kind { how_many(load.runs, kind) == count_in(packages, kind) }
 }
 
-// The stakes say what each customer's cargo weighs in each of the containers that it's in.
+// The stakes say what each customer's cargo weighs and measures in each of the containers that it's
+// in.
 spec fn are_stakes(stakes: [List<Stake>], shipment: Shipment) -> Bool {
   stakes.size == shipment.customers.size and every customer, own in stakes {
     used = containers_of(shipment.containers, customer)
@@ -78,6 +81,7 @@ spec fn are_stakes(stakes: [List<Stake>], shipment: Shipment) -> Bool {
       stake.customer == customer
         and stake.container == used[at]
         and stake.gross == gross_of(own_packages(shipment.containers[used[at]], customer))
+        and stake.litres == litres_in(own_packages(shipment.containers[used[at]], customer))
     }
   }
 }

@@ -113,7 +113,13 @@ pub fn gross(packages: [Package]) -> Int {
   packages.sum(package => package.gross())
 }
 
-pub fn litres(packages: [Package]) -> Int { packages.sum(package => package.litres) }
+pub spec fn litres_in(packages: [Package]) -> Int { packages.sum(package => package.litres) }
+
+pub fn litres(packages: [Package]) -> Int {
+  claim result == litres_in(packages)
+
+  packages.sum(package => package.litres)
+}
 
 // The unrounded volume of those that have a size.
 fn cubic_cm(packages: [Package]) -> Int {
