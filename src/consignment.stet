@@ -7,7 +7,7 @@ import ./lots { Lot, sum_of }
 import ./packing {
   Kind, Measure, Package, count_in, counted_once, gross_of, litres_in, only, packed,
 }
-import ./runs { Numbering, Run, how_many, is_one_series, listed }
+import ./runs { Numbering, Run, how_many, is_one_series, listed, space }
 import ./shipment { Container, Shipment }
 
 // One customer's cargo in one container. Packing lists and marks are made from the runs, and the
@@ -32,7 +32,11 @@ pub fn Consignment.lots(self) -> List<Lot> {
   @loads.flat_map(load => load.lots)
 }
 
-pub fn Consignment.runs(self) -> List<Run> { @loads.flat_map(load => load.runs) }
+pub fn Consignment.runs(self) -> List<Run> {
+  claim space(result) == occupied(@loads)
+
+  @loads.flat_map(load => load.runs)
+}
 
 spec fn is_all_for(load: Load, customer: Int) -> Bool {
   (every lot in load.lots { lot.item.customer == customer })
@@ -46,6 +50,10 @@ spec fn is_stowed_for(stowed: Stowed, customer: Int) -> Bool {
 pub spec fn carried(loads: [Load], measure: Measure) -> Int {
   loads.sum(load => sum_of(load.lots, measure))
 }
+
+pub spec fn occupied(loads: [Load]) -> Int { loads.sum(load => space(load.runs)) }
+
+spec fn stowed_litres(cargo: [Stowed]) -> Int { cargo.sum(stowed => litres_in(stowed.packages)) }
 
 spec fn stowed_total(cargo: [Stowed], measure: Measure) -> Int {
   cargo.sum(stowed => packed(stowed.packages, measure))
@@ -64,10 +72,12 @@ spec fn containers_of(containers: [Container], customer: Int) -> [Int] {
   if own_packages(last, customer).size > 0 { earlier + [containers.size - 1] } else { earlier }
 }
 
-// The load is in this container, and has the pieces, grams, cents and counts of these packages.
+// The load is in this container, and has the pieces, grams, cents, litres and counts of these
+// packages.
 spec fn shows(load: Load, container: Container, packages: [Package]) -> Bool {
   load.container == container.number
     and load.seal == container.seal
+    and space(load.runs) == litres_in(packages)
     and (every measure: Measure { listed(load.runs, measure) == packed(packages, measure) })
     and every kind: Kind { how_many(load.runs, kind) == count_in(packages, kind) }
 }
@@ -109,6 +119,10 @@ pub fn separate(shipment: Shipment) -> List<Consignment> {
       == shipment.containers.sum(container => packed(container.packages, measure))
         + only(:freight, shipment.charges.sum(charge => charge.cents), measure)
   }
+
+  // They have every litre once, too.
+  claim result.sum(own => occupied(own.loads))
+    == shipment.containers.sum(container => litres_in(container.packages))
 
   // The charges on a customer's invoice add up to the freight on its other papers.
   claim every own in result {
@@ -186,12 +200,18 @@ fn sort_cargo(shipment: Shipment) -> List<List<Stowed>> {
       == shipment.containers.sum(container => packed(container.packages, measure))
   }
 
+  claim result.sum(own => stowed_litres(own))
+    == shipment.containers.sum(container => litres_in(container.packages))
+
   var cargo = List.filled(shipment.customers.size, List<Stowed>())
   for at, container in shipment.containers {
     invariant every measure: Measure {
       cargo.sum(own => stowed_total(own, measure))
         == shipment.containers[..at].sum(done => packed(done.packages, measure))
     }
+
+    invariant cargo.sum(own => stowed_litres(own))
+      == shipment.containers[..at].sum(done => litres_in(done.packages))
 
     invariant every customer, own in cargo { is_cargo_of(own, customer, shipment.containers[..at]) }
 
@@ -202,6 +222,9 @@ fn sort_cargo(shipment: Shipment) -> List<List<Stowed>> {
         cargo.sum(own => stowed_total(own, measure))
           == before.sum(own => stowed_total(own, measure)) + stowed_total(parts[..index], measure)
       }
+
+      invariant cargo.sum(own => stowed_litres(own))
+        == before.sum(own => stowed_litres(own)) + stowed_litres(parts[..index])
 
       invariant cargo.size == before.size
       invariant every customer, own in cargo {
@@ -254,6 +277,7 @@ fn by_customer(container: Size, packages: [Package]) -> List<Stowed> {
 
   claim every stowed in result { is_stowed_for(stowed, stowed.customer) }
   claim every measure: Measure { stowed_total(result, measure) == packed(packages, measure) }
+  claim stowed_litres(result) == litres_in(packages)
 
   groups = packages.group_by(package => package.customer)
   parts = groups.entry_list()
@@ -265,6 +289,10 @@ fn by_customer(container: Size, packages: [Package]) -> List<Stowed> {
       groups,
       package => counted_once(package, measure),
     )
+  }
+
+  prove stowed_litres(parts) == litres_in(packages) by {
+    sum_by_groups(packages, package => package.customer, groups, package => package.litres)
   }
 
   prove every customer: Int {
@@ -311,6 +339,7 @@ fn make_loads(cargo: [Stowed], freight: [Int], containers: [Container]) -> List<
     shows(load, containers[cargo[at].container], cargo[at].packages) and load.freight == freight[at]
   }
 
+  claim occupied(result) == stowed_litres(cargo)
   claim is_one_series(result.flat_map(load => load.runs))
 
   var numbering = Numbering(), loads = List<Load>()

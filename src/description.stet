@@ -107,6 +107,13 @@ pub spec fn multiplied_out(package: Package, figure: Figure) -> Int {
   package.count * (own + package.packages.sum(inner => multiplied_out(inner, figure)))
 }
 
+// The space that these packages take in a container: their whole volume, rounded up once to a
+// litre.
+pub spec fn measured(package: Package) -> Int {
+  [length, width, height] = package.size_cm else return 0
+  (package.count * length * width * height + 999) / 1000
+}
+
 // `order` is only needed if the customer has the same SKU in several orders.
 pub data Goods { customer: CustomerId, order: Label?, sku: Label, quantity: Positive }
 

@@ -123,6 +123,8 @@ pub fn litres(packages: [Package]) -> Int {
 
 // The unrounded volume of those that have a size.
 fn cubic_cm(packages: [Package]) -> Int {
+  claim result == volume_of(packages)
+
   packages.sum(package => package.count * (package.size.map(sizes.cubic_cm) else 0))
 }
 
@@ -138,14 +140,31 @@ pub data SharedPallets {
 }
 
 // The package has these pallets' numbers, and all of one customer's cartons on them and no more.
-// Its share of their weight is less than a gram from its exact part.
+// Its share of their weight is less than a gram from its exact part, and it doesn't give their
+// size.
 pub spec fn Package.is_share_of(self, pallets: SharedPallets) -> Bool {
   whole = gross_of(pallets.cartons)
   @kind == :pallet_share(pallets.first_number)
     and @count == pallets.count
     and @goods.size == 0
+    and @size is none
     and @packages == pallets.cartons.filter(carton => carton.customer == @customer)
     and -whole < @tare * whole - pallets.tare * gross_of(@packages) < whole
+    and @has_fair_litres(pallets)
+}
+
+spec fn unrounded(package: Package) -> Int {
+  [length, width, height] = package.size else return 0
+  package.count * length * width * height
+}
+
+spec fn volume_of(packages: [Package]) -> Int { packages.sum(package => unrounded(package)) }
+
+// Its litres are less than one from its exact part, by the unrounded volume of the cartons.
+spec fn Package.has_fair_litres(self, pallets: SharedPallets) -> Bool {
+  if pallets.litres == 0 { return @litres == 0 }
+  whole = volume_of(pallets.cartons)
+  -whole < @litres * whole - pallets.litres * volume_of(@packages) < whole
 }
 
 // Gives each customer a package with just its own cartons, and its share of the pallets' weight and
@@ -153,8 +172,9 @@ pub spec fn Package.is_share_of(self, pallets: SharedPallets) -> Bool {
 pub fn SharedPallets.shares(self) -> List<Package> {
   claim every share in result { share.is_share_of(self) }
 
-  // The pallets' own weight is counted once, and so is each carton.
+  // The pallets' own weight and their space are counted once, and so is each carton.
   claim result.sum(share => share.tare) == @tare
+  claim litres_in(result) == @litres
   claim every measure: Measure {
     packed(result, measure) == only(:tare, @tare, measure) + packed(@cartons, measure)
   }
@@ -180,10 +200,16 @@ pub fn SharedPallets.shares(self) -> List<Package> {
 
   prove weights.sum() == gross_of(@cartons)
   tares = sharing.split(@tare, weights)
+  prove groups.sum(group => volume_of(group.value)) == volume_of(@cartons) by {
+    sum_by_groups(@cartons, each => each.customer, by_customer, each => unrounded(each))
+  }
+
+  unrounded_volumes = groups.map(group => cubic_cm(group.value))
+  prove unrounded_volumes.sum() == volume_of(@cartons)
   volumes = if @litres == 0 {
     List.filled(groups.size, 0)
   } else {
-    sharing.split(@litres, groups.map(group => cubic_cm(group.value)))
+    sharing.split(@litres, unrounded_volumes)
   }
 
   var shares = List<Package>()

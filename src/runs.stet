@@ -1,6 +1,6 @@
 // Lists a customer's packages in order, and numbers them.
 import ./description { Dimensions, Positive }
-import ./packing { Goods, Kind, Measure, Package, count_in, counted_once, own_part }
+import ./packing { Goods, Kind, Measure, Package, count_in, counted_once, litres_in, own_part }
 
 // Identical packages with consecutive numbers. Inner cartons aren't numbered, and have a `first`
 // of 0.
@@ -54,7 +54,7 @@ pub fn inside(runs: [Run], at: Size) -> [Run] {
 
 pub fn counts(runs: [Run]) -> Counts {
   claim result.pallets == how_many(runs, :pallet) and result.cartons == how_many(runs, :carton)
-  claim result.inner_cartons == how_many(runs, :inner_carton)
+  claim result.inner_cartons == how_many(runs, :inner_carton) and result.litres == space(runs)
 
   Counts {
     packages: runs.sum(run => if run.is_outermost() { run.span.count } else { 0 }),
@@ -73,6 +73,11 @@ fn count_kind(runs: [Run], kind: Kind) -> Int {
 
 pub spec fn how_many(runs: [Run], kind: Kind) -> Int {
   runs.sum(run => if run.span.kind == kind { run.span.count } else { 0 })
+}
+
+// The litres of the runs that are directly in a container.
+pub spec fn space(runs: [Run]) -> Int {
+  runs.sum(run => if run.holder is none { run.litres } else { 0 })
 }
 
 pub spec fn listed(runs: [Run], measure: Measure) -> Int {
@@ -127,6 +132,7 @@ pub fn Numbering.add(edit self, packages: [Package]) -> List<Run> {
   }
 
   claim every kind: Kind { how_many(result, kind) == count_in(packages, kind) }
+  claim space(result) == litres_in(packages)
 
   claim every run in result {
     any package in packages { is_for(run, package.customer) }
@@ -148,6 +154,7 @@ fn Numbering.add_inside(edit self, packages: [Package], holder: Span?, depth: In
     how_many(@runs, kind) == how_many(old @runs, kind) + count_in(packages, kind)
   }
 
+  claim space(@runs) == space(old @runs) + if holder is none { litres_in(packages) } else { 0 }
   claim every i in (old @runs).size..@runs.size {
     any package in packages { is_for(@runs[i], package.customer) }
   }
@@ -161,6 +168,9 @@ fn Numbering.add_inside(edit self, packages: [Package], holder: Span?, depth: In
     invariant every kind: Kind {
       how_many(@runs, kind) == how_many(old @runs, kind) + count_in(packages[..at], kind)
     }
+
+    invariant space(@runs)
+      == space(old @runs) + if holder is none { litres_in(packages[..at]) } else { 0 }
 
     span = @add_run(package, holder, depth)
     @add_inside(package.packages, span, depth + 1)
@@ -179,6 +189,7 @@ fn Numbering.add_run(edit self, package: Package, holder: Span?, depth: Int) -> 
       == how_many(old @runs, other) + if package.kind == other { package.count } else { 0 }
   }
 
+  claim space(@runs) == space(old @runs) + if holder is none { package.litres } else { 0 }
   claim is_for(@runs[(old @runs).size], package.customer)
 
   Package { kind, count, tare, size, litres, goods, .. } = package

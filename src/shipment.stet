@@ -4,10 +4,12 @@ import unicode
 import ./catalog { Catalog, asked_for, is_named_by }
 import ./charges { Charge }
 import ./description {
-  ContainerNumber, Customer, Description, Dimensions, Figure, first_repeat, multiplied_out, refuse,
-  refuse_repeats,
+  ContainerNumber, Customer, Description, Dimensions, Figure, first_repeat, measured,
+  multiplied_out, refuse, refuse_repeats,
 }
-import ./packing { Goods, Item, Kind, Package, SharedPallets, count_in, own_part, packed }
+import ./packing {
+  Goods, Item, Kind, Package, SharedPallets, count_in, gross_of, litres_in, own_part, packed,
+}
 import ./sizes
 
 const max_marked = 1_000_000  // pallets and cartons, leaving out inner cartons
@@ -125,10 +127,16 @@ spec fn Container.is_as(self, described: description.Container) -> Bool {
   @number == described.number
     and @seal == described.seal
     and @tare == described.tare_grams
+    and litres_in(@packages) == described.packages.sum(package => measured(package))
     and every figure: Figure {
       stowed(@packages, @shared_pallets, figure)
         == described.packages.sum(package => multiplied_out(package, figure))
     }
+}
+
+spec fn Container.is_within_limits(self, described: description.Container) -> Bool {
+  (if described.capacity_litres is some(capacity) { litres_in(@packages) <= capacity })
+    and if described.max_gross_grams is some(maximum) { gross_of(@packages) + @tare <= maximum }
 }
 
 // It has no more pieces of any item than the description packs in it.
@@ -168,10 +176,18 @@ pub fn Shipment.new(described: Description) -> Shipment {
   claim if succeeds { result.customers == described.customers }
   claim if succeeds { result.voyage.is_as(described) }
 
-  // Each container has the pieces, packages and packaging that were described for it, once each.
+  // Each container has the pieces, packages, packaging and volume that were described for it, once
+  // each.
   claim if succeeds {
     result.containers.size == described.containers.size
       and every at, container in result.containers { container.is_as(described.containers[at]) }
+  }
+
+  // Papers are made only from a Shipment, so there are none for a container that's over a limit.
+  claim if succeeds {
+    every at, container in result.containers {
+      container.is_within_limits(described.containers[at])
+    }
   }
 
   // No piece is given another owner, SKU, order, code, origin, price or weight than was described.
@@ -293,6 +309,7 @@ fn Reader.container(
     result.is_as(described) and result.has_no_strays(described, items.customers)
   }
 
+  claim if succeeds { result.is_within_limits(described) }
   claim if succeeds {
     is_numbered_after(result.shared_pallets, old @shared_pallets)
       and @shared_pallets == old @shared_pallets + pallet_count(result.shared_pallets)
@@ -312,6 +329,8 @@ fn Reader.container(
       stowed(packages, shared_pallets, figure)
         == described.packages[..at].sum(done => multiplied_out(done, figure))
     }
+
+    invariant litres_in(packages) == described.packages[..at].sum(done => measured(done))
 
     // This is why the container has no strays.
     invariant every item: Frozen<Item> {
@@ -416,6 +435,7 @@ fn Filled.is_shared_pallet(self) -> Bool {
 fn Filled.for_one_customer(take self, place: Str) -> Package {
   claim if succeeds {
     result.kind == (old self).kind
+      and result.litres == (old self).litres
       and marked([result]) == (old self).marked()
       and every figure: Figure { held([result], figure) == (old self).total(figure) }
       and every item: Frozen<Item> {
@@ -455,6 +475,7 @@ fn Reader.fill(
   claim @shared_pallets == old @shared_pallets
   claim if succeeds { @marked == old @marked + result.marked() }
   claim if succeeds { result.kind is not :pallet_share(_) }
+  claim if succeeds and holder is none and holders == 1 { result.litres == measured(described) }
   claim if succeeds {
     every figure: Figure {
       result.total(figure) == holders * multiplied_out(described, figure)

@@ -1,9 +1,9 @@
 // A container's manifest combines every customer in it, so it's for the forwarder alone.
-import ../consignment { Consignment, Load, carried }
+import ../consignment { Consignment, Load, carried, occupied }
 import ../description { Customer }
 import ../lots { Amounts, sum_of }
 import ../packing { Measure }
-import ../runs { Counts, Span }
+import ../runs { Counts, Span, space }
 import ../shipment { Container, Voyage }
 import ./customs
 import ./layout { Row, kg }
@@ -20,6 +20,9 @@ pub fn gather(consignments: [Consignment]) -> Map<Text, List<Entry>> {
         .sum(manifest => manifest.value.sum(entry => sum_of(entry.load.lots, measure)))
       == consignments.sum(each => carried(each.loads, measure))
   }
+
+  claim result.entry_list().sum(manifest => manifest.value.sum(entry => space(entry.load.runs)))
+    == consignments.sum(each => occupied(each.loads))
 
   claim every number, entries in result {
     every entry in entries { entry.load.container == number }
@@ -56,6 +59,16 @@ pub fn gather(consignments: [Consignment]) -> Map<Text, List<Entry>> {
     )
   }
 
+  prove manifests.entry_list().sum(manifest => manifest.value.sum(entry => space(entry.load.runs)))
+      == entries.sum(entry => space(entry.load.runs)) by {
+    sum_by_groups(
+      entries,
+      entry => entry.load.container,
+      manifests,
+      entry => space(entry.load.runs),
+    )
+  }
+
   manifests
 }
 
@@ -78,6 +91,8 @@ fn parts(load: Load, containers: Map<Text, List<Text>>) -> Map<Text, Text> {
 }
 
 pub fn counts(entries: [Entry]) -> Counts {
+  claim result.litres == entries.sum(entry => space(entry.load.runs))
+
   runs.counts(entries.flat_map(entry => entry.load.runs))
 }
 
