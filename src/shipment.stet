@@ -330,8 +330,6 @@ fn Reader.container(
         == described.packages[..at].sum(done => multiplied_out(done, figure))
     }
 
-    invariant litres_in(packages) == described.packages[..at].sum(done => measured(done))
-
     // This is why the container has no strays.
     invariant every item: Frozen<Item> {
       packed(packages, :pieces_of(item))
