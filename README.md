@@ -1,7 +1,8 @@
 # One Shipment, Matching Papers
 
 `papers` expands one description of a shipment into each customer's invoice, packing list, customs
-lines and marks, and a manifest for every container. Their counts, grams and cents all agree.
+lines and marks, and a manifest for every container. Their counts, grams, litres and cents all
+agree.
 
     stet build -o tmp/papers
     tmp/papers check example/shipment.json             # checks it, and prints its totals
@@ -36,15 +37,15 @@ be left out. Weights are whole grams, and money has up to two decimal places.
 | a seller or buyer | name, address (a list of lines) |
 | an order | number, items |
 | an item | sku, description, code (for customs, as text in printable ASCII), origin (as in CN), and the price and net_grams of one piece |
-| a container | number (A-Z, 0-9 and -), *seal*, tare_grams, packages |
-| a package | kind (pallet or carton), *count* (or else 1), and the tare_grams, *goods* and *packages* of each one |
+| a container | number (A-Z, 0-9 and -), *seal*, tare_grams, *capacity_litres*, *max_gross_grams*, packages |
+| a package | kind (pallet or carton), *count* (or else 1), and the tare_grams, *size_cm*, *goods* and *packages* of each one |
 | goods | customer, sku, quantity, and *order* if that customer has the SKU in several |
-| a charge | name, amount, *split* (weight, or equal), and the *container* or *customer* that it's limited to |
+| a charge | name, amount, *split* (weight, equal, volume or weight_or_volume), and the *container* or *customer* that it's limited to |
 
 Quantities are given only where goods are packed, so an order can span any number of containers.
 A pallet holds cartons or goods, and a carton holds goods or inner cartons. A pallet with cartons of
 several customers is a *shared pallet*. A charge is split between the customers that it applies to,
-by gross weight unless it says `"split": "equal"`.
+by gross weight unless it gives another `split`.
 
 A shipment can have at most 1,000,000 pallets and cartons in all, with nested counts multiplied out.
 A shared pallet counts once, and inner cartons and pieces don't count.
@@ -59,13 +60,38 @@ Each customer's pallets are numbered from P1 and its cartons from C1. Shared pal
 from S1 across the shipment. A customer's *outer packages* are its pallets, and the cartons that
 aren't on those.
 
+### Sizes and limits
+`size_cm` is a package's outside as loaded: three whole numbers from 1 to 2,000, as in `[60, 40,
+30]`. If any package has one, so must all that are directly in a container or on a shared pallet. A
+package can't have less volume than the sized ones directly in it, so don't give a pallet's bare
+height.
+
+Only packages directly in a container add volume, and each run of identical ones is rounded up once
+to a whole litre. A shared pallet's litres are shared by the volume of each customer's cartons on
+it. With sizes, the totals gain a volume, packing lists and marks give the sizes, and an invoice
+gives the *basis* of each charge, which is what that customer was counted for. A shared pallet's
+size is only on its own mark.
+
+| Split | Each customer is counted for |
+|-|-|
+| weight | its gross weight |
+| equal | one part |
+| volume | its litres, or its weight if none of the charged cargo has a litre |
+| weight_or_volume | the greater of its gross kilograms and its litres, over all its charged containers |
+
+The last two need sizes, and so does `capacity_litres`. A container is refused if its cargo takes
+more than that, or if it weighs more than `max_gross_grams` with its cargo. Exactly full is
+accepted.
+
 ## What's proved
 Most of these are about the figures that the papers are printed from. They stop short of the printed
 text, and they don't say that a description is accepted, or that the program can't crash.
 
 **Reading**
 - Each container has the pieces, pallets, cartons and packaging weight that were described for it,
-  with nested counts multiplied out, and its own described weight.
+  with nested counts multiplied out, and its own described weight. Its litres are those of the
+  packages directly in it, with each run rounded up once.
+- No container is accepted that's over the capacity or the maximum weight that was given for it.
 - No container has more pieces of an item than were described for it. Each piece has the owner, SKU,
   description, code, origin, price and weight of the item that was named, and its order if one was.
 - The shipment keeps its reference, date, forwarder, vessel, ports and currency.
@@ -73,12 +99,13 @@ text, and they don't say that a description is accepted, or that the program can
 
 **Goods and weights**
 - In each container, a customer's figures are those of its own packages there: the pieces of each
-  item, the net weight, the packaging, the value, and the numbers of pallets, cartons and inner
-  cartons. The packing list has the same pieces, net weight and packaging as the invoice and the
-  customs lines.
+  item, the net weight, the packaging, the value, the litres, and the numbers of pallets, cartons
+  and inner cartons. The packing list has the same pieces, net weight and packaging as the invoice
+  and the customs lines.
 - The customers' figures add up to every piece, gram and cent of the packed cargo and the charges,
   with each pallet's and carton's weight counted once. So do the manifests' figures, and each part
   of a manifest is cargo in that container, under its own customer's name.
+- The customers' litres add up to the containers', and so do the manifests'.
 - Each packed item of each order has one invoice line, even if another has the same SKU. Its net
   weight and value are its pieces times that item's own weight and price.
 - A customs line holds just the goods with its code and origin, its figures are their sums, and the
@@ -86,11 +113,14 @@ text, and they don't say that a description is accepted, or that the program can
 
 **Shares**
 - A customer is billed for just those charges that apply to its cargo. The shares of a charge add up
-  to it, and each is less than a cent from its exact part.
+  to it, and each is less than a cent from its exact part, however the charge is split.
+- The basis of a share is the customer's own grams or litres in the charged cargo, whichever the
+  split calls for, or else is equal.
 - A customer's freight in a container is never negative, and never more than its shares of the
   charges that are limited to that container or to none.
 - The shares of a shared pallet's weight add up to it, and each is less than a gram from its exact
   part. Identical pallets that are described together count as one weight.
+- So do the shares of its litres, and each is less than a litre from its exact part.
 
 **Numbers**
 - A customer's pallets and cartons are each numbered from 1, with no gap or repeat, in one series
@@ -103,6 +133,7 @@ text, and they don't say that a description is accepted, or that the program can
 **Privacy**
 - What's handed to a customer's papers includes no other customer's details, items or prices, and
   no charge that's limited to another customer.
+- A customer's share of a shared pallet is made without the pallet's size.
 
 **Saving**
 - The papers are saved only by a library call that's told to replace nothing, not even an empty
@@ -119,10 +150,14 @@ that share no code with the program: [ledger.tests](src/papers/ledger.tests) for
 [parcels.tests](src/papers/parcels.tests) for the single packages.
 - Reading the JSON, accepting a valid description, and refusing a mistake, such as an item that's
   never packed or a SKU that could be from either of two orders.
+- Refusing a size that's missing or too small, or a split or a capacity that needs sizes, and
+  accepting a container that's exactly full.
 - That marks are refused if they differ only in spaces or case, and that no two packages are printed
   with the same mark and number.
 - Just how packaging and freight are shared among a customer's containers and items, and who gets a
-  gram or a cent that's left over.
+  gram, a litre or a cent that's left over.
+- That each package keeps the size that was described, for its mark, the packing list and the
+  sharing of a pallet's litres, and that a shared pallet's size is printed only on its own mark.
 - Which packages count as outer ones, and which cartons as inner ones.
 - The gross weight of a single package or a run of them, on a packing list or a mark.
 - The printing of every row, total and mark, including the containers' own weights, a mark's orders,
@@ -131,7 +166,8 @@ that share no code with the program: [ledger.tests](src/papers/ledger.tests) for
 - That every line of a seller's and a buyer's address is printed, in order, on the invoice, the
   packing list, the customs lines and the manifests. Only the making of an address's rows is proved.
 - That a customer's papers stay the same when others' goods, prices, quantities, packing or own
-  charges change, so long as their weight in each container and on each shared pallet doesn't. Cargo
-  that it shares no charge or pallet with can change only the numbers of its shared pallets.
+  charges change, so long as their weight and volume in each container and on each shared pallet
+  don't. Cargo that it shares no charge or pallet with can change only the numbers of its shared
+  pallets.
 - That each paper is saved in its owner's folder, and that the folder appears whole or not at all,
   despite a kill, a power cut or a second run. A run that's asked to stop leaves nothing else.
