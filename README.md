@@ -61,10 +61,10 @@ from S1 across the shipment. A customer's *outer packages* are its pallets, and 
 aren't on those.
 
 ### Sizes and limits
-`size_cm` is a package's outside as loaded: three whole numbers from 1 to 2,000, as in `[60, 40,
-30]`. If any package has one, so must all that are directly in a container or on a shared pallet. A
-package can't have less volume than the sized ones directly in it, so don't give a pallet's bare
-height.
+`size_cm` is a package's outside as loaded: three whole numbers from 1 to 2,000, as in
+`[60, 40, 30]`. If any package has one, so must all that are directly in a container or on a shared
+pallet. A package can't have less volume than the sized ones directly in it, so don't give a
+pallet's bare height.
 
 Only packages directly in a container add volume, and each run of identical ones is rounded up once
 to a whole litre. A shared pallet's litres are shared by the volume of each customer's cartons on
@@ -120,7 +120,7 @@ text, and they don't say that a description is accepted, or that the program can
   charges that are limited to that container or to none.
 - The shares of a shared pallet's weight add up to it, and each is less than a gram from its exact
   part. Identical pallets that are described together count as one weight.
-- So do the shares of its litres, and each is less than a litre from its exact part.
+- The shares of its litres add up too, and each is less than a litre from its exact part.
 
 **Numbers**
 - A customer's pallets and cartons are each numbered from 1, with no gap or repeat, in one series
