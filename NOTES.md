@@ -1,10 +1,7 @@
 # Notes
 
 ## Open questions about the spec
-- **Should a size be checked through a carton that has none?** The ticket compares a package with
-  the sized packages *directly* in it, and so do we. So a pallet that's given its bare height is
-  accepted if its cartons have no sizes, even when their inner cartons' sizes show that it's too
-  small.
+None.
 
 ## Rules that must always hold
 1. My invoice, packing list, customs lines and marks, and the manifests, all give the same package
@@ -23,6 +20,7 @@
 10. Space is counted once: my volume is the same on every paper, and the customers' volumes add up
     to each container's and the shipment's.
 11. No papers are written for a container that's over a limit I gave.
+12. No paper shows a fraction of a currency that has no cents.
 
 ## Other rules
 - Customers may share a pallet, but never a carton. A shared pallet is the forwarder's: it's counted
@@ -38,9 +36,16 @@
 - If any package has a size, even an inner carton, every package directly in a container or on a
   shared pallet needs one. A sized package can't have less volume than the sized ones directly in
   it. Only volumes are compared, and not whether the sides fit.
+- A package is compared only with the sized packages directly in it, and never with what's inside a
+  carton that has no size.
 - Every invoice gives the goods' value, the freight and their sum, whatever its terms.
-- A shipment has one currency, which is always printed with two decimal places. A part that costs
-  less than a cent has to be described by the box.
+- A shipment has one currency. If it's one of the sixteen that README.md lists as having no cents,
+  every sum is a whole number with no decimal point, and a "cent" in these rules is one whole unit.
+  So freight is shared out in whole units, and the printed shares add up. Every other currency has
+  two decimal places, even KWD.
+- In a currency with no cents, a price or a charge's amount with a fraction is refused, with its
+  place and the currency, however small the fraction is. 1200.00 is whole.
+- A part that costs less than a cent has to be described by the box.
 - Customs codes are never looked up or corrected, and are compared as written, so 6912.00 and 691200
   get separate lines. Different customers' goods never share a line, even on a manifest.
 - Any text but a code may hold invisible characters, since names in some languages need them.
