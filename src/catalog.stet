@@ -1,28 +1,31 @@
 // Checks the customers' orders, and finds the item that a package's goods name.
+import ./currencies
 import ./description { Customer, refuse, refuse_repeats }
 import ./packing { Item }
 
 pub type Catalog {
   pub readonly customers: List<Customer>,
+  pub readonly currency: Text,
   pub readonly places: List<Text>,  // where each item is described, by its position
   // By customer id and SKU, and then by order, since several orders may have the same SKU.
   items: Map<(Text, Text), Map<Text, Frozen<Item>>>,
 }
-  claim is_filed_rightly(@items, @customers)
+  claim is_filed_rightly(@items, @customers, @currency)
 
 spec fn is_filed_rightly(
   items: Map<(Text, Text), Map<Text, Frozen<Item>>>,
   customers: [Customer],
+  currency: Str,
 ) -> Bool {
   every key, orders in items {
     every number, item in orders {
-      is_described(item, key.0, customers) and item.sku == key.1 and item.order == number
+      is_described(item, key.0, customers, currency) and item.sku == key.1 and item.order == number
     }
   }
 }
 
 // The item belongs to the customer with this id, and is just as that customer's order has it.
-pub spec fn is_described(item: Item, id: Text, customers: [Customer]) -> Bool {
+pub spec fn is_described(item: Item, id: Text, customers: [Customer], currency: Str) -> Bool {
   item.customer < customers.size
     and customers[item.customer].id == id
     and any order in customers[item.customer].orders {
@@ -31,36 +34,53 @@ pub spec fn is_described(item: Item, id: Text, customers: [Customer]) -> Bool {
           and line.description == item.description
           and line.code == item.code
           and line.origin == item.origin
-          and line.price.units == item.price
+          and currencies.is_worth(item.price, line.price, currency)
           and line.net_grams == item.net
       }
     }
 }
 
-pub spec fn is_named_by(item: Item, goods: description.Goods, customers: [Customer]) -> Bool {
-  is_described(item, goods.customer, customers)
+pub spec fn is_named_by(
+  item: Item,
+  goods: description.Goods,
+  customers: [Customer],
+  currency: Str,
+) -> Bool {
+  is_described(item, goods.customer, customers, currency)
     and item.sku == goods.sku
     and (goods.order is none or goods.order == item.order)
 }
 
-pub spec fn quantity_of(goods: description.Goods, item: Item, customers: [Customer]) -> Int {
-  if is_named_by(item, goods, customers) { goods.quantity } else { 0 }
+pub spec fn quantity_of(
+  goods: description.Goods,
+  item: Item,
+  customers: [Customer],
+  currency: Str,
+) -> Int {
+  if is_named_by(item, goods, customers, currency) { goods.quantity } else { 0 }
 }
 
 // How many pieces in these packages are said to be this item.
-pub spec fn asked_for(package: description.Package, item: Item, customers: [Customer]) -> Int {
+pub spec fn asked_for(
+  package: description.Package,
+  item: Item,
+  customers: [Customer],
+  currency: Str,
+) -> Int {
   package.count * (
-    package.goods.sum(goods => quantity_of(goods, item, customers))
-      + package.packages.sum(inner => asked_for(inner, item, customers))
+    package.goods.sum(goods => quantity_of(goods, item, customers, currency))
+      + package.packages.sum(inner => asked_for(inner, item, customers, currency))
   )
 }
 
-pub fn Catalog.new(customers: List<Customer>) -> Catalog {
-  claim if succeeds { result.customers == customers }
+pub fn Catalog.new(customers: List<Customer>, currency: Text) -> Catalog {
+  claim if succeeds {
+    result.customers == customers and result.currency == currency
+  }
 
   var items = Map<(Text, Text), Map<Text, Frozen<Item>>>(), places = List<Text>()
   for at, customer in customers {
-    invariant is_filed_rightly(items, customers)
+    invariant is_filed_rightly(items, customers, currency)
 
     place = "customers[{at}].orders"
     if customer.orders.is_empty() { refuse(place, "a customer needs an order") }
@@ -72,8 +92,11 @@ pub fn Catalog.new(customers: List<Customer>) -> Catalog {
       refuse_repeats(order.items.map(item => item.sku), items_place)
 
       for item_at, item in order.items {
-        invariant is_filed_rightly(items, customers)
+        invariant is_filed_rightly(items, customers, currency)
 
+        item_place = "{items_place}[{item_at}]"
+        price = currencies.smallest_units(item.price, currency)
+          else refuse("{item_place}.price", currencies.must_be_whole(currency))
         items.get_or_insert((customer.id, item.sku), Map())[order.number] = Frozen.of(Item {
           customer: at,
           position: places.size,
@@ -82,20 +105,20 @@ pub fn Catalog.new(customers: List<Customer>) -> Catalog {
           description: item.description,
           code: item.code,
           origin: item.origin,
-          price: item.price.units,
+          price,
           net: item.net_grams,
         })
 
-        places.push("{items_place}[{item_at}]")
+        places.push(item_place)
       }
     }
   }
 
-  Catalog { customers, places, items }
+  Catalog { customers, currency, places, items }
 }
 
 pub fn Catalog.find(self, wanted: description.Goods, place: Str) -> Frozen<Item> {
-  claim if succeeds { is_named_by(result, wanted, @customers) }
+  claim if succeeds { is_named_by(result, wanted, @customers, @currency) }
 
   description.Goods { customer, order, sku, .. } = wanted
   items = @items.get((customer, sku)) else refuse(place, "no customer {customer} has an item {sku}")

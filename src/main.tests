@@ -10,7 +10,8 @@ import ./description { Container, Description, Goods, Item, Package }
 import ./papers/printed
 import ./papers/sketches { Sketch }
 import ./samples {
-  example, example_with, mugs_in_two_containers, pillows_and_bolts, two_cartons, two_shared_pallets,
+  example, example_with, mugs_and_bells, mugs_in_two_containers, pillows_and_bolts, two_cartons,
+  two_shared_pallets,
 }
 
 const expected: [(Str, [u8])] = embed "../example/papers/"
@@ -605,4 +606,76 @@ test "shared pallets and loose cartons are each rounded up once" with scenarios 
 
     """
   expect_summary(two_shared_pallets(), stdout)
+}
+
+fn in_yen() -> Description {
+  mugs_and_bells(
+    "JPY",
+    "Kobe",
+    mug_price: 1200.00,
+    bell_price: 85,
+    bell_cartons: 10,
+    freight: 120_000,
+  )
+}
+
+test "yen are printed without decimals" with scenarios {
+  stdout = """
+    SHIPMENT SUMMARY
+
+    Shipment   R1
+    Date       2027-01-09
+    Forwarder  F
+    Vessel     V
+    From       Ningbo
+    To         Kobe
+
+    Customer  Outer packages  Pallets  Cartons  Pieces   Net kg  Gross kg  Value JPY  Freight JPY
+    --------  --------------  -------  -------  ------  -------  --------  ---------  -----------
+    alder                 10        0       10     200   80.000    90.000    240,000       90,000
+    birch                 10        0       10     400   28.000    30.000     34,000       30,000
+    --------  --------------  -------  -------  ------  -------  --------  ---------  -----------
+    Total                 20        0       20     600  108.000   120.000    274,000      120,000
+
+    Container  Outer packages  Pallets  Cartons  Pieces   Net kg  Gross kg  Value JPY  Freight JPY
+    ---------  --------------  -------  -------  ------  -------  --------  ---------  -----------
+    BOX1                   20        0       20     600  108.000   120.000    274,000      120,000
+    ---------  --------------  -------  -------  ------  -------  --------  ---------  -----------
+    Total                  20        0       20     600  108.000   120.000    274,000      120,000
+
+    Outer packages              20
+    Pallets                      0
+    Cartons                     20
+    Inner cartons                0
+    Pieces                     600
+    Net weight             108.000  kg
+    Packaging               12.000  kg
+    Gross weight           120.000  kg
+    Goods value            274,000  JPY
+    Freight                120,000  JPY
+    Goods and freight      394,000  JPY
+    Shared pallets               0
+    Container tare       2,200.000  kg
+    Cargo and container  2,320.000  kg
+
+    """
+  expect_summary(in_yen(), stdout)
+}
+
+test "a price with a fraction of a yen is refused" with scenarios {
+  var described = in_yen()
+  described.customers[1].orders[0].items[0].price = 85.5
+  expect_refused(
+    json.encode_deep(described),
+    "customers[1].orders[0].items[0].price: must be a whole number, since JPY has no cents",
+  )
+}
+
+test "a charge with a fraction of a franc is refused" with scenarios {
+  var described = Description { ..in_yen(), currency: "XOF", to: "Dakar" }
+  described.charges.push(samples.charge("Documentation", 9500.01, :equal))
+  expect_refused(
+    json.encode_deep(described),
+    "charges[1].amount: must be a whole number, since XOF has no cents",
+  )
 }

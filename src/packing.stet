@@ -1,4 +1,5 @@
-// Goods and the packages that they're nested in. Weights are in grams, and money is in cents.
+// Goods and the packages that they're nested in. Weights are in grams, and money is in cents, or in
+// whole units if its currency has none.
 import ./description { Dimensions, Positive }
 import ./sharing
 import ./sizes

@@ -1,8 +1,8 @@
 // Descriptions that the tests share.
 import time
 import ./description {
-  Basis, Charge, Container, Customer, Description, Dimensions, Goods, Item, Order, Package, Party,
-  Positive, Tare,
+  Basis, Charge, Container, Currency, Customer, Description, Dimensions, Goods, Item, Money, Order,
+  Package, Party, Positive, Tare,
 }
 import ./shipment { Shipment }
 
@@ -78,7 +78,7 @@ fn Trader.customer(self) -> Customer {
     description: @goods,
     code: @code,
     origin: "CN",
-    price: description.Money.units(@cents),
+    price: Money.units(@cents),
     net_grams: @grams,
   }
 
@@ -108,7 +108,7 @@ fn pallets(count: Positive, tare_grams: Tare, size_cm: Dimensions, packages: [Pa
   Package { kind: :pallet, count, tare_grams, size_cm, packages }
 }
 
-fn charge(name: Str, amount: description.Money, split: Basis) -> Charge {
+pub fn charge(name: Str, amount: Money, split: Basis) -> Charge {
   Charge { name, amount, split, container: none, customer: none }
 }
 
@@ -159,4 +159,42 @@ pub fn two_shared_pallets() -> Description {
     [[pallets(2, 20_000, [121, 81, 103], cartons), mugs(9, [45, 33, 27])]],
     [charge("Ocean freight", 500, :volume), charge("Haulage", 100, :weight)],
   )
+}
+
+// Alder sends 10 cartons of 20 mugs, and Birch some cartons of 40 bells. Nothing has a size.
+pub fn mugs_and_bells(
+  currency: Currency,
+  to: Str,
+  mug_price: Money,
+  bell_price: Money,
+  bell_cartons: Positive,
+  freight: Money,
+) -> Description {
+  alder = mug_customer("alder", "1", "Alder Works", "Alder Ltd")
+  birch = mug_customer("birch", "1", "Birch Works", "Birch Ltd")
+  mug_goods = Goods { customer: "alder", order: none, sku: "MUG", quantity: 20 }
+  bell_goods = Goods { customer: "birch", order: none, sku: "BELL", quantity: 40 }
+  cartons: List<Package> = [
+    Package { kind: :carton, count: 10, tare_grams: 1000, goods: [mug_goods] },
+    Package { kind: :carton, count: bell_cartons, tare_grams: 200, goods: [bell_goods] },
+  ]
+
+  var described = Description {
+    ..shipment_of([], [cartons], [charge("Ocean freight", freight, :weight)]),
+    currency,
+    to,
+    customers: [alder, birch],
+  }
+
+  described.customers[0].orders[0].items[0].price = mug_price
+  described.customers[1].orders[0].items[0] = Item {
+    sku: "BELL",
+    description: "Bell",
+    code: "8306.10",
+    origin: "CN",
+    price: bell_price,
+    net_grams: 70,
+  }
+
+  described
 }

@@ -3,6 +3,7 @@ import time
 import unicode
 import ./catalog { Catalog, asked_for, is_named_by }
 import ./charges { Charge }
+import ./currencies
 import ./description {
   ContainerNumber, Customer, Description, Dimensions, Figure, first_repeat, measured,
   multiplied_out, refuse, refuse_repeats,
@@ -144,10 +145,11 @@ spec fn Container.has_no_strays(
   self,
   described: description.Container,
   customers: [Customer],
+  currency: Str,
 ) -> Bool {
   every item: Frozen<Item> {
     packed(@packages, :pieces_of(item))
-      <= described.packages.sum(package => asked_for(package, item, customers))
+      <= described.packages.sum(package => asked_for(package, item, customers, currency))
   }
 }
 
@@ -156,9 +158,10 @@ spec fn is_charged_as(
   described: description.Charge,
   customers: [Customer],
   containers: [Container],
+  currency: Str,
 ) -> Bool {
   charge.name == described.name
-    and charge.cents == described.amount.units
+    and currencies.is_worth(charge.cents, described.amount, currency)
     and charge.basis == described.split
     and match (charge.customer, described.customer) {
       (some(at), some(id)) => at < customers.size and customers[at].id == id
@@ -193,14 +196,20 @@ pub fn Shipment.new(described: Description) -> Shipment {
   // No piece is given another owner, SKU, order, code, origin, price or weight than was described.
   claim if succeeds {
     every at, container in result.containers {
-      container.has_no_strays(described.containers[at], described.customers)
+      container.has_no_strays(described.containers[at], described.customers, described.currency)
     }
   }
 
   // Each charge has the amount that was described, and falls on the customer or container it named.
   claim if succeeds {
     result.charges.size == described.charges.size and every at, charge in result.charges {
-      is_charged_as(charge, described.charges[at], result.customers, result.containers)
+      is_charged_as(
+        charge,
+        described.charges[at],
+        result.customers,
+        result.containers,
+        described.currency,
+      )
     }
   }
 
@@ -210,7 +219,7 @@ pub fn Shipment.new(described: Description) -> Shipment {
   refuse_same_marks(described.customers)
   refuse_same_invoices(described.customers)
 
-  items = Catalog(described.customers)
+  items = Catalog(described.customers, described.currency)
   has_sizes = sizes.are_given(described)
   var reader = Reader { has_sizes }, containers = List<Container>()
   for at, container in described.containers {
@@ -228,7 +237,9 @@ pub fn Shipment.new(described: Description) -> Shipment {
 
   var checked_charges = List<Charge>()
   for at, charge in described.charges {
-    checked_charges.push(reader.charge(charge, described.customers, containers, "charges[{at}]"))
+    checked_charges.push(
+      reader.charge(charge, described.customers, containers, described.currency, "charges[{at}]")
+    )
   }
 
   Description { reference, date, forwarder, vessel, from, to, currency, customers, .. } = described
@@ -306,7 +317,7 @@ fn Reader.container(
   place: Str,
 ) -> Container {
   claim if succeeds {
-    result.is_as(described) and result.has_no_strays(described, items.customers)
+    result.is_as(described) and result.has_no_strays(described, items.customers, items.currency)
   }
 
   claim if succeeds { result.is_within_limits(described) }
@@ -332,8 +343,9 @@ fn Reader.container(
 
     // This is why the container has no strays.
     invariant every item: Frozen<Item> {
-      packed(packages, :pieces_of(item))
-        <= described.packages[..at].sum(done => asked_for(done, item, items.customers))
+      packed(packages, :pieces_of(item)) <= described.packages[..at].sum(
+        done => asked_for(done, item, items.customers, items.currency)
+      )
     }
 
     invariant @marked == old @marked + marked(packages) + pallet_count(shared_pallets)
@@ -482,7 +494,8 @@ fn Reader.fill(
 
   claim if succeeds and holders >= 0 {
     every item: Frozen<Item> {
-      result.pieces_of(item) <= holders * asked_for(described, item, items.customers)
+      result.pieces_of(item)
+        <= holders * asked_for(described, item, items.customers, items.currency)
     }
   }
 
@@ -500,8 +513,9 @@ fn Reader.fill(
     invariant if holders >= 0 {
       every item: Frozen<Item> {
         own_part(goods, tare, :pieces_of(item))
-          <= count
-            * described.goods[..at].sum(done => catalog.quantity_of(done, item, items.customers))
+          <= count * described.goods[..at].sum(
+            done => catalog.quantity_of(done, item, items.customers, items.currency)
+          )
       }
     }
 
@@ -517,7 +531,9 @@ fn Reader.fill(
     invariant if holders >= 0 {
       every item: Frozen<Item> {
         packed(packages, :pieces_of(item))
-          <= count * described.packages[..at].sum(done => asked_for(done, item, items.customers))
+          <= count * described.packages[..at].sum(
+            done => asked_for(done, item, items.customers, items.currency)
+          )
       }
     }
 
@@ -541,7 +557,9 @@ fn Reader.goods(
   items: Catalog,
   place: Str,
 ) -> Goods {
-  claim if succeeds { is_named_by(result.item, described, items.customers) }
+  claim if succeeds {
+    is_named_by(result.item, described, items.customers, items.currency)
+  }
 
   item = items.find(described, place)
   @packed_items.add(item.position)
@@ -556,9 +574,12 @@ fn Reader.charge(
   described: description.Charge,
   customers: [Customer],
   containers: [Container],
+  currency: Str,
   place: Str,
 ) -> Charge {
-  claim if succeeds { is_charged_as(result, described, customers, containers) }
+  claim if succeeds {
+    is_charged_as(result, described, customers, containers, currency)
+  }
 
   if described.split is :volume | :weight_or_volume {
     @need_sizes("a split by {described.split.name}", "{place}.split")
@@ -579,6 +600,8 @@ fn Reader.charge(
     }
   }
 
-  cents = tally(edit @cents, 1, described.amount.units, place)
+  amount = currencies.smallest_units(described.amount, currency)
+    else refuse("{place}.amount", currencies.must_be_whole(currency))
+  cents = tally(edit @cents, 1, amount, place)
   Charge { name: described.name, cents, basis: described.split, container, customer }
 }

@@ -46,7 +46,7 @@ pub fn columns(goods: [Lot], currency: Str) -> Text {
   for line in lines(goods) {
     (code, origin) = line.key
     descriptions = Set.of(lots.by_item(line.lots).map(lot => lot.item.description)).keys()
-    rows.push([code, origin, descriptions[0]] + layout.amount_cells(line.amounts))
+    rows.push([code, origin, descriptions[0]] + layout.amount_cells(line.amounts, currency))
     for description in descriptions[1..] { rows.push(["", "", description]) }
   }
 
@@ -54,6 +54,6 @@ pub fn columns(goods: [Lot], currency: Str) -> Text {
     ["Code", "Origin", "Goods"] + layout.amount_headers(currency),
     text_columns: 3,
     rows,
-    total: ["Total", "", ""] + layout.amount_cells(lots.total(goods)),
+    total: ["Total", "", ""] + layout.amount_cells(lots.total(goods), currency),
   )
 }

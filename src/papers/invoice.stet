@@ -33,10 +33,10 @@ fn goods(consignment: Consignment, currency: Str) -> Text {
       line.item.code,
       line.item.origin,
       line.amounts.pieces.with_commas(),
-      money(line.item.price),
-      money(line.amounts.value),
+      money(line.item.price, currency),
+      money(line.amounts.value, currency),
     ]),
-    total: ["Total", "", "", "", "", total.pieces.with_commas(), "", money(total.value)],
+    total: ["Total", "", "", "", "", total.pieces.with_commas(), "", money(total.value, currency)],
   )
 }
 
@@ -44,7 +44,7 @@ fn charge_shares(consignment: Consignment, voyage: Voyage) -> Text {
   shares = consignment.charges
   var header: Row = ["Charge", "Container", "Share {voyage.currency}"]
   var rows: List<Row> =
-    shares.map(share => [share.name, share.container else "", money(share.cents)])
+    shares.map(share => [share.name, share.container else "", money(share.cents, voyage.currency)])
   if voyage.has_sizes {
     header.push("Basis")
     for at, share in shares { rows[at].push(basis(share.counted)) }
@@ -53,7 +53,7 @@ fn charge_shares(consignment: Consignment, voyage: Voyage) -> Text {
   layout.columns(header, text_columns: 2, rows, total: [
     "Total",
     "",
-    money(shares.sum(share => share.cents)),
+    money(shares.sum(share => share.cents), voyage.currency),
   ])
 }
 
@@ -70,7 +70,7 @@ fn orders(consignment: Consignment, currency: Str) -> Text {
   var rows = List<Row>()
   for load in consignment.loads {
     for line in lots.group(load.lots, lot => lot.item.order) {
-      rows.push([line.key, load.container] + layout.amount_cells(line.amounts))
+      rows.push([line.key, load.container] + layout.amount_cells(line.amounts, currency))
     }
   }
 
@@ -78,6 +78,6 @@ fn orders(consignment: Consignment, currency: Str) -> Text {
     ["Order", "Container"] + layout.amount_headers(currency),
     text_columns: 2,
     rows.sorted_by(row => row[0]),
-    total: ["Total", ""] + layout.amount_cells(lots.total(consignment.lots())),
+    total: ["Total", ""] + layout.amount_cells(lots.total(consignment.lots()), currency),
   )
 }

@@ -1,6 +1,7 @@
 // The parts that several papers share. Papers are plain text, in aligned columns.
 import decimal
 import unicode
+import ../currencies
 import ../description { Customer, Dimensions, Party }
 import ../lots { Amounts }
 import ../runs { Counts }
@@ -10,10 +11,18 @@ pub type Row = List<Text>
 
 pub fn kg(grams: Int) -> Text { decimal.text(grams, 3).with_commas() }
 pub fn m3(litres: Int) -> Text { decimal.text(litres, 3).with_commas() }
-pub fn money(cents: Int) -> Text { decimal.text(cents, 2).with_commas() }
 pub fn cm(size: Dimensions) -> Text { "{size[0]}x{size[1]}x{size[2]}" }
 
-expect kg(1_234_005) == "1,234.005" and kg(7) == "0.007" and money(100_050) == "1,000.50"
+pub fn money(cents: Int, currency: Str) -> Text {
+  if currencies.has_cents(currency) {
+    decimal.text(cents, 2).with_commas()
+  } else {
+    cents.with_commas()
+  }
+}
+
+expect kg(1_234_005) == "1,234.005" and kg(7) == "0.007"
+expect money(100_050, "USD") == "1,000.50" and money(432_000, "JPY") == "432,000"
 
 // Joins sections, which each end with a line break, with a blank line between them.
 pub fn page(sections: [Text]) -> Text { sections.join("\n") }
@@ -93,9 +102,9 @@ pub fn cargo_totals(counts: Counts, amounts: Amounts, voyage: Voyage) -> List<Ro
 
 pub fn money_totals(amounts: Amounts, currency: Str) -> List<Row> {
   [
-    ["Goods value", money(amounts.value), currency],
-    ["Freight", money(amounts.freight), currency],
-    ["Goods and freight", money(amounts.value + amounts.freight), currency],
+    ["Goods value", money(amounts.value, currency), currency],
+    ["Freight", money(amounts.freight, currency), currency],
+    ["Goods and freight", money(amounts.value + amounts.freight, currency), currency],
   ]
 }
 
@@ -113,7 +122,7 @@ pub fn overview(kind: Str, rows: [Row], total: Row, voyage: Voyage) -> Text {
 pub fn overview_cells(counts: Counts, amounts: Amounts, voyage: Voyage) -> Row {
   var cells = count_cells(counts) + cargo_cells(amounts)
   if voyage.has_sizes { cells.push(m3(counts.litres)) }
-  cells + money_cells(amounts)
+  cells + money_cells(amounts, voyage.currency)
 }
 
 fn count_cells(counts: Counts) -> Row {
@@ -121,7 +130,10 @@ fn count_cells(counts: Counts) -> Row {
 }
 
 pub fn amount_headers(currency: Str) -> Row { cargo_headers + money_headers(currency) }
-pub fn amount_cells(amounts: Amounts) -> Row { cargo_cells(amounts) + money_cells(amounts) }
+
+pub fn amount_cells(amounts: Amounts, currency: Str) -> Row {
+  cargo_cells(amounts) + money_cells(amounts, currency)
+}
 
 const cargo_headers: Row = ["Pieces", "Net kg", "Gross kg"]
 
@@ -130,4 +142,7 @@ fn cargo_cells(amounts: Amounts) -> Row {
 }
 
 fn money_headers(currency: Str) -> Row { ["Value {currency}", "Freight {currency}"] }
-fn money_cells(amounts: Amounts) -> Row { [money(amounts.value), money(amounts.freight)] }
+
+fn money_cells(amounts: Amounts, currency: Str) -> Row {
+  [money(amounts.value, currency), money(amounts.freight, currency)]
+}

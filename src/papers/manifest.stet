@@ -172,7 +172,9 @@ fn customer_sections(entry: Entry, currency: Str) -> List<Text> {
     layout.columns(
       ["Order", "Part"] + layout.amount_headers(currency),
       text_columns: 2,
-      orders.map(line => [line.key, entry.parts[line.key]] + layout.amount_cells(line.amounts)),
+      orders.map(
+        line => [line.key, entry.parts[line.key]] + layout.amount_cells(line.amounts, currency)
+      ),
     ),
     customs.columns(load.lots, currency),
   ]

@@ -1,0 +1,27 @@
+// Money is counted in its currency's smallest unit, so a share can't be a fraction of one. The rest
+// of the program calls that unit a cent, even where it's a whole yen.
+import ./description { Money }
+
+pub fn has_cents(currency: Str) -> Bool {
+  match currency {
+    "BIF" | "CLP" | "DJF" | "GNF" | "ISK" | "JPY" | "KMF" | "KRW" => false
+    "PYG" | "RWF" | "UGX" | "VND" | "VUV" | "XAF" | "XOF" | "XPF" => false
+    else => true
+  }
+}
+
+// Returns none if the amount has a fraction, and the currency has no cents.
+pub fn smallest_units(amount: Money, currency: Str) -> Int? {
+  if has_cents(currency) { return amount.units }
+  if amount.units % 100 == 0 { amount.units / 100 } else { none }
+}
+
+// Why a fraction is refused.
+pub fn must_be_whole(currency: Str) -> Text {
+  "must be a whole number, since {currency} has no cents"
+}
+
+// So many of the currency's smallest units come to exactly the amount that was described.
+pub spec fn is_worth(units: Int, amount: Money, currency: Str) -> Bool {
+  amount.units == if has_cents(currency) { units } else { 100 * units }
+}
