@@ -1,8 +1,10 @@
 // A shipment as the forwarder writes it, in JSON. Each value is checked by itself here.
+import decimal
 import json { Json }
 import scan
 import time
 import unicode
+import ./currencies
 
 // Text that's printed on a paper. It can't break a line, and so can't forge one.
 pub type Label = Text where is_label(it), "must be one line of text, with no space at either end"
@@ -168,11 +170,32 @@ pub fn read(source: Str) -> Description {
 
     line = if e.offset is some(offset) { "line {scan.position(source, offset).line}" } else { "" }
     place = [line, e.path].filter(part => not part.is_empty()).join(", ")
+    if fraction_refusal(source, e) is some(reason) { refuse(place, reason) }
+
     reason = "{e.reason}"  // Some of these begin with the line too.
     fail Mistake { place, reason: reason.trim_prefix("{line}: ") }
   }
 }
 
+// Just the currency, which can be read even if the rest has a mistake.
+data Priced is Json { currency: Currency }
+
+// A sum such as 0.004 isn't Money, and the decoder would ask for two decimal places. That's wrong
+// advice in a currency that has no cents, so this gives the reason that any other fraction gets.
+fn fraction_refusal(source: Str, e: json.Error) -> Text? {
+  is_price = e.path.contains("].items[") and e.path.ends_with("].price")
+  is_amount = e.path.starts_with("charges[") and e.path.ends_with("].amount")
+  if e.cause is not :invalid or not (is_price or is_amount) { return none }
+
+  currency = (try json.try_decode<Priced>(source)).currency
+  if currencies.has_cents(currency) { return none }
+
+  rest = source[(try e.offset)..].trim_prefix(`"`)
+  (_, places) = (try decimal.Unbounded.read(rest[..rest.skip(0, number_letters)])).size()
+  if places > 0 { currencies.must_be_whole(currency) } else { none }
+}
+
+const number_letters = ascii_set("0123456789.eE+-")
 const capitals = ascii_set_where(c => c is 'A'..='Z')
 const customer_id_letters = ascii_set_where(c => c is 'a'..='z' | '0'..='9' | '-')
 const container_number_letters = ascii_set_where(c => c is 'A'..='Z' | '0'..='9' | '-')

@@ -21,6 +21,41 @@ test "a bad number is refused with its line and path" {
     == "line 57, containers[0].packages[0].tare_grams: can't be negative"
 }
 
+// Writes the example's first price or charge as `sum`, and gives its currency last.
+fn sum_refusal(currency: Str, name: Str, sum: Str) -> Text {
+  source = example_with(if name == "price" { "2.40" } else { "1850.00" }, sum)
+      .replace(`"currency": "USD",`, "")
+      .trim_end()
+      .trim_suffix("}")
+    + ", \"currency\": \"{currency}\" }"
+  _ = read(source) catch mistake { return mistake.text() }
+  "accepted"
+}
+
+test "a fraction that's finer than a cent is refused as a fraction, if there are no cents" {
+  (name, place) = each(
+    ("price", "line 20, customers[0].orders[0].items[0].price"),
+    ("amount", "line 94, charges[0].amount"),
+  )
+  sum = each("85.555", "0.004", `"0.004"`, "1e-05", "1.2345E1", "1200.00000000000000000001")
+  expect sum_refusal("JPY", name, sum) == "{place}: must be a whole number, since JPY has no cents"
+  expect sum_refusal("KWD", name, sum)
+    == refusal(if name == "price" { "2.40" } else { "1850.00" }, sum)
+}
+
+test "a sum that has no fraction is read alike in any currency" {
+  name = each("price", "amount")
+  expect sum_refusal("JPY", name, each("1200", "1200.00", "1200.000", "1.2e3", "0")) == "accepted"
+  sum = each("-5", "1e30", "null", `"many"`, `"円"`, "[0.5]")
+  expect sum_refusal("JPY", name, sum) == sum_refusal("USD", name, sum)
+}
+
+test "a fraction under a wrong or repeated name is refused for its name" {
+  name = each("price", "amount")
+  sum = "2, \"{each("price", "amount", "net_grams")}\": 0.005"
+  expect sum_refusal("JPY", name, sum) == sum_refusal("USD", name, sum)
+}
+
 test "a misspelled name isn't skipped" {
   expect refusal(`"count": 2`, `"cuont": 2`)
     == "line 57, containers[0].packages[0].cuont: cuont isn't allowed here. Did you mean count?"
