@@ -114,6 +114,32 @@ test "whichever items are never packed, the first of them is reported" (
   expect refusal_of(json.encode_deep(described)) == (reasons.first() else "accepted")
 }
 
+type Hundredths = Int where 1 <= it <= 99
+
+test "any price or charge with a fraction of a yen is refused at its place" (
+  sketch: Sketch,
+  spot: (u8, u8, u8),
+  hundredths: Hundredths,
+) {
+  var described = Sketch { ..sketch, is_in_yen: true }.describe()
+  fraction = description.Money.units(hundredths)
+  var place = ""
+  if each(true, false) and not described.charges.is_empty() {
+    at = spot.0 % described.charges.size
+    described.charges[at].amount += fraction
+    place = "charges[{at}].amount"
+  } else {
+    a = spot.0 % described.customers.size
+    b = spot.1 % described.customers[a].orders.size
+    c = spot.2 % described.customers[a].orders[b].items.size
+    described.customers[a].orders[b].items[c].price += fraction
+    place = "customers[{a}].orders[{b}].items[{c}].price"
+  }
+
+  expect refusal_of(json.encode_deep(described))
+    == "{place}: must be a whole number, since JPY has no cents"
+}
+
 test "packages that make no sense are refused" {
   expect refusal(mugs, "") == "{first_carton}: this package is empty"
   expect refusal(`"carton"`, `"pallet"`)

@@ -8,7 +8,7 @@ import ./manifest
 import ./marks
 import ./packing_list
 import ./printed { cells, number, stated, values }
-import ./sketches { Sketch, goods_in }
+import ./sketches { Sketch, goods_in, units_of }
 import ./summary
 
 // The model opens every single package, and notes what it finds. A shared pallet is nobody's.
@@ -66,7 +66,8 @@ fn open(
           ("Net weight", item.net_grams),
           ("Gross weight", item.net_grams),
         ])
-        figures.append([("Goods value", item.price.units), ("{item.code} {item.origin}", 1)])
+        price = units_of(item.price, described.currency)
+        figures.append([("Goods value", price), ("{item.code} {item.origin}", 1)])
       }
     }
 
@@ -160,7 +161,8 @@ test "the manifests match a count by hand, and add up to the invoices" (sketch: 
     expect invoices.sum(paper => stated(paper, figure)) == stated(whole, figure)
   }
 
-  expect stated(whole, "Freight") == described.charges.sum(charge => charge.amount.units)
+  expect stated(whole, "Freight")
+    == described.charges.sum(charge => units_of(charge.amount, described.currency))
 
   // A customer's rows on the manifests add up to its own invoice.
   for at, own in consignments {
@@ -236,12 +238,12 @@ test "each customer's share of each charge is within a cent of its exact part" (
       :weight_or_volume => max(grams, 1000 * litres)
     })
 
+    amount = units_of(charge.amount, described.currency)
     for at, own in consignments {
       shares = own.charges.filter(share => share.name == charge.name)
       expect shares.size == cargo[at].0.sign()
-      expect (
-        shares.sum(share => share.cents) * weights.sum() - charge.amount.units * weights[at]
-      ).abs() < weights.sum()
+      expect (shares.sum(share => share.cents) * weights.sum() - amount * weights[at]).abs()
+        < weights.sum()
     }
   }
 }

@@ -11,10 +11,21 @@ fn pages(papers: Papers) -> List<Text> {
 }
 
 test "every sum of money is in the shipment's currency" (sketch: Sketch) {
-  in_dollars = sketch.describe()
-  in_euros = Description { ..in_dollars, currency: "EUR" }
-  expect pages(printed.print(in_euros))
-    == pages(printed.print(in_dollars)).map(page => page.replace("USD", "EUR"))
+  described = sketch.describe()
+  other = Description { ..described, currency: if sketch.is_in_yen { "KRW" } else { "EUR" } }
+  expect pages(printed.print(other))
+    == pages(printed.print(described)).map(page => page.replace(described.currency, other.currency))
+}
+
+// Weights and volumes have three decimals, and the only other point is in the cloths' codes.
+test "no paper shows a fraction of a yen" (sketch: Sketch) {
+  papers = printed.print(Sketch { ..sketch, is_in_yen: true }.describe())
+  marks = papers.customers.values().flat_map(each => each.marks) + papers.shared_marks
+  for page in pages(papers) + marks {
+    for word in page.words().filter(each => not each.starts_with("6302.91")) {
+      if word.cut('.').1 is some(decimals) { expect decimals.size == 3 }
+    }
+  }
 }
 
 test "every page is headed by the voyage that was described" (sketch: Sketch, number: u32) {

@@ -1,7 +1,7 @@
 // A slow model of every item's weights, value and freight, and of each customer's space. It's
 // written from NOTES.md, and shares no code with the program.
 import ../description { Charge, Description, Goods, Item, Package }
-import ./sketches { cubic_cm, owners_of }
+import ./sketches { cubic_cm, owners_of, units_of }
 
 // Some pieces of one item, in one container.
 pub data Part {
@@ -9,6 +9,7 @@ pub data Part {
   customer: Text,
   order: Text,
   item: Item,
+  price: Int,  // in cents, or in yen
   pieces: Int,
   tare: Int = 0,
   freight: Int = 0,
@@ -16,7 +17,7 @@ pub data Part {
 
 pub fn Part.net(self) -> Int { @pieces * @item.net_grams }
 pub fn Part.gross(self) -> Int { @net() + @tare }
-pub fn Part.value(self) -> Int { @pieces * @item.price.units }
+pub fn Part.value(self) -> Int { @pieces * @price }
 
 // What a customer pays of one charge, for its cargo in one container. `basis` is what it was
 // counted for, over all of its containers.
@@ -28,7 +29,7 @@ pub type Basis = grams(Int) | litres(Int) | equal
 pub data Space { container: Text, customer: Text, litres: Int }
 
 // There's one part for each item in each container, in the order of the description.
-pub data Ledger { parts: List<Part>, spaces: List<Space>, payments: List<Payment> }
+pub data Ledger { currency: Text, parts: List<Part>, spaces: List<Space>, payments: List<Payment> }
 
 pub fn Ledger.new(described: Description) -> Ledger {
   var parts = List<Part>()
@@ -54,7 +55,7 @@ pub fn Ledger.new(described: Description) -> Ledger {
     for at, part in own { loaded.push(Part { ..part, freight: cents[at] }) }
   }
 
-  Ledger { parts: loaded, spaces, payments }
+  Ledger { currency: described.currency, parts: loaded, spaces, payments }
 }
 
 // Returns the spaces in the order of the packages, and none if there are no sizes.
@@ -108,7 +109,15 @@ fn every_item(described: Description, container: Str) -> List<Part> {
   for customer in described.customers {
     for order in customer.orders {
       for item in order.items {
-        parts.push(Part { container, customer: customer.id, order: order.number, item, pieces: 0 })
+        price = units_of(item.price, described.currency)
+        parts.push(Part {
+          container,
+          customer: customer.id,
+          order: order.number,
+          item,
+          price,
+          pieces: 0,
+        })
       }
     }
   }
@@ -169,7 +178,7 @@ fn pay(described: Description, charge: Charge, parts: [Part], spaces: [Space]) -
   })
 
   var payments = List<Payment>()
-  for payer, owed in divide(charge.amount.units, weights) {
+  for payer, owed in divide(units_of(charge.amount, described.currency), weights) {
     loads = payers[payer].group_by(part => part.container).values()
     basis = bases[payer]
     loaded = loads.map(own => {

@@ -50,7 +50,7 @@ pub fn cells(line: Str) -> Row {
   line.split_text("  ").filter(cell => cell != "").map(cell => "{cell.trim()}")
 }
 
-// Reads 1,234.500 kg as grams, 0.754 as litres, and 12.50 as cents.
+// Reads 1,234.500 kg as grams, 0.754 as litres, 12.50 as cents, and 1,250 as yen.
 pub fn number(cell: Str) -> Int {
   cell.trim_suffix(" kg").replace(",", "").replace(".", "").to_int() else panic("that's a number")
 }
@@ -97,4 +97,7 @@ pub fn kg(grams: Int) -> Text {
 
 pub fn m3(litres: Int) -> Text { kg(litres) }
 
-pub fn money(cents: Int) -> Text { "{(cents / 100).with_commas()}.{(cents % 100).zero_pad(2)}" }
+pub fn money(units: Int, currency: Str) -> Text {
+  if currency == "JPY" { return units.with_commas() }
+  "{(units / 100).with_commas()}.{(units % 100).zero_pad(2)}"
+}

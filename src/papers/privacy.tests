@@ -46,7 +46,7 @@ test "my papers are the same whatever the others' goods are, and whatever they c
             description: "Gold",
             code: "7108",
             origin: "ZA",
-            price: description.Money.units(price),
+            price: sketch.money(price),
           }
         }
       }
@@ -210,8 +210,8 @@ test "cargo that I share no charge or pallet with might as well not be there" (
   ours: Sketch,
   theirs: Sketch,
 ) {
-  // A shipment in which only some of the cargo has sizes is refused.
-  others = Sketch { ..theirs, has_sizes: ours.has_sizes }.describe()
+  // A shipment in which only some of the cargo has sizes is refused, and it has one currency.
+  others = Sketch { ..theirs, has_sizes: ours.has_sizes, is_in_yen: ours.is_in_yen }.describe()
   described = with_own_charges_only(ours.describe(), others)
   newcomers = with_own_charges_only(others, ours.describe())
   together = joined(described, newcomers)

@@ -6,19 +6,19 @@ import ./ledger { Ledger, Part, litres_with }
 import ./printed { kg, m3, money, rows_under, section_of, stated }
 import ./sketches { Sketch }
 
-fn figures(parts: [Part]) -> Row {
+fn figures(parts: [Part], currency: Str) -> Row {
   [
     parts.sum(part => part.pieces).with_commas(),
     kg(parts.sum(part => part.net())),
     kg(parts.sum(part => part.gross())),
-    money(parts.sum(part => part.value())),
-    money(parts.sum(part => part.freight)),
+    money(parts.sum(part => part.value()), currency),
+    money(parts.sum(part => part.freight), currency),
   ]
 }
 
 // With sizes, the volume follows the gross weight.
 fn overview_figures(ledger: Ledger, parts: [Part]) -> Row {
-  var row = figures(parts)
+  var row = figures(parts, ledger.currency)
   if not ledger.spaces.is_empty() { row.insert(3, m3(litres_with(ledger.spaces, parts))) }
   row
 }
@@ -37,12 +37,12 @@ fn expect_volume(paper: Str, ledger: Ledger, parts: [Part]) {
 }
 
 // A line names each kind of goods on it, in the order of the description.
-fn customs_rows(customer: description.Customer, parts: [Part]) -> List<Row> {
+fn customs_rows(customer: description.Customer, parts: [Part], currency: Str) -> List<Row> {
   var rows = List<Row>()
   lines = parts.group_by(part => (part.item.code, part.item.origin))
   for key in lines.keys().sorted() {
     names = Set.of(by_item(customer, lines[key]).map(own => own[0].item.description)).keys()
-    rows.push([key.0, key.1, names[0]] + figures(lines[key]))
+    rows.push([key.0, key.1, names[0]] + figures(lines[key], currency))
     for name in names[1..] { rows.push([name]) }
   }
 
@@ -57,8 +57,8 @@ fn by_item(customer: description.Customer, parts: [Part]) -> List<List<Part>> {
     .filter(own => not own.is_empty())
 }
 
-fn invoice_row(parts: [Part]) -> Row {
-  Part { order, item, .. } = parts[0]
+fn invoice_row(parts: [Part], currency: Str) -> Row {
+  Part { order, item, price, .. } = parts[0]
   [
     order,
     item.sku,
@@ -66,8 +66,8 @@ fn invoice_row(parts: [Part]) -> Row {
     item.code,
     item.origin,
     parts.sum(part => part.pieces).with_commas(),
-    money(item.price.units),
-    money(parts.sum(part => part.value())),
+    money(price, currency),
+    money(parts.sum(part => part.value()), currency),
   ]
 }
 
@@ -83,24 +83,26 @@ fn charge_rows(ledger: Ledger, customer: Str) -> List<Row> {
       :equal => "equal"
     }
 
-    row: Row = [charge.name, charge.container else "", money(cents), basis]
+    row: Row = [charge.name, charge.container else "", money(cents, ledger.currency), basis]
     row.filter(cell => cell != "")
   })
 }
 
 fn expect_own_rows(described: description.Description) {
   ledger = Ledger(described)
+  currency = described.currency
   papers = printed.print(described)
   for customer in described.customers {
     own = papers.customers[customer.id]
     parts = ledger.parts.filter(part => part.customer == customer.id)
-    expect rows_under(own.invoice, "Order", "SKU") == by_item(customer, parts).map(invoice_row)
+    expect rows_under(own.invoice, "Order", "SKU")
+      == by_item(customer, parts).map(each => invoice_row(each, currency))
     expect rows_under(own.invoice, "Charge", "Container") == charge_rows(ledger, customer.id)
-    expect rows_under(own.customs, "Code", "Origin") == customs_rows(customer, parts)
+    expect rows_under(own.customs, "Code", "Origin") == customs_rows(customer, parts, currency)
 
     orders = parts.sorted_by(part => part.order).group_by(part => (part.order, part.container))
     expect rows_under(own.invoice, "Order", "Container")
-      == orders.map((key, order) => [key.0, key.1] + figures(order))
+      == orders.map((key, order) => [key.0, key.1] + figures(order, currency))
 
     for paper in [own.invoice, own.customs, own.packing_list] {
       expect stated(paper, "Packaging") == parts.sum(part => part.tare)
@@ -112,6 +114,7 @@ fn expect_own_rows(described: description.Description) {
 
 fn expect_forwarder_rows(described: description.Description) {
   ledger = Ledger(described)
+  currency = described.currency
   papers = printed.print(described)
   for container, paper in papers.manifests {
     stowed = ledger.parts.filter(part => part.container == container)
@@ -124,13 +127,13 @@ fn expect_forwarder_rows(described: description.Description) {
       everywhere = ledger.parts.filter(part => part.customer == customer.id)
       parts = everywhere.filter(part => part.container == container)
       section = section_of(paper, customer.id) else ""
-      expect rows_under(section, "Code", "Origin") == customs_rows(customer, parts)
+      expect rows_under(section, "Code", "Origin") == customs_rows(customer, parts, currency)
 
       orders = parts.sorted_by(part => part.order).group_by(part => part.order)
       expect rows_under(section, "Order", "Part") == orders.map((order, own) => {
         spanned = everywhere.filter(part => part.order == order).group_by(part => part.container)
         at = spanned.keys().find(container) else panic("the order is in this container")
-        [order, "{at + 1} of {spanned.size}"] + figures(own)
+        [order, "{at + 1} of {spanned.size}"] + figures(own, currency)
       })
     }
   }
@@ -161,7 +164,7 @@ test "the rows are the model's for each split of any cargo" (sketch: Sketch, cen
   var described = Sketch { ..sketch, has_sizes: true }.describe()
   described.charges.clear()
   for split in description.Basis.all {
-    amount = description.Money.units(cents)
+    amount = sketch.money(cents)
     whole = description.Charge { name: split.name, amount, split, container: none, customer: none }
     described.charges.push(whole)
     for each in described.containers {
@@ -227,7 +230,7 @@ test "the heaviest and dearest shipment that's accepted is shared out exactly" {
   shares = rows_under(papers.manifests["HLFU1000013"], "Shared pallet", "Customer")
   expect shares.map(row => row[3]) == [kg(5_753_252_419_571_303_338), kg(3_470_119_617_278_270_329)]
   expect papers.customers.map((_, own) => copy rows_under(own.invoice, "Charge", "Container")[0][2])
-    == [money(5_753_252_419_573_791_387), money(3_470_119_617_279_530_959)]
+    == [money(5_753_252_419_573_791_387, "USD"), money(3_470_119_617_279_530_959, "USD")]
 
   (from, to) = each(("2200000", "2200001"), ("95.01", "95.02"))
   expect printed.print(description.read(source.replace(from, to))) fails description.Mistake {

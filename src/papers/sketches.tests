@@ -2,7 +2,8 @@
 // containers, so that they often meet.
 import time
 import ../description {
-  Basis, Charge, Container, Customer, Description, Dimensions, Goods, Item, Order, Package, Party,
+  Basis, Charge, Container, Customer, Description, Dimensions, Goods, Item, Money, Order, Package,
+  Party,
 }
 
 pub type Who = cyd | ann | bob
@@ -59,6 +60,7 @@ pub data Sketch {
   has_one_buyer: Bool,
   has_sizes: Bool,
   outlines: [Outline; 5],
+  is_in_yen: Bool,  // Then the prices and fees are whole yen, and not cents.
 }
 
 pub fn Sketch.describe(self) -> Description {
@@ -85,7 +87,7 @@ pub fn Sketch.describe(self) -> Description {
     .map(who => @customer(who, packed.filter(goods => goods.customer == who.name)))
     .filter(customer => not customer.orders.is_empty())
 
-  var charges = units.filter_map(unit => unit_charge(unit, @has_sizes))
+  var charges = units.filter_map(unit => @unit_charge(unit))
   for at, edit charge in charges { charge.name = "Fee {at}" }
 
   Description {
@@ -95,11 +97,21 @@ pub fn Sketch.describe(self) -> Description {
     vessel: "Vessel",
     from: "Here",
     to: "There",
-    currency: "USD",
+    currency: if @is_in_yen { "JPY" } else { "USD" },
     customers,
     containers,
     charges,
   }
+}
+
+// So many cents, or yen.
+pub fn Sketch.money(self, units: u32) -> Money {
+  Money.units(if @is_in_yen { 100 * Int(units) } else { Int(units) })
+}
+
+// The cents in a sum, or the yen. Of the currencies with no cents, the models know only yen.
+pub fn units_of(sum: Money, currency: Str) -> Int {
+  if currency == "JPY" { sum.to_int(:down) } else { sum.units }
 }
 
 pub fn goods_in(package: Package) -> List<Goods> {
@@ -147,7 +159,7 @@ fn Sketch.customer(self, who: Who, goods: [Goods]) -> Customer {
         description: "{product.sku} of {id}",
         code: product.code,
         origin: product.origin,
-        price: description.Money.units(catalog.prices[Int(product)]),
+        price: @money(catalog.prices[Int(product)]),
         net_grams: Int(catalog.nets[Int(product)]) + 1,
       }),
     })
@@ -213,12 +225,12 @@ table split_for(basis: Basis, has_sizes: Bool) -> Basis {
   _                 | _     => basis
 }
 
-fn unit_charge(unit: Unit, has_sizes: Bool) -> Charge? {
+fn Sketch.unit_charge(self, unit: Unit) -> Charge? {
   fee = try unit.fee
   var charge = Charge {
     name: "Fee",
-    amount: description.Money.units(fee.cents),
-    split: split_for(fee.basis, has_sizes),
+    amount: @money(fee.cents),
+    split: split_for(fee.basis, @has_sizes),
     container: none,
     customer: none,
   }
