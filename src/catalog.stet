@@ -73,26 +73,46 @@ pub spec fn asked_for(
   )
 }
 
+pub spec fn has_whole_prices(customer: Customer) -> Bool {
+  every order in customer.orders { are_whole(order.items) }
+}
+
+spec fn are_whole(items: [description.Item]) -> Bool {
+  every item in items { item.price.units % 100 == 0 }
+}
+
 pub fn Catalog.new(customers: List<Customer>, currency: Text) -> Catalog {
   claim if succeeds {
     result.customers == customers and result.currency == currency
   }
 
+  claim if succeeds and not currencies.has_cents(currency) {
+    every customer in customers { has_whole_prices(customer) }
+  }
+
   var items = Map<(Text, Text), Map<Text, Frozen<Item>>>(), places = List<Text>()
   for at, customer in customers {
     invariant is_filed_rightly(items, customers, currency)
+    invariant if not currencies.has_cents(currency) {
+      every done in customers[..at] { has_whole_prices(done) }
+    }
 
     place = "customers[{at}].orders"
     if customer.orders.is_empty() { refuse(place, "a customer needs an order") }
     refuse_repeats(customer.orders.map(order => order.number), place)
 
     for order_at, order in customer.orders {
+      invariant if not currencies.has_cents(currency) {
+        every done in customer.orders[..order_at] { are_whole(done.items) }
+      }
+
       items_place = "{place}[{order_at}].items"
       if order.items.is_empty() { refuse(items_place, "an order needs an item") }
       refuse_repeats(order.items.map(item => item.sku), items_place)
 
       for item_at, item in order.items {
         invariant is_filed_rightly(items, customers, currency)
+        invariant if not currencies.has_cents(currency) { are_whole(order.items[..item_at]) }
 
         item_place = "{items_place}[{item_at}]"
         price = currencies.smallest_units(item.price, currency)

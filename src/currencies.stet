@@ -12,6 +12,11 @@ pub fn has_cents(currency: Str) -> Bool {
 
 // Returns none if the amount has a fraction, and the currency has no cents.
 pub fn smallest_units(amount: Money, currency: Str) -> Int? {
+  claim (result is none) == (not has_cents(currency) and amount.units % 100 != 0)
+
+  // Nothing is ever rounded away, or scaled twice.
+  claim if result is some(units) { units >= 0 and is_worth(units, amount, currency) }
+
   if has_cents(currency) { return amount.units }
   if amount.units % 100 == 0 { amount.units / 100 } else { none }
 }

@@ -213,6 +213,12 @@ pub fn Shipment.new(described: Description) -> Shipment {
     }
   }
 
+  // No price or charge is accepted with a fraction of a currency that has no cents.
+  claim if succeeds and not currencies.has_cents(described.currency) {
+    (every charge in described.charges { charge.amount.units % 100 == 0 })
+      and every customer in described.customers { catalog.has_whole_prices(customer) }
+  }
+
   if described.containers.is_empty() { refuse("containers", "a shipment needs a container") }
   refuse_repeats(described.customers.map(customer => customer.id), "customers")
   refuse_repeats(described.containers.map(container => container.number), "containers")
