@@ -238,3 +238,24 @@ test "the heaviest and dearest shipment that's accepted is shared out exactly" {
     ..,
   }
 }
+
+test "the dearest shipment in yen that's accepted is shared out exactly" {
+  var described = samples.mugs_and_bells(
+    "JPY",
+    "Kobe",
+    mug_price: 45_655_691_582_431_140,
+    bell_price: 1,
+    bell_cartons: 10,
+    freight: 92_233_720_368_547_407,
+  )
+  papers = printed.print(described)
+  expect printed.values(papers.summary, "Goods and freight") == ["9,223,372,036,854,775,807"]
+  expect papers.customers.map((_, own) => copy rows_under(own.invoice, "Charge", "Container")[0][1])
+    == ["69,175,290,276,410,555", "23,058,430,092,136,852"]
+
+  described.charges[0].amount += 1
+  expect printed.print(described) fails description.Mistake {
+    reason: "the shipment is too large to add up",
+    ..,
+  }
+}
