@@ -28,7 +28,8 @@ read, and 3 if the papers can't be written.
 
 ## Describing a shipment
 A description is JSON, as in [example/shipment.json](example/shipment.json). Names in *italics* may
-be left out. Weights are whole grams, and money has up to two decimal places.
+be left out. Weights are whole grams, and money has up to two decimal places, unless its
+currency has no cents.
 
 | Object | Its names |
 |-|-|
@@ -60,11 +61,20 @@ Each customer's pallets are numbered from P1 and its cartons from C1. Shared pal
 from S1 across the shipment. A customer's *outer packages* are its pallets, and the cartons that
 aren't on those.
 
+### Currencies with no cents
+These have no cents: BIF, CLP, DJF, GNF, ISK, JPY, KMF, KRW, PYG, RWF, UGX, VND, VUV, XAF, XOF and
+XPF. In them, every sum is printed as a whole number, as in 432,000, and freight is shared out in
+whole units that add up to each charge. A price or a charge's amount with a fraction is refused, but
+1200.00 is whole. Describe a part that costs less than one unit by the box.
+
+Every other currency has two decimal places, even KWD. Weights and volumes always have three.
+
 ### Sizes and limits
 `size_cm` is a package's outside as loaded: three whole numbers from 1 to 2,000, as in
 `[60, 40, 30]`. If any package has one, so must all that are directly in a container or on a shared
 pallet. A package can't have less volume than the sized ones directly in it, so don't give a
-pallet's bare height.
+pallet's bare height. Nothing deeper is compared, so a bare pallet's height goes unnoticed if its
+cartons have no sizes, even if their inner cartons do.
 
 Only packages directly in a container add volume, and each run of identical ones is rounded up once
 to a whole litre. A shared pallet's litres are shared by the volume of each customer's cartons on
@@ -85,7 +95,8 @@ accepted.
 
 ## What's proved
 Most of these are about the figures that the papers are printed from. They stop short of the printed
-text, and they don't say that a description is accepted, or that the program can't crash.
+text, and they don't say that a description is accepted, or that the program can't crash. In a
+currency that has no cents, read "cent" as one whole unit.
 
 **Reading**
 - Each container has the pieces, pallets, cartons and packaging weight that were described for it,
@@ -96,6 +107,8 @@ text, and they don't say that a description is accepted, or that the program can
   description, code, origin, price and weight of the item that was named, and its order if one was.
 - The shipment keeps its reference, date, forwarder, vessel, ports and currency.
 - Each charge keeps its name, its amount, its split, and the customer or container that it names.
+- In a currency that has no cents, no price or charge with a fraction is accepted, and the function
+  that writes a sum never gives it a decimal point.
 
 **Goods and weights**
 - In each container, a customer's figures are those of its own packages there: the pieces of each
@@ -152,6 +165,8 @@ that share no code with the program: [ledger.tests](src/papers/ledger.tests) for
   never packed or a SKU that could be from either of two orders.
 - Refusing a size that's missing or too small, or a split or a capacity that needs sizes, and
   accepting a container that's exactly full.
+- Which currencies have no cents, that a fraction's refusal gives its place and the currency, and
+  that every sum on every paper is written in its currency's way.
 - That marks are refused if they differ only in spaces or case, and that no two packages are printed
   with the same mark and number.
 - Just how packaging and freight are shared among a customer's containers and items, and who gets a
