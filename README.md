@@ -94,21 +94,22 @@ more than that, or if it weighs more than `max_gross_grams` with its cargo. Exac
 accepted.
 
 ## What's proved
-Most of these are about the figures that the papers are printed from. They stop short of the printed
-text, and they don't say that a description is accepted, or that the program can't crash. In a
-currency that has no cents, read "cent" as one whole unit.
+These rules are proved of the figures that the papers are made from. The printing is only tested,
+and so are the last sums before it: gross weights, "Goods and freight", and the totals on a manifest
+or the summary. Nothing proves that a valid description is accepted, or that the program can't
+crash. In a currency that has no cents, read "cent" as one whole unit.
 
 **Reading**
-- Each container has the pieces, pallets, cartons and packaging weight that were described for it,
-  with nested counts multiplied out, and its own described weight. Its litres are those of the
-  packages directly in it, with each run rounded up once.
+- Each container's totals are as described, with nested counts multiplied out: its pieces, pallets,
+  cartons, packaging weight and litres. So is its own weight. That each single package is as
+  described is only tested.
 - No container is accepted that's over the capacity or the maximum weight that was given for it.
-- No container has more pieces of an item than were described for it. Each piece has the owner, SKU,
-  description, code, origin, price and weight of the item that was named, and its order if one was.
+- No container has more pieces of an item than were described for it. Each piece keeps its item's
+  owner, order, SKU, description, code, origin, price and weight.
 - The shipment keeps its reference, date, forwarder, vessel, ports and currency.
 - Each charge keeps its name, its amount, its split, and the customer or container that it names.
-- In a currency that has no cents, no price or charge with a fraction is accepted, and the function
-  that writes a sum never gives it a decimal point.
+- In a currency that has no cents, no price or charge with a fraction is accepted. The function that
+  writes a sum of that currency never gives it a decimal point.
 
 **Goods and weights**
 - In each container, a customer's figures are those of its own packages there: the pieces of each
@@ -116,8 +117,8 @@ currency that has no cents, read "cent" as one whole unit.
   and inner cartons. The packing list has the same pieces, net weight and packaging as the invoice
   and the customs lines.
 - The customers' figures add up to every piece, gram and cent of the packed cargo and the charges,
-  with each pallet's and carton's weight counted once. So do the manifests' figures, and each part
-  of a manifest is cargo in that container, under its own customer's name.
+  with each pallet's and carton's weight counted once. So do the manifests' figures.
+- A manifest has only cargo that's in its container, each under its own customer's name.
 - The customers' litres add up to the containers', and so do the manifests'.
 - Each packed item of each order has one invoice line, even if another has the same SKU. Its net
   weight and value are its pieces times that item's own weight and price.
@@ -125,12 +126,13 @@ currency that has no cents, read "cent" as one whole unit.
   lines add up to the whole.
 
 **Shares**
-- A customer is billed for just those charges that apply to its cargo. The shares of a charge add up
-  to it, and each is less than a cent from its exact part, however the charge is split.
-- The basis of a share is the customer's own grams or litres in the charged cargo, whichever the
-  split calls for, or else is equal.
-- A customer's freight in a container is never negative, and never more than its shares of the
-  charges that are limited to that container or to none.
+- A customer is billed for just those charges that apply to its cargo. Each share is less than a
+  cent from its exact part, however the charge is split.
+- When a charge is split, its shares add up to it. The invoices' shares add up to all the charges.
+- Unless a charge is split equally, a share's basis is the customer's own grams or litres in the
+  charged cargo, whichever the split calls for.
+- A customer's freight in a container is never negative. It's at most the customer's shares of the
+  charges that can apply to that container.
 - The shares of a shared pallet's weight add up to it, and each is less than a gram from its exact
   part. Identical pallets that are described together count as one weight.
 - The shares of its litres add up too, and each is less than a litre from its exact part.
@@ -146,7 +148,10 @@ currency that has no cents, read "cent" as one whole unit.
 **Privacy**
 - What's handed to a customer's papers includes no other customer's details, items or prices, and
   no charge that's limited to another customer.
-- A customer's share of a shared pallet is made without the pallet's size.
+- A customer's share of a shared pallet doesn't give the pallet's length, width or height.
+
+A customer can still learn something of the others. Its share of a charge or a pallet can give away
+their total weight, volume or number, and it sees the name of every charge that it shares.
 
 **Saving**
 - The papers are saved only by a library call that's told to replace nothing, not even an empty
@@ -171,9 +176,9 @@ that share no code with the program: [ledger.tests](src/papers/ledger.tests) for
   with the same mark and number.
 - Just how packaging and freight are shared among a customer's containers and items, and who gets a
   gram, a litre or a cent that's left over.
-- That each package keeps the size that was described, for its mark, the packing list and the
-  sharing of a pallet's litres, and that a shared pallet's size is printed only on its own mark.
-- Which packages count as outer ones, and which cartons as inner ones.
+- That each package keeps the count, weight, size and contents that were described, and that a
+  shared pallet's size is printed only on its own mark.
+- Which packages count as outer ones, which cartons as inner ones, and which pallets as shared.
 - The gross weight of a single package or a run of them, on a packing list or a mark.
 - The printing of every row, total and mark, including the containers' own weights, a mark's orders,
   origins and weights, and which pallet a carton is on. A number means the same package on a packing
