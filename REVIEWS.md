@@ -59,3 +59,76 @@ README.md or NOTES.md names each of these, and the tickets asked for most. None 
   once, SIGTERM, SIGHUP, `kill -9` and a second run, and a write that fails part way.
 - Size: a million cartons listed one by one took 12 s and 1.8 GB. 100,000 items, orders or shared
   pallets, and 5,000 customers or containers with charges of their own, each took under 4 s.
+
+## 2027-01-09, at 81ed591
+Three more bugs, none of which puts a wrong figure on a paper. The first and the last need a very
+large shipment. The code hasn't changed since the review above, so its two bugs are still open.
+
+### Bugs, worst first
+**1. Charges that are each limited to one customer take minutes, if there are many customers.**
+- Input: a container of parcels. It has 30,000 customers with one carton each, and each customer has
+  three charges of 5.00 that name it as their `customer`, as for clearance, handling and delivery.
+- Right answer: the summary in a second or two. The shipment is far inside README.md's limit, and
+  each charge has just one payer. With three `equal` charges of 150,000.00 in their place, `check`
+  prints the very same summary in 0.5 s.
+- What it did: `check` took 133 s. It took 57 s for 20,000 customers, 12 s for 10,000, 2.7 s for
+  5,000 and 0.1 s for 1,000.
+
+**2. In a file with a byte-order mark, a small fraction of a yen is refused with the wrong advice.**
+- Input: example/shipment.json, with `USD` changed to `JPY` and the mug's `2.40` to `12.345` or
+  `0.004`, and saved with the bytes EF BB BF in front, as some Windows tools save UTF-8. A charge of
+  `258962.925` does the same. Such files are otherwise accepted, and give the same papers.
+- Right answer: `must be a whole number, since JPY has no cents`, as it says without the mark. The
+  ticket asks that the currency be named, and NOTES.md adds "however small the fraction is".
+- What it did: it exits with 1 and `line 20, customers[0].orders[0].items[0].price: must have at
+  most 2 digits after the point`. That names no currency, and whoever follows it is refused again.
+
+**3. Ctrl-C can leave half-written papers behind.**
+- Input: one customer with a million cartons, which are listed one by one and hold three items each
+  (205 MB). Run `write`, and send one SIGINT 0.1 s after .partial-tree-of-out appears.
+- Right answer: nothing is left. NOTES.md says "A run that's stopped by Ctrl-C removes what it has
+  written", and names only `kill -9` and a power cut as leaving that folder.
+- What it did: it went on for 5 s, printed `stopped: the grace period after a signal ran out` and
+  `waits: cores not shown, because they're blocked: 1`, and left the hidden folder, with the
+  customer's invoice in it. The folder is private, and the next `write` to that name removed it.
+- With one item in each carton it does clean up, after up to 3.4 s. But a second Ctrl-C meanwhile
+  leaves the folder, and that also happened with 5,000 customers of ten cartons each. If a second
+  one is meant to do that, NOTES.md should say so.
+
+### More known gaps that could hurt, for the owner to decide
+Each follows from a rule in README.md or NOTES.md, and none gives a warning.
+- **A thousands point makes a price 1,000 times too small.** In Vietnam and Chile, 25.000 means
+  twenty-five thousand. In VND, a price of `25.000` or `"25.000"` is taken as whole, like 1200.00,
+  so the example's 1,200 mugs are declared at 30,000 and not 30,000,000.
+- **Listing cartons one by one raises a customer's freight.** Two customers each have 300 cartons of
+  15x10x7. The one with `"count": 300` gets 315 litres, and the one whose cartons are listed singly
+  gets 600. They pay 344.26 and 655.74 of a 1,000.00 `volume` charge.
+- **A size in millimetres passes, if no capacity is given.** Ten cartons of 600x400x300 take 720 m3
+  of one container, and pay 999.00 of 1,000.00 beside ten of 60x40x30.
+- **One seller can still get two invoices with one number,** if its name is typed once as
+  `Kiln & Loom Pte Ltd` and once as `KILN & LOOM PTE LTD`.
+- **Origins and codes aren't looked up.** `UK` and `GB` get separate customs lines, and `ZZ` is
+  accepted. Mugs and bowls whose code is `TBA` are combined on one line.
+
+### Smaller things
+- A leftover .partial-tree-of-out that belongs to another user, as after a colleague's killed run,
+  isn't removed by the next run, though NOTES.md says it is. With nothing running, `write` says
+  only `can't write out: it's busy`. I set that up with `chown`. Another name avoids it.
+- 3,000 loose cartons that are listed one by one give a manifest a line of 19,900 characters, since
+  "Outer package numbers" has C1, C2, C3 and so on, and not one range.
+
+### What I tried
+- Single rows, where the last review compared totals: 1,500 random shipments without sizes, against
+  a model of my own. Each customs line and order row matched to the gram and the cent, on the
+  customers' papers and the manifests. So did each "Part", the outer packages' numbers, and each
+  customer's mark's pallet, container, orders, origins and weights. Packing lists' columns added up.
+- Every Unicode character in an address. All that are accepted are printed unchanged, and every kind
+  of space is ignored when marks are compared. Columns line up, by the C library's widths, in
+  Japanese, Korean, Thai, Hindi, Tamil, Bengali, Khmer, Burmese and Vietnamese.
+- Byte-order marks, CRLF, Latin-1, half a surrogate pair, nulls, values of the wrong type, and ids
+  such as `con`, `-rf` and `forwarder`.
+- A folder above with its own group or access list, under four umasks: the papers get both, as
+  README.md says. A folder of my own or a link named .partial-tree-of-NAME: nothing was lost.
+- `nohup` with a SIGHUP, output that's full or closed, swapped arguments, and a paper as input.
+- One order in 20,000 containers took 1.1 s, and 100 customers with a charge in each of 50
+  containers took 0.2 s.
