@@ -865,3 +865,14 @@ test "dinars keep two decimals" with scenarios {
     """
   expect_summary(described, stdout)
 }
+
+test "a byte-order mark doesn't change the advice about yen" with scenarios {
+  (from, to, place) = each(
+    ("85.00", "12.345", "customers[1].orders[0].items[0].price"),
+    ("120000.00", "258962.925", "charges[0].amount"),
+  )
+  expect_refused(
+    each("", "\u{feff}") + json.encode_deep(in_yen()).replace(from, to),
+    "line 1, {place}: must be a whole number, since JPY has no cents",
+  )
+}
