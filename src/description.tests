@@ -56,6 +56,22 @@ test "a fraction under a wrong or repeated name is refused for its name" {
   expect sum_refusal("JPY", name, sum) == sum_refusal("USD", name, sum)
 }
 
+fn outcome(source: Str) -> Text {
+  described = read(source) catch mistake { return mistake.text() }
+  json.encode_deep(described)
+}
+
+test "whatever is mistyped, a file gets the same answer with a byte-order mark as without" {
+  source = example().replace("USD", each("USD", "JPY")).replace("\n", each("\n", ""))
+  slip = each("", "05", ",", `"`, `\t"`)
+  for at, byte in source.bytes {
+    if byte is not ',' | ':' { continue }
+    for mistyped in [source[..at] + slip + source[at..], source[..at - 1] + slip + source[at..]] {
+      expect outcome("\u{feff}{mistyped}") == outcome(mistyped)
+    }
+  }
+}
+
 test "a misspelled name isn't skipped" {
   expect refusal(`"count": 2`, `"cuont": 2`)
     == "line 57, containers[0].packages[0].cuont: cuont isn't allowed here. Did you mean count?"
