@@ -187,7 +187,8 @@ fn fraction_refusal(source: Str, e: json.Error) -> Text? {
   is_amount = e.path.starts_with("charges[") and e.path.ends_with("].amount")
   if e.cause is not :invalid or not (is_price or is_amount) { return none }
 
-  currency = (try json.try_decode<Priced>(source)).currency
+  // Unlike `try_decode`, this skips a byte-order mark, as `decode_strict` does.
+  Priced { currency } = json.decode<Priced>(source) catch _ { return none }
   if currencies.has_cents(currency) { return none }
 
   rest = source[(try e.offset)..].trim_prefix(`"`)
