@@ -876,3 +876,19 @@ test "a byte-order mark doesn't change the advice about yen" with scenarios {
     "line 1, {place}: must be a whole number, since JPY has no cents",
   )
 }
+
+test "25.000 dong isn't declared as 25" with scenarios {
+  expect_refused(
+    json.encode_deep(Description { ..in_yen(), currency: "VND" }).replace("1200.00", "25.000"),
+    "line 1, customers[0].orders[0].items[0].price: must be a whole number, since VND has no "
+      + "cents, and thousands take no separator",
+  )
+}
+
+test "1.850 euros isn't billed as 1.85" with scenarios {
+  expect_refused(
+    example_with("1850.00", `"1.850"`).replace("USD", "EUR"),
+    "line 94, charges[0].amount: must have at most 2 digits after the point, and thousands take no "
+      + "separator",
+  )
+}
