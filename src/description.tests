@@ -50,6 +50,41 @@ test "a sum that has no fraction is read alike in any currency" {
   expect sum_refusal("JPY", name, sum) == sum_refusal("USD", name, sum)
 }
 
+type Digit = Int where 0 <= it <= 9
+type Places = List<Digit> where it.size <= 6
+type Form = bare | exponent | quoted | escaped
+
+fn spell(whole: Int, places: Places, form: Form) -> Text {
+  digits = places.map(digit => "{digit}").join("")
+  sum = if places.is_empty() { "{whole}" } else { "{whole}.{digits}" }
+  match form {
+    :bare => sum
+    :exponent => "{sum}e3"
+    :quoted => json.encode(sum)
+    :escaped => "\"{sum.bytes.map(byte => "\\u{Int(byte).hex(4)}").join("")}\""
+  }
+}
+
+test "a sum is read just if it's written with at most two digits after the point" (
+  whole: u16,
+  places: Places,
+) {
+  (name, place) = each(
+    ("price", "line 20, customers[0].orders[0].items[0].price"),
+    ("amount", "line 94, charges[0].amount"),
+  )
+  currency = each("EUR", "KWD", "VND")
+  rule = if currency == "VND" {
+    "must be a whole number, since VND has no cents"
+  } else {
+    "must have at most 2 digits after the point"
+  }
+
+  too_long = "{place}: {rule}, and thousands take no separator"
+  expect sum_refusal(currency, name, spell(whole, places, each(Form.all)))
+    == if places.size <= 2 { "accepted" } else { too_long }
+}
+
 test "a fraction under a wrong or repeated name is refused for its name" {
   name = each("price", "amount")
   sum = "2, \"{each("price", "amount", "net_grams")}\": 0.005"
