@@ -21,6 +21,7 @@ None.
     to each container's and the shipment's.
 11. No papers are written for a container that's over a limit I gave.
 12. No paper shows a fraction of a currency that has no cents.
+13. No sum that's written with more than two digits after the point is accepted.
 
 ## Other rules
 - Customers may share a pallet, but never a carton. A shared pallet is the forwarder's: it's counted
@@ -45,6 +46,8 @@ None.
   two decimal places, even KWD.
 - In a currency with no cents, a price or a charge's amount with a fraction is refused, with its
   place and the currency, however small the fraction is. 1200.00 is whole.
+- Digits after the point are counted as written, before any exponent, so 1.850e3 is refused too.
+- A file gets the same answer with a byte-order mark as without. A second mark is refused.
 - A part that costs less than a cent has to be described by the box.
 - Customs codes are never looked up or corrected, and are compared as written, so 6912.00 and 691200
   get separate lines. Different customers' goods never share a line, even on a manifest.

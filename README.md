@@ -31,6 +31,10 @@ A description is JSON, as in [example/shipment.json](example/shipment.json). Nam
 be left out. Weights are whole grams, and money has up to two decimal places, unless its
 currency has no cents.
 
+Thousands take no separator. In every currency, even KWD, a price or a charge's amount is refused if
+it's written with more than two digits after the point, even zeros, quoted or not. So 25.000 is
+never taken for 25.
+
 | Object | Its names |
 |-|-|
 | the shipment | reference, date, forwarder, vessel, from, to, currency (as in USD), customers, containers, *charges* |
@@ -170,6 +174,8 @@ that share no code with the program: [ledger.tests](src/papers/ledger.tests) for
   never packed or a SKU that could be from either of two orders.
 - Refusing a size that's missing or too small, or a split or a capacity that needs sizes, and
   accepting a container that's exactly full.
+- Refusing a sum that's written with more than two digits after the point, and giving a file the
+  same answer with a byte-order mark as without.
 - Which currencies have no cents, that a fraction's refusal gives its place and the currency, and
   that every sum on every paper is written in its currency's way.
 - That marks are refused if they differ only in spaces or case, and that no two packages are printed

@@ -1,6 +1,6 @@
 // A shipment as the forwarder writes it, in JSON. Each value is checked by itself here.
 import decimal
-import json { Json }
+import json { Json, RawJson }
 import scan
 import time
 import unicode
@@ -27,10 +27,37 @@ pub type ContainerNumber = Text
 
 pub type Country = Text where it.size == 2 and is_word(it, capitals), "must be a code such as CN"
 pub type Currency = Text where it.size == 3 and is_word(it, capitals), "must be a code such as USD"
-pub type Money = Decimal(2) where it >= 0, "can't be negative"
 pub type Positive = Int where it >= 1, "must be at least 1"
 pub type Tare = Int where it >= 0, "can't be negative"
 pub type Side = Int where 1 <= it <= 2000, "must be from 1 to 2,000"
+
+// The decoder goes by a number's value, and would take 25.000 for 25. So Money is read from its
+// spelling, and only a spelling that can't mean thousands is passed on, to be read as a Sum.
+pub type Money = Decimal(2) where it >= 0
+type Sum = Decimal(2) where it >= 0, "can't be negative"
+
+pub Money is StandIn {
+  rejection = not_money
+
+  fn stand_in(self) -> RawJson { json.encode_raw(Sum.units(@units)) }
+
+  fn from_stand_in(take written: RawJson) -> Money? {
+    if has_long_fraction(spelling(written)) { return none }
+    Money.units((try json.try_decode<Sum>(written.text())).units)
+  }
+}
+
+const not_money = "isn't a sum of money"  // `read` gives a better reason in its place.
+
+// A string without its quotes and escapes, or a number as it's written. Other values have none.
+fn spelling(written: RawJson) -> Text {
+  text = written.text()
+  json.unquote(text) else text[..text.skip(0, number_letters)]
+}
+
+fn has_long_fraction(sum: Str) -> Bool {
+  sum.cut('.').1 is some(fraction) and fraction.skip(0, digits) > 2
+}
 
 // The outside of a package as it's loaded, in centimetres.
 pub type Dimensions = [Side; 3]
@@ -170,32 +197,56 @@ pub fn read(source: Str) -> Description {
 
     line = if e.offset is some(offset) { "line {scan.position(source, offset).line}" } else { "" }
     place = [line, e.path].filter(part => not part.is_empty()).join(", ")
-    if fraction_refusal(source, e) is some(reason) { refuse(place, reason) }
+    reason = "{e.reason}"
+    if reason == not_money {
+      refuse(place, money_refusal(refused_value(source, e), source))
+    }
 
-    reason = "{e.reason}"  // Some of these begin with the line too.
-    fail Mistake { place, reason: reason.trim_prefix("{line}: ") }
+    refuse(place, reason.trim_prefix("{line}: "))  // Some reasons begin with the line too.
   }
+}
+
+fn refused_value(source: Str, e: json.Error) -> RawJson {
+  rest = source[(e.offset else panic("a value has an offset"))..]
+
+  // The decoder goes on to refuse what follows the value, so the value is kept as it goes by.
+  var value: RawJson? = none
+  _ = json.read(rest, (edit input) => {
+    value = json.get<RawJson>(edit input)
+    value
+  }) catch _ {}
+
+  value else panic("the decoder has read it once")
 }
 
 // Just the currency, which can be read even if the rest has a mistake.
 data Priced is Json { currency: Currency }
 
-// A sum such as 0.004 isn't Money, and the decoder would ask for two decimal places. That's wrong
-// advice in a currency that has no cents, so this gives the reason that any other fraction gets.
-fn fraction_refusal(source: Str, e: json.Error) -> Text? {
-  is_price = e.path.contains("].items[") and e.path.ends_with("].price")
-  is_amount = e.path.starts_with("charges[") and e.path.ends_with("].amount")
-  if e.cause is not :invalid or not (is_price or is_amount) { return none }
-
+// Returns the currency, if it can be read and has no cents.
+fn currency_without_cents(source: Str) -> Currency? {
   // Unlike `try_decode`, this skips a byte-order mark, as `decode_strict` does.
   Priced { currency } = json.decode<Priced>(source) catch _ { return none }
-  if currencies.has_cents(currency) { return none }
-
-  rest = source[(try e.offset)..].trim_prefix(`"`)
-  (_, places) = (try decimal.Unbounded.read(rest[..rest.skip(0, number_letters)])).size()
-  if places > 0 { currencies.must_be_whole(currency) } else { none }
+  if currencies.has_cents(currency) { none } else { currency }
 }
 
+// To ask for two decimal places would be wrong advice in a currency that has no cents, so there any
+// fraction is told to be whole.
+fn money_refusal(written: RawJson, source: Str) -> Text {
+  sum = spelling(written)
+  must_be_whole = currency_without_cents(source).map(currency => currencies.must_be_whole(currency))
+  if has_long_fraction(sum) {
+    rule = must_be_whole else "must have at most 2 digits after the point"
+    return "{rule}, and thousands take no separator"
+  }
+
+  value = decimal.Unbounded.read(sum[..sum.skip(0, number_letters)])
+  if must_be_whole is some(rule) and value is some(number) and number.size().1 > 0 { return rule }
+
+  _ = written.decode<Sum>() catch e { return "{e.reason}" }
+  panic("any other Sum is Money")
+}
+
+const digits = ascii_set_where(c => c is '0'..='9')
 const number_letters = ascii_set("0123456789.eE+-")
 const capitals = ascii_set_where(c => c is 'A'..='Z')
 const customer_id_letters = ascii_set_where(c => c is 'a'..='z' | '0'..='9' | '-')

@@ -15,7 +15,8 @@ test "the example is read exactly" {
 test "a bad number is refused with its line and path" {
   item = "line 20, customers[0].orders[0].items[0]"
   expect refusal("2.40", "-2.40") == "{item}.price: can't be negative"
-  expect refusal("2.40", "2.405") == "{item}.price: must have at most 2 digits after the point"
+  expect refusal("2.40", "2.405")
+    == "{item}.price: must have at most 2 digits after the point, and thousands take no separator"
   expect refusal(": 350", ": 0") == "{item}.net_grams: must be at least 1"
   expect refusal(": 22000,", ": -1,")
     == "line 57, containers[0].packages[0].tare_grams: can't be negative"
@@ -38,16 +39,29 @@ test "a fraction that's finer than a cent is refused as a fraction, if there are
     ("amount", "line 94, charges[0].amount"),
   )
   sum = each("85.555", "0.004", `"0.004"`, "1e-05", "1.2345E1", "1200.00000000000000000001")
-  expect sum_refusal("JPY", name, sum) == "{place}: must be a whole number, since JPY has no cents"
+  thousands = if sum == "1e-05" { "" } else { ", and thousands take no separator" }
+  expect sum_refusal("JPY", name, sum)
+    == "{place}: must be a whole number, since JPY has no cents{thousands}"
   expect sum_refusal("KWD", name, sum)
     == refusal(if name == "price" { "2.40" } else { "1850.00" }, sum)
 }
 
 test "a sum that has no fraction is read alike in any currency" {
   name = each("price", "amount")
-  expect sum_refusal("JPY", name, each("1200", "1200.00", "1200.000", "1.2e3", "0")) == "accepted"
+  expect sum_refusal("JPY", name, each("1200", "1200.00", "1.2e3", "0")) == "accepted"
   sum = each("-5", "1e30", "null", `"many"`, `"円"`, "[0.5]")
   expect sum_refusal("JPY", name, sum) == sum_refusal("USD", name, sum)
+}
+
+test "what isn't a sum at all is refused for its own reason" {
+  (sum, reason) = each(
+    ("null", "is null"),
+    ("1e30", "is out of range"),
+    (`"1,850"`, "isn't valid"),
+    (`"many"`, "must be a number"),
+    (each("true", "[0.005]", `{ "a": 0.005 }`), "must be a number"),
+  )
+  expect sum_refusal("USD", "amount", sum) == "line 94, charges[0].amount: {reason}"
 }
 
 type Digit = Int where 0 <= it <= 9

@@ -873,7 +873,8 @@ test "a byte-order mark doesn't change the advice about yen" with scenarios {
   )
   expect_refused(
     each("", "\u{feff}") + json.encode_deep(in_yen()).replace(from, to),
-    "line 1, {place}: must be a whole number, since JPY has no cents",
+    "line 1, {place}: must be a whole number, since JPY has no cents, and thousands take no "
+      + "separator",
   )
 }
 
