@@ -893,3 +893,84 @@ test "1.850 euros isn't billed as 1.85" with scenarios {
       + "separator",
   )
 }
+
+fn with_pasted_marks() -> Text {
+  var described = Description { ..samples.mugs_to_aqaba([10, 30]), currency: "VND" }
+  described.customers[0].orders[0].items[0].price = 1200.00
+  described.customers[1].orders[0].items[0].price = 25_000
+  described.customers[0].seller.address = ["1 Kiln* Rd"]
+  described.charges.push(samples.charge("Ocean freight", 1_000_000, :weight))
+  json.encode_deep(described)
+    .replace("*", `\u061c`)
+    .replace("Alder Ltd", `Alder\u200e Kitchen BV`)
+    .replace(`"Mug"`, `"Mug\u200f"`)
+}
+
+test "pasted direction marks are accepted, and printed as written" with scenarios {
+  stdout = """
+    SHIPMENT SUMMARY
+
+    Shipment   R1
+    Date       2027-01-09
+    Forwarder  F
+    Vessel     V
+    From       Ningbo
+    To         Aqaba
+
+    Customer  Outer packages  Pallets  Cartons  Pieces   Net kg  Gross kg   Value VND  Freight VND
+    --------  --------------  -------  -------  ------  -------  --------  ----------  -----------
+    alder                 10        0       10     200   80.000    85.000     240,000      250,000
+    birch                 30        0       30     600  240.000   255.000  15,000,000      750,000
+    --------  --------------  -------  -------  ------  -------  --------  ----------  -----------
+    Total                 40        0       40     800  320.000   340.000  15,240,000    1,000,000
+
+    Container  Outer packages  Pallets  Cartons  Pieces   Net kg  Gross kg   Value VND  Freight VND
+    ---------  --------------  -------  -------  ------  -------  --------  ----------  -----------
+    BOX1                   40        0       40     800  320.000   340.000  15,240,000    1,000,000
+    ---------  --------------  -------  -------  ------  -------  --------  ----------  -----------
+    Total                  40        0       40     800  320.000   340.000  15,240,000    1,000,000
+
+    Outer packages               40
+    Pallets                       0
+    Cartons                      40
+    Inner cartons                 0
+    Pieces                      800
+    Net weight              320.000  kg
+    Packaging                20.000  kg
+    Gross weight            340.000  kg
+    Goods value          15,240,000  VND
+    Freight               1,000,000  VND
+    Goods and freight    16,240,000  VND
+    Shared pallets                0
+    Container tare        2,200.000  kg
+    Cargo and container   2,540.000  kg
+
+    """
+  with_tool(() => {
+    write_file("in.json", with_pasted_marks())
+    expect run_command("check in.json") == CommandResult { stdout }
+    expect run_command("write in.json out") == CommandResult {}
+    bill = read_paper("customers/alder/invoice.txt")
+    expect bill.contains("\nBuyer    Alder\u{200e} Kitchen BV\n")
+    expect bill.contains("1 Kiln\u{61c} Rd") and bill.contains("Mug\u{200f}")
+  })
+}
+
+test "a direction mark doesn't make a customer's mark different" with scenarios {
+  var described = samples.mugs_to_aqaba([1, 1])
+  described.customers[0].mark = "ALDER"
+  described.customers[1].mark = "ALDER*"
+  expect_refused(
+    json.encode_deep(described).replace("*", `\u200e`),
+    `customers[1]: alder and birch both have the mark ALDER\u200e, ignoring spaces and case, `
+      + "so give one of them a different mark",
+  )
+}
+
+test "a direction override is refused by its number" with scenarios {
+  expect_refused(
+    json.encode_deep(samples.mugs_to_aqaba([1])).replace("Alder Ltd", `Alder\u202e Ltd`),
+    "line 1, customers[0].buyer.name: can't hold the character U+202E, so type it again without "
+      + "that",
+  )
+}

@@ -198,3 +198,20 @@ pub fn mugs_and_bells(
 
   described
 }
+
+// The first few traders each send so many cartons of 20 mugs, and there are no charges.
+pub fn mugs_to_aqaba(cartons: [Positive]) -> Description {
+  var described = Description { ..shipment_of([], [[]], []), to: "Aqaba" }
+  for at, count in cartons {
+    trader = Trader.all[at]
+    var customer = mug_customer(trader.name, "1", "{trader.title} Works", "{trader.title} Ltd")
+    customer.orders[0].items[0].price = 2
+    described.customers.push(customer)
+
+    var package = Package { ..mug_carton(trader.name), count }
+    package.goods[0].quantity = 20
+    described.containers[0].packages.push(package)
+  }
+
+  described
+}
