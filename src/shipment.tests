@@ -29,15 +29,22 @@ test "a name can't be used twice" {
 }
 
 // Some of these differ only in case or a space, or come to the same text if they're joined.
-table Invoice  | seller: Str | number: Str {
-  plain        | "Acme"      | "1a"
-  other_number | "Acme"      | "1A"
-  other_seller | "ACME"      | "1a"
-  spaced       | "Acme"      | "1 a"
-  run_together | "Acme1"     | "a"
+table Invoice   | seller: Str                   | number: Str {
+  plain         | "Acme"                        | "1a"
+  other_number  | "Acme"                        | "1A"
+  other_seller  | "ACME"                        | "1a"
+  spaced        | "Acme"                        | "1 a"
+  run_together  | "Acme1"                       | "a"
+  zero_width    | "Acme"                        | "1\u{200b}a"
+  marked_seller | "\u{61c}Ac\u{200e}me\u{200f}" | "1a"
+  marked_number | "Acme"                        | "\u{200f}1\u{61c}a\u{200e}"
 }
 
-test "invoices are refused just if both seller and number are the same, as written" (
+fn Invoice.unmarked(self) -> Invoice {
+  if self is :marked_seller | :marked_number { :plain } else { self }
+}
+
+test "invoices are refused just if both seller and number are the same, but for direction marks" (
   sketch: Sketch,
   invoices: [Invoice; 3],
 ) {
@@ -49,7 +56,8 @@ test "invoices are refused just if both seller and number are the same, as writt
 
   var reasons = List<Text>()
   for at, later in described.customers {
-    twin = invoices[..at].find(invoices[at]) else continue
+    twin =
+      invoices[..at].find_where(each => each.unmarked() == invoices[at].unmarked()) else continue
     reasons.push(
       "customers[{at}]: {described.customers[twin].id} and {later.id} both have invoice "
         + "{later.invoice} from {later.seller.name}, so give one of them a different number"

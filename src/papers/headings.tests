@@ -1,8 +1,8 @@
 // Checks the words around the figures, which the example's papers show for only one shipment.
 import time
 import ../description { Customer, Description, Party }
-import ./printed { Papers, section_of, values }
-import ./sketches { Sketch }
+import ./printed { Papers, section_of, values, visible }
+import ./sketches { Sketch, reword }
 
 // All the papers but the marks.
 fn pages(papers: Papers) -> List<Text> {
@@ -98,4 +98,15 @@ test "a customer's parties and a container's seal are the same on every paper" (
       expect values(own.customs, "Container").has(container.number)
     }
   }
+}
+
+test "a direction mark in any text is printed where a zero-width space would be" (sketch: Sketch) {
+  mark: Char = each('\u{200e}', '\u{200f}', '\u{61c}')
+  described = sketch.describe()
+  marked = printed.print(reword(described, text => "{mark}{text}")).all()
+  spaced = printed.print(reword(described, text => "\u{200b}{text}")).all()
+
+  // The last two marks are right-to-left, so their lines may have other invisible characters too.
+  expect marked.map(paper => if mark == '\u{200e}' { paper } else { visible(paper, but: mark) })
+    == spaced.map(paper => paper.replace("\u{200b}", "{mark}"))
 }

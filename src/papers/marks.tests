@@ -35,6 +35,10 @@ table Letter     | written: Str | compared: Str {
   capital_z      | "Z"          | "z"
   space          | " "          | ""
   no_break_space | "\u{a0}"     | ""
+  left_to_right  | "\u{200e}"   | ""
+  right_to_left  | "\u{200f}"   | ""
+  arabic_mark    | "\u{61c}"    | ""
+  zero_width     | "\u{200b}"   | "\u{200b}"
   small_umlaut   | "ä"          | "ä"
   capital_umlaut | "Ä"          | "Ä"
   hyphen         | "-"          | "-"

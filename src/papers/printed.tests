@@ -1,4 +1,5 @@
 // Prints a description's papers, and reads them back as a clerk would.
+import unicode
 import ../consignment
 import ../description { Description }
 import ../shipment { Shipment }
@@ -44,6 +45,22 @@ pub fn print(described: Description) -> Papers {
   })
 
   Papers { customers, manifests, shared_marks, summary: summary.render(checked, gathered) }
+}
+
+// Every paper, and every mark.
+pub fn Papers.all(self) -> List<Text> {
+  own = @customers.values()
+    .flat_map(each => [each.invoice, each.packing_list, each.customs] + each.marks)
+  own + @manifests.values() + @shared_marks + [@summary]
+}
+
+pub fn visible(text: Str, but: Char? = none) -> Text {
+  var kept = ""
+  for c in text.chars {
+    if c == but or not unicode.is_default_ignorable(c) { kept.push_char(c) }
+  }
+
+  kept
 }
 
 pub fn cells(line: Str) -> Row {

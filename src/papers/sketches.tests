@@ -104,6 +104,51 @@ pub fn Sketch.describe(self) -> Description {
   }
 }
 
+// Changes each text that may be in any language. `change` has to keep different texts different.
+pub fn reword(described: Description, change: fn(Str) -> Text) -> Description {
+  var new = copy described
+  new.reference = change(new.reference)
+  new.forwarder = change(new.forwarder)
+  new.vessel = change(new.vessel)
+  new.from = change(new.from)
+  new.to = change(new.to)
+  for edit charge in new.charges { charge.name = change(charge.name) }
+  for edit container in new.containers {
+    if container.seal is some(seal) { container.seal = change(seal) }
+    for edit package in container.packages { reword_goods(edit package, change) }
+  }
+
+  for edit customer in new.customers {
+    customer.invoice = change(customer.invoice)
+    customer.terms = change(customer.terms else "CFR")
+    if customer.mark is some(mark) { customer.mark = change(mark) }
+    reword_party(edit customer.seller, change)
+    reword_party(edit customer.buyer, change)
+    for edit order in customer.orders {
+      order.number = change(order.number)
+      for edit item in order.items {
+        item.sku = change(item.sku)
+        item.description = change(item.description)
+      }
+    }
+  }
+
+  new
+}
+
+fn reword_party(edit party: Party, change: fn(Str) -> Text) {
+  party.name = change(party.name)
+  for edit line in party.address { line = change(line) }
+}
+
+fn reword_goods(edit package: Package, change: fn(Str) -> Text) {
+  for edit inner in package.packages { reword_goods(edit inner, change) }
+  for edit goods in package.goods {
+    goods.sku = change(goods.sku)
+    if goods.order is some(number) { goods.order = change(number) }
+  }
+}
+
 // So many cents, or yen.
 pub fn Sketch.money(self, units: u32) -> Money {
   Money.units(if @is_in_yen { 100 * Int(units) } else { Int(units) })
