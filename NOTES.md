@@ -69,7 +69,11 @@ None.
   the whole amount. So a charge whose name is private should be limited to its customer. With sizes,
   it also shows what that customer was counted for.
 - When marks are compared, all of Unicode's whitespace is ignored, such as a no-break space. Marks
-  and invoice numbers that differ by invisible or look-alike characters count as different.
+  and invoice numbers that differ by look-alike characters, or by invisible ones other than the
+  three direction marks, count as different.
+- A direction mark still counts in an order's number or a SKU, so goods have to name them with it. A
+  message shows it as its bytes, such as \xe2\x80\x8e, but leaves it out of a repeated mark or
+  invoice.
 - Packing lists and marks show no prices, and marks don't say what the goods are.
 - Inner cartons are counted and weighed, but have no numbers or marks.
 - Identical cartons are numbered together and fill their pallets in order. With two pallets that

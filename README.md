@@ -58,12 +58,19 @@ A shared pallet counts once, and inner cartons and pieces don't count.
 Customers may share a buyer, but no two may have the same mark, even in different containers. Marks
 are printed as written, but compared without spaces or the case of A to Z, so ALDERLTD is the same
 as Alder Ltd. Nor may two customers have both the same seller's name and the same invoice number,
-each compared as written. Marks or invoice numbers that differ by an invisible or look-alike
-character, such as a zero-width space or a Cyrillic A, count as different, though they print alike.
+each compared as written. All of these comparisons ignore the direction marks U+200E, U+200F and
+U+061C. Marks or invoice numbers that differ by another invisible or look-alike character, such as a
+zero-width space or a Cyrillic A, count as different, though they print alike.
 
 Each customer's pallets are numbered from P1 and its cartons from C1. Shared pallets are numbered
 from S1 across the shipment. A customer's *outer packages* are its pallets, and the cartons that
 aren't on those.
+
+### Text
+Names and other free text are one line in any language, with no space at either end. They may hold
+invisible characters, including the three direction marks, which are printed as written. A control
+character, a line or paragraph separator, or a direction override, embedding or isolate is refused,
+with its place and its number, as in U+202E.
 
 ### Currencies with no cents
 These have no cents: BIF, CLP, DJF, GNF, ISK, JPY, KMF, KRW, PYG, RWF, UGX, VND, VUV, XAF, XOF and
@@ -178,8 +185,9 @@ that share no code with the program: [ledger.tests](src/papers/ledger.tests) for
   same answer with a byte-order mark as without.
 - Which currencies have no cents, that a fraction's refusal gives its place and the currency, and
   that every sum on every paper is written in its currency's way.
-- That marks are refused if they differ only in spaces or case, and that no two packages are printed
-  with the same mark and number.
+- Which characters a text may hold, and that direction marks are printed as written.
+- That marks are refused if they differ only in spaces, case or direction marks, and invoices if
+  they differ only in direction marks. No two packages are printed with the same mark and number.
 - Just how packaging and freight are shared among a customer's containers and items, and who gets a
   gram, a litre or a cent that's left over.
 - That each package keeps the count, weight, size and contents that were described, and that a

@@ -5,9 +5,13 @@ import scan
 import time
 import unicode
 import ./currencies
+import ./direction
 
 // Text that's printed on a paper. It can't break a line, and so can't forge one.
-pub type Label = Text where is_label(it), "must be one line of text, with no space at either end"
+pub type Label = Text
+  where first_unprintable(it) is none, "can't be printed",
+    not it.is_empty() and unicode.trim(it) == it,
+    "must be one line of text, with no space at either end"
 
 // Codes are compared as written, so two that read the same mustn't differ by something invisible.
 pub type CustomsCode = Label
@@ -37,7 +41,7 @@ pub type Money = Decimal(2) where it >= 0
 type Sum = Decimal(2) where it >= 0, "can't be negative"
 
 pub Money is StandIn {
-  rejection = not_money
+  rejection = "isn't money"
 
   fn stand_in(self) -> RawJson { json.encode_raw(Sum.units(@units)) }
 
@@ -46,8 +50,6 @@ pub Money is StandIn {
     Money.units((try json.try_decode<Sum>(written.text())).units)
   }
 }
-
-const not_money = "isn't a sum of money"  // `read` gives a better reason in its place.
 
 // A string without its quotes and escapes, or a number as it's written. Other values have none.
 fn spelling(written: RawJson) -> Text {
@@ -197,12 +199,13 @@ pub fn read(source: Str) -> Description {
 
     line = if e.offset is some(offset) { "line {scan.position(source, offset).line}" } else { "" }
     place = [line, e.path].filter(part => not part.is_empty()).join(", ")
-    reason = "{e.reason}"
-    if reason == not_money {
-      refuse(place, money_refusal(refused_value(source, e), source))
-    }
 
-    refuse(place, reason.trim_prefix("{line}: "))  // Some reasons begin with the line too.
+    // A type's own reason is a fixed text, so two of them are replaced by ones about the value.
+    refuse(place, match "{e.reason}" {
+      "can't be printed" => label_refusal(refused_value(source, e))
+      "isn't money" => money_refusal(refused_value(source, e), source)
+      reason => reason.trim_prefix("{line}: ")  // Some of these begin with the line too.
+    })
   }
 }
 
@@ -217,6 +220,11 @@ fn refused_value(source: Str, e: json.Error) -> RawJson {
   }) catch _ {}
 
   value else panic("the decoder has read it once")
+}
+
+fn label_refusal(written: RawJson) -> Text {
+  c = first_unprintable(spelling(written)) else panic("that's why it was refused")
+  "can't hold the character U+{Int(c).hex(4).upper_ascii()}, so type it again without that"
 }
 
 // Just the currency, which can be read even if the rest has a mistake.
@@ -256,10 +264,10 @@ fn is_word(text: Str, letters: AsciiSet) -> Bool {
   not text.is_empty() and text.bytes.all(byte => letters.has(byte))
 }
 
-fn is_label(text: Str) -> Bool {
+fn first_unprintable(text: Str) -> Char? {
   for c in text.chars {
-    if c.is_unsafe_to_print() or c is '\u{2028}' | '\u{2029}' { return false }
+    if c.is_unsafe_to_print() and not direction.is_mark(c) { return c }
   }
 
-  not text.is_empty() and unicode.trim(text) == text
+  none
 }

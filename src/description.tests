@@ -137,8 +137,10 @@ test "an id can't name another folder" {
 }
 
 test "a label can't forge a line or hide a difference" {
-  label = each(`a\nb`, `a\tb`, `a\u2028b`, `a\u202eb`, `a\u001bb`, " a", `a\u00a0`, "")
-  expect refusal("Stoneware mug", label).ends_with("with no space at either end")
+  number = each("000A", "0009", "2028", "202E", "001B")
+  expect refusal("Stoneware mug", "a\\u{number}b").contains("can't hold the character U+{number},")
+  expect refusal("Stoneware mug", each(" a", `a\u00a0`, ""))
+    .ends_with("with no space at either end")
   expect refusal("Stoneware mug", "陶器 mug, größe 2") == "accepted"
 }
 
@@ -181,8 +183,9 @@ fn expect_only_codes_are_ascii(c: Char) {
   text: Text = each("{c}6912", "69{c}12", "6912{c}")
   quoted = json.encode(text)
   as_label = refusal(`"Stoneware mug"`, quoted)
+  is_unsafe = c.is_unsafe_to_print() and c is not '\u{200e}' | '\u{200f}' | '\u{61c}'
   expect (as_label == "accepted")
-    == not (c.is_unsafe_to_print() or (c.is_space() and not text.starts_with("69{c}")))
+    == not (is_unsafe or (c.is_space() and not text.starts_with("69{c}")))
 
   expect refusal(`"6912.00"`, quoted)
     == if as_label != "accepted" or 32 <= Int(c) <= 126 {
@@ -198,7 +201,7 @@ test "a code is a label that holds only printable ASCII" (c: Char) {
 }
 
 test "a code can hold all of space to ~, but nothing near them, invisible or like a digit" {
-  number = each(each(0..256), 0x200b, 0xfeff, 0xff16)
+  number = each(each(0..256), 0x200b, 0x200e, 0x200f, 0x61c, 0xfeff, 0xff16)
   expect_only_codes_are_ascii(Char.of(u32(number)) else panic("that's a character"))
 }
 

@@ -962,7 +962,7 @@ test "a direction mark doesn't make a customer's mark different" with scenarios 
   described.customers[1].mark = "ALDER*"
   expect_refused(
     json.encode_deep(described).replace("*", `\u200e`),
-    `customers[1]: alder and birch both have the mark ALDER\u200e, ignoring spaces and case, `
+    "customers[1]: alder and birch both have the mark ALDER, ignoring spaces and case, "
       + "so give one of them a different mark",
   )
 }

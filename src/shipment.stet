@@ -8,6 +8,7 @@ import ./description {
   ContainerNumber, Customer, Description, Dimensions, Figure, first_repeat, measured,
   multiplied_out, refuse, refuse_repeats,
 }
+import ./direction { without_marks }
 import ./packing {
   Goods, Item, Kind, Package, SharedPallets, count_in, gross_of, litres_in, own_part, packed,
 }
@@ -259,16 +260,19 @@ fn refuse_same_marks(customers: [Customer]) {
   refuse(
     "customers[{later}]",
     "{customers[earlier].id} and {customers[later].id} both have the mark "
-      + "{customers[later].printed_mark()}, ignoring spaces and case, "
+      + "{without_marks(customers[later].printed_mark())}, ignoring spaces and case, "
       + "so give one of them a different mark",
   )
 }
 
-// Marks that differ only in spaces, or in the case of A to Z, are too easily taken for each other.
-fn mark_key(mark: Str) -> Text { unicode.words(mark).join("").lower_ascii() }
+// Marks that differ only in spaces, direction marks or the case of A to Z are too easily taken for
+// each other.
+fn mark_key(mark: Str) -> Text { unicode.words(without_marks(mark)).join("").lower_ascii() }
 
 fn refuse_same_invoices(customers: [Customer]) {
-  keys = customers.map(customer => (copy customer.seller.name, copy customer.invoice))
+  keys = customers.map(
+    customer => (without_marks(customer.seller.name), without_marks(customer.invoice))
+  )
   (earlier, later) = first_repeat(keys) else return
   (seller, invoice) = keys[later]
   refuse(

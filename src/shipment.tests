@@ -58,9 +58,10 @@ test "invoices are refused just if both seller and number are the same, but for 
   for at, later in described.customers {
     twin =
       invoices[..at].find_where(each => each.unmarked() == invoices[at].unmarked()) else continue
+    shown = invoices[at].unmarked()
     reasons.push(
       "customers[{at}]: {described.customers[twin].id} and {later.id} both have invoice "
-        + "{later.invoice} from {later.seller.name}, so give one of them a different number"
+        + "{shown.number} from {shown.seller}, so give one of them a different number"
     )
   }
 

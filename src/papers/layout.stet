@@ -6,6 +6,7 @@ import ../description { Customer, Dimensions, Party }
 import ../lots { Amounts }
 import ../runs { Counts }
 import ../shipment { Voyage }
+import ./grid
 
 pub type Row = List<Text>
 
@@ -47,14 +48,14 @@ pub fn columns(header: Row, text_columns: Int, rows: [Row], total: Row? = none) 
   if total is some(row) { lines.append([rule, row]) }
   alignments: List<unicode.Align> =
     List.filled_by(header.size, at => if at < text_columns { :left } else { :right })
-  unicode.format_table(lines, alignments)
+  grid.format(lines, alignments)
 }
 
 // Names, each with a text beside it.
-pub fn fields(rows: [Row]) -> Text { unicode.format_table(rows, []) }
+pub fn fields(rows: [Row]) -> Text { grid.format(rows, []) }
 
 // Names, each with a number and perhaps a unit.
-pub fn figures(rows: [Row]) -> Text { unicode.format_table(rows, [:left, :right]) }
+pub fn figures(rows: [Row]) -> Text { grid.format(rows, [:left, :right]) }
 
 pub fn heading(title: Str, voyage: Voyage, more: [Row]) -> Text {
   rows: List<Row> = [

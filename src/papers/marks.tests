@@ -1,7 +1,7 @@
 import ../consignment
 import ../description { Mistake }
 import ../samples { example_shipment }
-import ./printed { values }
+import ./printed { values, visible }
 import ./sketches { Sketch }
 
 fn alder_marks() -> List<Text> {
@@ -67,8 +67,9 @@ test "marks are refused just if they're alike, so no two packages have one mark 
   for at, later in described.customers {
     twin =
       spellings[..at].find_where(each => each.compared() == spellings[at].compared()) else continue
+    shown = visible(spellings[at].written(), but: '\u{200b}')
     reason = "{described.customers[twin].id} and {later.id} both have the mark "
-      + "{spellings[at].written()}, ignoring spaces and case, so give one of them a different mark"
+      + "{shown}, ignoring spaces and case, so give one of them a different mark"
     expect printed.print(described) fails Mistake { place: "customers[{at}]", reason }
     return
   }
