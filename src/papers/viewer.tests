@@ -1,5 +1,5 @@
 // Lays a line out as a viewer would, by the rules of UAX 9 that matter here. It knows only the
-// characters that the tests use.
+// characters that the tests use. test/direction.py tries the papers on a real viewer's library.
 import unicode
 
 // Some viewers take a line's direction from its first letter, and older ones don't know isolates.
