@@ -22,6 +22,8 @@ None.
 11. No papers are written for a container that's over a limit I gave.
 12. No paper shows a fraction of a currency that has no cents.
 13. No sum that's written with more than two digits after the point is accepted.
+14. Every figure reads under its own heading, whatever language my text is in.
+15. A paper with no right-to-left text has no invisible characters but those that I wrote.
 
 ## Other rules
 - Customers may share a pallet, but never a carton. A shared pallet is the forwarder's: it's counted
@@ -71,6 +73,8 @@ None.
 - When marks are compared, all of Unicode's whitespace is ignored, such as a no-break space. Marks
   and invoice numbers that differ by look-alike characters, or by invisible ones other than the
   three direction marks, count as different.
+- U+200F and U+061C make a text right-to-left, as a letter would. So do Arabic digits, since two
+  numbers in them would change places, but Persian digits don't.
 - A direction mark still counts in an order's number or a SKU, so goods have to name them with it. A
   message shows it as its bytes, such as \xe2\x80\x8e, but leaves it out of a repeated mark or
   invoice.

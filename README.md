@@ -72,6 +72,10 @@ invisible characters, including the three direction marks, which are printed as 
 character, a line or paragraph separator, or a direction override, embedding or isolate is refused,
 with its place and its number, as in U+202E.
 
+Papers always run from left to right. Each text that has Arabic, Hebrew or other right-to-left
+characters, including Arabic digits, is printed between invisible ones: U+200E U+2068 before it, and
+U+2069 U+200E after. So it reads in its own direction, and every figure stays under its heading.
+
 ### Currencies with no cents
 These have no cents: BIF, CLP, DJF, GNF, ISK, JPY, KMF, KRW, PYG, RWF, UGX, VND, VUV, XAF, XOF and
 XPF. In them, every sum is printed as a whole number, as in 432,000, and freight is shared out in
@@ -197,6 +201,8 @@ that share no code with the program: [ledger.tests](src/papers/ledger.tests) for
 - The printing of every row, total and mark, including the containers' own weights, a mark's orders,
   origins and weights, and which pallet a carton is on. A number means the same package on a packing
   list, a mark and a manifest. Titles and terms are only compared with the example's papers.
+- That right-to-left text moves no cell or figure, by a model of a viewer and by FriBidi, and that
+  the columns still line up. Other text gets no invisible characters.
 - That every line of a seller's and a buyer's address is printed, in order, on the invoice, the
   packing list, the customs lines and the manifests. Only the making of an address's rows is proved.
 - That a customer's papers stay the same when others' goods, prices, quantities, packing or own

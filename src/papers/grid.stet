@@ -1,8 +1,10 @@
 // Lines up cells in columns. `unicode.format_table` would leave out their direction marks.
 import unicode { Align }
+import ../direction { isolated }
 
 // Columns are two spaces apart, and those past the end of `alignments` are aligned left. A row may
-// end early, and no line is padded at its end.
+// end early, and no line is padded at its end. Each cell stays in its column, whatever its
+// direction, but one that's made of several texts has to isolate each of them itself.
 pub fn format(rows: [List<Text>], alignments: [Align]) -> Text {
   var widths = List<Int>()
   for row in rows {
@@ -18,7 +20,7 @@ pub fn format(rows: [List<Text>], alignments: [Align]) -> Text {
         width = unicode.display_width(cell)
         start = column_start + if alignments.get(at) == :right { widths[at] - width } else { 0 }
         for _ in written..start { text.push(' ') }
-        text.add(cell)
+        text.add(isolated(cell))
         written = start + width
       }
 

@@ -2,6 +2,7 @@
 // doesn't say what the goods are or what they cost.
 import ../consignment { Consignment }
 import ../description { Dimensions }
+import ../direction { isolated }
 import ../runs { Run, Span }
 import ../shipment { Shipment, Voyage }
 import ./layout { Row, kg }
@@ -61,14 +62,14 @@ const cut_line = "- - - - - - - - - - - - - - - - - - - -\n"
 
 fn mark(title: Str, voyage: Voyage, details: [Row]) -> Text {
   rows: List<Row> = [["To", voyage.to], ["Shipment", voyage.reference]]
-  layout.page(["{title}\n", layout.fields(rows + details), cut_line, ""])
+  layout.page(["{isolated(title)}\n", layout.fields(rows + details), cut_line, ""])
 }
 
 fn contents(run: Run, inside: [Run]) -> List<Row> {
   goods = run.goods + inside.flat_map(inner => inner.goods)
   net = goods.sum(each => each.pieces * each.item.net)
   [
-    ["Order", Set.of(goods.map(each => each.item.order)).keys().join(", ")],
+    ["Order", Set.of(goods.map(each => isolated(each.item.order))).keys().join(", ")],
     ["Made in", Set.of(goods.map(each => each.item.origin)).keys().join(", ")],
     ["Net", "{kg(net / run.span.count)} kg"],
     ["Gross", "{kg(run.gross / run.span.count)} kg"],

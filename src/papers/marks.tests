@@ -78,7 +78,10 @@ test "marks are refused just if they're alike, so no two packages have one mark 
   var seen = papers.shared_marks.map(mark => title_and_number(mark, "Shared pallet"))
   for at, customer in described.customers {
     own = papers.customers[customer.id].marks.map(mark => title_and_number(mark, "Package"))
-    expect own.all(((title, _)) => title == spellings[at].written())
+    written = spellings[at].written()
+    is_from_right = spellings[at].letters.any(letter => letter is :right_to_left | :arabic_mark)
+    expected = if is_from_right { "\u{200e}\u{2068}{written}\u{2069}\u{200e}" } else { written }
+    expect own.all(((title, _)) => title == expected)
     seen.append(own)
   }
 

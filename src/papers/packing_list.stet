@@ -1,5 +1,6 @@
 // A packing list shows how a customer's goods are nested in each container, and no prices.
 import ../consignment { Consignment, Load }
+import ../direction { isolated }
 import ../lots
 import ../packing { Goods }
 import ../runs { Run }
@@ -41,7 +42,7 @@ fn container_section(load: Load, has_sizes: Bool) -> Text {
     total.append(["", "", m3(counts.litres)])
   }
 
-  seal = if load.seal is some(number) { ", seal {number}" } else { "" }
+  seal = if load.seal is some(number) { ", seal {isolated(number)}" } else { "" }
   "Container {load.container}{seal}\n\n" + layout.columns(header, text_columns: 2, rows, total)
 }
 
@@ -69,12 +70,8 @@ fn size_cells(run: Run) -> Row {
 fn goods_row(run: Run, goods: Goods) -> Row {
   Goods { item, pieces } = goods
   in_each = (pieces / run.span.count).with_commas()
-  [
-    "",
-    "{indent(run.depth + 1)}{in_each} x {item.sku} {item.description}, order {item.order}",
-    pieces.with_commas(),
-    kg(pieces * item.net),
-  ]
+  what = "{isolated(item.sku)} {isolated(item.description)}, order {isolated(item.order)}"
+  ["", "{indent(run.depth + 1)}{in_each} x {what}", pieces.with_commas(), kg(pieces * item.net)]
 }
 
 fn indent(depth: Int) -> Text { "  ".repeat(depth) }
