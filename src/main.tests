@@ -974,3 +974,55 @@ test "a direction override is refused by its number" with scenarios {
       + "that",
   )
 }
+
+test "each customer pays its own charges, and its share of the freight" with scenarios {
+  var described = samples.mugs_to_aqaba([1, 2, 3])
+  for customer in described.customers.map(each => each.id) {
+    for name in ["Clearance", "Handling", "Delivery"] {
+      described.charges.push(description.Charge { ..samples.charge(name, 5, :weight), customer })
+    }
+  }
+
+  described.charges.push(samples.charge("Ocean freight", 100, :weight))
+  stdout = """
+    SHIPMENT SUMMARY
+
+    Shipment   R1
+    Date       2027-01-09
+    Forwarder  F
+    Vessel     V
+    From       Ningbo
+    To         Aqaba
+
+    Customer  Outer packages  Pallets  Cartons  Pieces  Net kg  Gross kg  Value USD  Freight USD
+    --------  --------------  -------  -------  ------  ------  --------  ---------  -----------
+    alder                  1        0        1      20   8.000     8.500      40.00        31.67
+    birch                  2        0        2      40  16.000    17.000      80.00        48.33
+    cedar                  3        0        3      60  24.000    25.500     120.00        65.00
+    --------  --------------  -------  -------  ------  ------  --------  ---------  -----------
+    Total                  6        0        6     120  48.000    51.000     240.00       145.00
+
+    Container  Outer packages  Pallets  Cartons  Pieces  Net kg  Gross kg  Value USD  Freight USD
+    ---------  --------------  -------  -------  ------  ------  --------  ---------  -----------
+    BOX1                    6        0        6     120  48.000    51.000     240.00       145.00
+    ---------  --------------  -------  -------  ------  ------  --------  ---------  -----------
+    Total                   6        0        6     120  48.000    51.000     240.00       145.00
+
+    Outer packages               6
+    Pallets                      0
+    Cartons                      6
+    Inner cartons                0
+    Pieces                     120
+    Net weight              48.000  kg
+    Packaging                3.000  kg
+    Gross weight            51.000  kg
+    Goods value             240.00  USD
+    Freight                 145.00  USD
+    Goods and freight       385.00  USD
+    Shared pallets               0
+    Container tare       2,200.000  kg
+    Cargo and container  2,251.000  kg
+
+    """
+  expect_summary(described, stdout)
+}
