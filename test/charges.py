@@ -55,3 +55,12 @@ def compare(command, stakes, limits):
 in_one_container = [(f"c{n}", "BOX") for n in range(MANY)]
 compare("check", in_one_container, ["customer"])
 compare("write", in_one_container, ["customer"])
+
+# The same goes for any way of limiting a charge, however the cargo is spread.
+in_one_each = [(f"c{n}", f"BOX{n}") for n in range(MANY)]
+of_one_customer = [("c", f"BOX{n}") for n in range(MANY // 3)]
+compare("check", in_one_container, ["customer", "container"])
+compare("check", in_one_each, ["customer"])
+for stakes in [in_one_each, of_one_customer]:
+    compare("check", stakes, ["container"])
+    compare("check", stakes, ["customer", "container"])
