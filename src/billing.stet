@@ -1,5 +1,6 @@
 // Adds up each customer's shares of the shipment's charges.
 import ./charges { Charge, Counted, Stake }
+import ./payers
 import ./shipment { Container, Shipment }
 
 // A customer's share of one charge. The whole charge isn't here, so it can't be printed.
@@ -65,6 +66,7 @@ pub fn bill(shipment: Shipment, stakes: [List<Stake>]) -> List<Bill> {
     each.spares_other_containers(stakes[at], shipment.containers)
   }
 
+  customers_in = payers.by_container(stakes, shipment.containers.size)
   var bills = stakes.map(own => Bill { shares: [], by_load: List.filled(own.size, 0) })
   for done, charge in shipment.charges {
     // Everyone has been billed for the earlier charges. The inner loop adds this one, bill by bill.
@@ -78,35 +80,32 @@ pub fn bill(shipment: Shipment, stakes: [List<Stake>]) -> List<Bill> {
 
     spec before = bills.sum(each => each.by_load.sum())
     container = charge.container.map(at => shipment.containers[at].number)
-    shares = charge.share(stakes)
-    for at, share in shares {
-      invariant bills.sum(each => each.by_load.sum())
-        == before + shares[..at].sum(each => each.cents.sum())
-
-      invariant every other, each in bills {
-        billed = shipment.charges[..if other < at { done + 1 } else { done }]
-        is_billed(each.shares, billed, shipment.containers, stakes[other], stakes)
-      }
-
-      invariant every other, each in bills {
-        each.spares_other_containers(stakes[other], shipment.containers)
-      }
-
-      spec earlier = bills[at].shares
-      if stakes[at].any(stake => charge.applies_to(stake)) {
-        bills[at].add(charge.name, container, share.counted, share.cents)
-      }
-
-      spec added = bills[at].shares[earlier.size..]
-      prove added.size == if charge.reaches(stakes[at]) { 1 } else { 0 }
+    paying = payers.of(charge, stakes, customers_in)
+    shares = charge.share(paying.map(payer => payer.charged(stakes)))
+    for at, payer in paying {
+      bills[payer.customer].add(
+        charge.name,
+        container,
+        shares[at].counted,
+        payer.from,
+        shares[at].cents,
+      )
     }
   }
 
   bills
 }
 
-fn Bill.add(edit self, name: Str, container: Text?, counted: Counted, cents_by_load: [Int]) {
-  require cents_by_load.size == @by_load.size
+// `cents_by_load` begins at the load `from`.
+fn Bill.add(
+  edit self,
+  name: Str,
+  container: Text?,
+  counted: Counted,
+  from: Size,
+  cents_by_load: [Int],
+) {
+  require from + cents_by_load.size <= @by_load.size
 
   claim @by_load.size == (old @by_load).size
   claim @by_load.sum() == (old @by_load).sum() + cents_by_load.sum()
@@ -115,9 +114,12 @@ fn Bill.add(edit self, name: Str, container: Text?, counted: Counted, cents_by_l
   claim @shares == old @shares + [@shares[@shares.size - 1]]
     and @shares[@shares.size - 1].container == container
     and @shares[@shares.size - 1].counted == counted
-  claim every at, cents in cents_by_load { @by_load[at] == (old @by_load)[at] + cents }
+  claim every at, cents in @by_load {
+    cents == (old @by_load)[at] + (cents_by_load.get(at - from) else 0)
+  }
+
   claim if (old self).is_balanced() { @is_balanced() }
 
   @shares.push(ChargeShare { name, container, counted, cents: cents_by_load.sum() })
-  for at, cents in cents_by_load { @by_load[at] += cents }
+  for at, cents in cents_by_load { @by_load[from + at] += cents }
 }

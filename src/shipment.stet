@@ -242,10 +242,18 @@ pub fn Shipment.new(described: Description) -> Shipment {
     if not reader.packed_items.has(position) { refuse(place, "this item isn't in any package") }
   }
 
+  directory = Directory(described.customers, containers)
   var checked_charges = List<Charge>()
   for at, charge in described.charges {
     checked_charges.push(
-      reader.charge(charge, described.customers, containers, described.currency, "charges[{at}]")
+      reader.charge(
+        charge,
+        described.customers,
+        containers,
+        directory,
+        described.currency,
+        "charges[{at}]",
+      )
     )
   }
 
@@ -579,14 +587,42 @@ fn Reader.goods(
   Goods { item, pieces }
 }
 
+// What a charge can name, by its position in the shipment.
+data Directory {
+  customers: Map<Text, Size>,
+  containers: Map<Text, Size>,
+  cargo: Set<(Size, Size)>,  // each customer, with each container that it's in
+}
+
+spec fn Directory.is_of(self, customers: [Customer], containers: [Container]) -> Bool {
+  (every id, at in @customers { at < customers.size and customers[at].id == id })
+    and every number, at in @containers { at < containers.size and containers[at].number == number }
+}
+
+fn Directory.new(customers: [Customer], containers: [Container]) -> Directory {
+  claim result.is_of(customers, containers)
+
+  var directory = Directory { customers: Map(), containers: Map(), cargo: Set() }
+  for at, customer in customers { directory.customers[customer.id] = at }
+  for at, container in containers {
+    directory.containers[container.number] = at
+    for package in container.packages { directory.cargo.add((package.customer, at)) }
+  }
+
+  directory
+}
+
 fn Reader.charge(
   edit self,
   described: description.Charge,
   customers: [Customer],
   containers: [Container],
+  directory: Directory,
   currency: Str,
   place: Str,
 ) -> Charge {
+  proved require directory.is_of(customers, containers)
+
   claim if succeeds {
     is_charged_as(result, described, customers, containers, currency)
   }
@@ -596,16 +632,15 @@ fn Reader.charge(
   }
 
   customer = described.customer.map(id => {
-    customers.find_where(each => each.id == id) else refuse(place, "there's no customer {id}")
+    directory.customers.get(id) else refuse(place, "there's no customer {id}")
   })
 
   container = described.container.map(number => {
-    containers.find_where(each => each.number == number)
-      else refuse(place, "there's no container {number}")
+    directory.containers.get(number) else refuse(place, "there's no container {number}")
   })
 
   if customer is some(payer) and container is some(at) {
-    if not containers[at].packages.any(package => package.customer == payer) {
+    if not directory.cargo.has((payer, at)) {
       refuse(place, "{customers[payer].id} has nothing in {containers[at].number}")
     }
   }
