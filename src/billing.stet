@@ -1,5 +1,5 @@
 // Adds up each customer's shares of the shipment's charges.
-import ./charges { Charge, Counted, Stake }
+import ./charges { Charge, Counted, Share, Stake }
 import ./payers
 import ./shipment { Container, Shipment }
 
@@ -55,6 +55,8 @@ spec fn Bill.spares_other_containers(self, own: [Stake], containers: [Container]
 
 // Takes each customer's stakes, and returns its bill.
 pub fn bill(shipment: Shipment, stakes: [List<Stake>]) -> List<Bill> {
+  proved require payers.are_in_order(stakes)
+
   claim result.size == stakes.size
   claim every at, each in result { each.by_load.size == stakes[at].size and each.is_balanced() }
   claim result.sum(each => each.by_load.sum()) == shipment.charges.sum(charge => charge.cents)
@@ -81,14 +83,26 @@ pub fn bill(shipment: Shipment, stakes: [List<Stake>]) -> List<Bill> {
     spec before = bills.sum(each => each.by_load.sum())
     container = charge.container.map(at => shipment.containers[at].number)
     paying = payers.of(charge, stakes, customers_in)
-    shares = charge.share(paying.map(payer => payer.charged(stakes)))
+    shares = payers.share(charge, paying, stakes)
     for at, payer in paying {
-      bills[payer.customer].add(
-        charge.name,
-        container,
-        shares[at].counted,
-        payer.from,
-        shares[at].cents,
+      invariant bills.sum(each => each.by_load.sum())
+        == before + shares[..at].sum(each => each.cents.sum())
+
+      invariant every other, each in bills {
+        is_done = (at > 0 and other <= paying[at - 1].customer) or not charge.reaches(stakes[other])
+        billed = shipment.charges[..if is_done { done + 1 } else { done }]
+        is_billed(each.shares, billed, shipment.containers, stakes[other], stakes)
+      }
+
+      invariant every other, each in bills {
+        each.spares_other_containers(stakes[other], shipment.containers)
+      }
+
+      Share { counted, cents } = shares[at]
+      bills[payer.customer].add(charge.name, container, counted, payer.from, cents)
+      prove bills[payer.customer].spares_other_containers(
+        stakes[payer.customer],
+        shipment.containers,
       )
     }
   }

@@ -68,20 +68,20 @@ pub spec fn Charge.reaches(self, stakes: [Stake]) -> Bool {
   any stake in stakes { @applies_to(stake) }
 }
 
-spec fn Charge.grams_in(self, stakes: [Stake]) -> Int {
+pub spec fn Charge.grams_in(self, stakes: [Stake]) -> Int {
   stakes.filter(stake => @applies_to(stake)).sum(stake => stake.gross)
 }
 
-spec fn Charge.litres_in(self, stakes: [Stake]) -> Int {
+pub spec fn Charge.litres_in(self, stakes: [Stake]) -> Int {
   stakes.filter(stake => @applies_to(stake)).sum(stake => stake.litres)
 }
 
-spec fn Charge.has_litres(self, customers: [List<Stake>]) -> Bool {
+pub spec fn Charge.has_litres(self, customers: [List<Stake>]) -> Bool {
   any stakes in customers { @litres_in(stakes) > 0 }
 }
 
 // What a customer counts for when the charge is split.
-spec fn Charge.part_for(self, own: [Stake], customers: [List<Stake>]) -> Int {
+pub spec fn Charge.part_for(self, own: [Stake], customers: [List<Stake>]) -> Int {
   match @basis {
     :weight => @grams_in(own)
     :equal => if @reaches(own) { 1 } else { 0 }

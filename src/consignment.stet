@@ -66,6 +66,9 @@ spec fn own_packages(container: Container, customer: Int) -> [Package] {
 // The positions of the containers that a customer has cargo in.
 spec fn containers_of(containers: [Container], customer: Int) -> [Int] {
   claim every at in result { 0 <= at < containers.size }
+  claim every later in 0..result.size {
+    every earlier in 0..later { result[earlier] < result[later] }
+  }
 
   last = containers.last() else return []
   earlier = containers_of(containers[..containers.size - 1], customer)
