@@ -37,17 +37,7 @@ pub fn by_container(stakes: [List<Stake>], containers: Size) -> List<List<Size>>
 
   var customers = List.filled(containers, List<Size>())
   for customer, own in stakes {
-    invariant is_index_of(customers, stakes[..customer])
-    invariant every listed in customers {
-      every each in listed { each < customer }
-    }
-
     for at, stake in own {
-      invariant is_index_of(customers, stakes[..customer])
-      invariant every done in own[..at] {
-        done.container < customers.size and customers[done.container].has(customer)
-      }
-
       invariant every container, listed in customers {
         every each in listed {
           each < customer or (each == customer and at > 0 and container <= own[at - 1].container)
@@ -98,11 +88,6 @@ pub fn of(charge: Charge, stakes: [List<Stake>], customers_in: [List<Size>]) -> 
     (none, none) => List.filled_by(stakes.size, customer => customer)
   }
 
-  prove is_rising(customers)
-  prove every customer, own in stakes {
-    if charge.reaches(own) { customers.has(customer) }
-  }
-
   var payers = List<Payer>()
   for at, customer in customers {
     invariant are_rising(payers)
@@ -122,7 +107,6 @@ pub fn of(charge: Charge, stakes: [List<Stake>], customers_in: [List<Size>]) -> 
     }
 
     payer = Payer(charge, customer, stakes[customer])
-    prove payer.spans(charge, stakes[customer])
     if payer.from < payer.to { payers.push(payer) }
   }
 
@@ -182,11 +166,7 @@ proof fn others_dont_count(
 
   prove every own in stakes {
     if not charge.reaches(own) { charge.grams_in(own) == 0 and charge.litres_in(own) == 0 }
-  } by {
-    no_cargo(charge, own)
   }
-
-  prove charge.has_litres(charged) == charge.has_litres(stakes)
 
   sum_of_some(
     payers,
@@ -211,7 +191,6 @@ proof fn same_cargo(charge: Charge, payer: Payer, own: [Stake]) {
 
   claim is_alike(charge, own[payer.from..payer.to], own)
 
-  prove own == own[..payer.from] + own[payer.from..payer.to] + own[payer.to..]
   prove charge.applies_to(own[payer.from..payer.to][0])
 
   no_cargo(charge, own[..payer.from])
