@@ -209,5 +209,7 @@ that share no code with the program: [ledger.tests](src/papers/ledger.tests) for
   charges change, so long as their weight and volume in each container and on each shared pallet
   don't. Cargo that it shares no charge or pallet with can change only the numbers of its shared
   pallets.
+- That tens of thousands of charges, each limited to a customer or a container, take about as long
+  as a few shared ones.
 - That each paper is saved in its owner's folder, and that the folder appears whole or not at all,
   despite a kill, a power cut or a second run. A run that's asked to stop leaves nothing else.

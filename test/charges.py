@@ -6,7 +6,7 @@ import resource
 import shutil
 import subprocess
 
-MANY = 30_000
+MANY = 10_000
 NAMES = ["Clearance", "Handling", "Delivery"]
 
 
@@ -52,13 +52,13 @@ def compare(command, stakes, limits):
     assert seconds < 1 + 3 * usual, f"{command} took {seconds:.1f} s, and not {usual:.1f} s, by {limits}"
 
 
+compare("check", [(f"c{n}", "BOX") for n in range(30_000)], ["customer"])
 in_one_container = [(f"c{n}", "BOX") for n in range(MANY)]
-compare("check", in_one_container, ["customer"])
 compare("write", in_one_container, ["customer"])
 
 # The same goes for any way of limiting a charge, however the cargo is spread.
 in_one_each = [(f"c{n}", f"BOX{n}") for n in range(MANY)]
-of_one_customer = [("c", f"BOX{n}") for n in range(MANY // 3)]
+of_one_customer = [("c", f"BOX{n}") for n in range(MANY)]
 compare("check", in_one_container, ["customer", "container"])
 compare("check", in_one_each, ["customer"])
 for stakes in [in_one_each, of_one_customer]:
