@@ -82,8 +82,6 @@ None.
 - Inner cartons are counted and weighed, but have no numbers or marks.
 - Identical cartons are numbered together and fill their pallets in order. With two pallets that
   each hold ten cartons of two kinds, P1 has C1-C10 and C21-C30.
-- A run that's stopped by Ctrl-C removes what it has written. A `kill -9` or a power cut can leave a
-  private folder, .partial-tree-of-NAME, which the next run that writes NAME removes.
 - An id has at most 255 letters and a container's number 242, since they name files.
 - A description is refused if an item is never packed, if a package, container, order or customer is
   empty, if goods lie loose in a container or on a shared pallet, if a charge applies to no cargo,

@@ -23,6 +23,11 @@ The name .partial-tree-of-NAME, beside the folder NAME, is kept for the program,
 until the papers are whole. Don't give it to a folder of your own: its files would be kept, but it
 would be worked in, and removed if it's empty and private.
 
+A run that's stopped by Ctrl-C clears that hidden folder away. It stays if clearing up takes over
+five seconds, if a second Ctrl-C cuts that short, or after a `kill -9` or a power cut. Your next run
+that writes NAME removes it. If another user left it, it isn't removed, and `write` says "it's
+busy", so choose another name.
+
 The exit code is 1 for a mistake in the description, 2 for a wrong command or a file that can't be
 read, and 3 if the papers can't be written.
 
@@ -46,6 +51,8 @@ never taken for 25.
 | a package | kind (pallet or carton), *count* (or else 1), and the tare_grams, *size_cm*, *goods* and *packages* of each one |
 | goods | customer, sku, quantity, and *order* if that customer has the SKU in several |
 | a charge | name, amount, *split* (weight, equal, volume or weight_or_volume), and the *container* or *customer* that it's limited to |
+
+Currencies and origins aren't looked up, so YEN and ZZ are accepted.
 
 Quantities are given only where goods are packed, so an order can span any number of containers.
 A pallet holds cartons or goods, and a carton holds goods or inner cartons. A pallet with cartons of
@@ -96,6 +103,8 @@ to a whole litre. A shared pallet's litres are shared by the volume of each cust
 it. With sizes, the totals gain a volume, packing lists and marks give the sizes, and an invoice
 gives the *basis* of each charge, which is what that customer was counted for. A shared pallet's
 size is only on its own mark.
+
+Cartons that are listed one by one are each rounded up to a litre, which can raise their freight.
 
 | Split | Each customer is counted for |
 |-|-|
@@ -212,4 +221,5 @@ that share no code with the program: [ledger.tests](src/papers/ledger.tests) for
 - That tens of thousands of charges, each limited to a customer or a container, take about as long
   as a few shared ones.
 - That each paper is saved in its owner's folder, and that the folder appears whole or not at all,
-  despite a kill, a power cut or a second run. A run that's asked to stop leaves nothing else.
+  despite a kill, a power cut or a second run. A run that's asked to stop once, and clears up within
+  five seconds, leaves nothing else.
