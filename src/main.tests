@@ -20,10 +20,63 @@ fn with_tool(scene: fn()) {
   scenarios.run(main, autostart: false, files: [("in.json", example()[..])], scene)
 }
 
-test "check prints the summary" with scenarios {
+// Runs the scene once the papers for `source` have been written in the folder out.
+fn with_papers(source: Str, scene: fn()) {
   with_tool(() => {
+    write_file("in.json", source)
     expect run_command("write in.json out") == CommandResult {}
-    stdout = read_file("out/forwarder/summary.txt") else panic("there's a summary")
+    scene()
+  })
+}
+
+fn read_paper(name: Str) -> Text {
+  read_file("out/{name}") else panic("that's one of the papers")
+}
+
+// Includes the hidden ones.
+fn file_names() -> List<Text> {
+  var names = List<Text>()
+  main_host().edit_disk((edit disk) => names = disk.files.keys())
+  names.sorted()
+}
+
+// Both commands refuse it, and leave nothing behind.
+fn expect_refused(source: Str, message: Str) {
+  with_tool(() => {
+    write_file("in.json", source)
+    expect run_command(each("check in.json", "write in.json out"))
+      == CommandResult { exit_code: 1, stderr: "papers: {message}\n" }
+    expect file_names() == ["in.json"]
+  })
+}
+
+// The samples' summaries all have this heading, and differ in their port and their figures.
+fn sample_summary(to: Str, figures: Str) -> Text {
+  """
+    SHIPMENT SUMMARY
+
+    Shipment   R1
+    Date       2027-01-09
+    Forwarder  F
+    Vessel     V
+    From       Ningbo
+    To         {to}
+
+    {figures}
+    """
+}
+
+fn expect_summary(sample: Description, figures: Str) {
+  with_tool(() => {
+    write_file("in.json", json.encode_deep(sample))
+    expect run_command("check in.json")
+      == CommandResult { stdout: sample_summary(sample.to, figures) }
+  })
+}
+
+test "check prints the summary" with scenarios {
+  with_papers(example(), () => {
+    stdout = read_paper("forwarder/summary.txt")
     expect run_command("check in.json") == CommandResult { stdout }
   })
 }
@@ -42,8 +95,7 @@ test "a mistake exits with 1, and a file that can't be read with 2" with scenari
 }
 
 test "the example's papers are those in example/papers" with scenarios {
-  with_tool(() => {
-    expect run_command("write in.json out") == CommandResult {}
+  with_papers(example(), () => {
     for (name, text) in expected { expect read_file("out/{name}") == text.utf8() }
   })
 }
@@ -66,9 +118,7 @@ test "each paper goes in its owner's folder, and nothing else does" (sketch: Ske
     files["out/forwarder/shared-pallet-marks.txt"] = papers.shared_marks.join("")
   }
 
-  with_tool(() => {
-    write_file("in.json", json.encode_deep(described))
-    expect run_command("write in.json out") == CommandResult {}
+  with_papers(json.encode_deep(described), () => {
     for name, text in files { expect read_file(name) == text }
     expect file_names() == ["in.json"] + files.keys().sorted()
   })
@@ -153,13 +203,6 @@ test "check accepts just the names that write can save papers under" (size: Name
   })
 }
 
-// Includes the hidden ones.
-fn file_names() -> List<Text> {
-  var names = List<Text>()
-  main_host().edit_disk((edit disk) => names = disk.files.keys())
-  names.sorted()
-}
-
 test "Ctrl-C leaves no half-written papers behind" with scenarios {
   with_tool(() => {
     write_file("in.json", example_with(`"count": 10,`, `"count": 20000,`))
@@ -205,15 +248,6 @@ test "whenever I make the folder before the papers are done, it's left alone" (d
     expect writer.wait_for_exit(10s) == if is_mine { 3 } else { 0 }
     if is_mine { expect writer.stderr() == name_is_taken("out").stderr }
     expect file_names().size == 1 + if is_mine { 0 } else { expected.size }
-  })
-}
-
-fn expect_refused(source: Str, message: Str) {
-  with_tool(() => {
-    write_file("in.json", source)
-    expect run_command(each("check in.json", "write in.json out"))
-      == CommandResult { exit_code: 1, stderr: "papers: {message}\n" }
-    expect file_names() == ["in.json"]
   })
 }
 
@@ -287,16 +321,7 @@ fn a_million_packages() -> Description {
 }
 
 test "exactly a million pallets and cartons are accepted" with scenarios {
-  stdout = """
-    SHIPMENT SUMMARY
-
-    Shipment   R1
-    Date       2027-01-09
-    Forwarder  F
-    Vessel     V
-    From       Ningbo
-    To         Leith
-
+  figures = """
     Customer  Outer packages  Pallets  Cartons     Pieces      Net kg     Gross kg     Value USD  Freight USD
     --------  --------------  -------  -------  ---------  ----------  -----------  ------------  -----------
     acme             500,000        0  500,000  1,000,000  40,000.000  110,000.000  2,500,000.00         0.00
@@ -326,10 +351,7 @@ test "exactly a million pallets and cartons are accepted" with scenarios {
     Cargo and container   166,890.000  kg
 
     """
-  with_tool(() => {
-    write_file("in.json", json.encode_deep(a_million_packages()))
-    expect run_command("check in.json") == CommandResult { stdout }
-  })
+  expect_summary(a_million_packages(), figures)
 }
 
 test "one more carton is refused" with scenarios {
@@ -365,17 +387,14 @@ test "a long address is whole on every paper, for customers who share a buyer" w
              Edinburgh EH6 6QQ
              United Kingdom
     """
-  with_tool(() => {
-    write_file("in.json", json.encode_deep(described))
-    expect run_command("write in.json out") == CommandResult {}
+  with_papers(json.encode_deep(described), () => {
     for name in [
-      "out/customers/acme/invoice.txt",
-      "out/customers/acme/packing-list.txt",
-      "out/customers/acme/customs.txt",
-      "out/forwarder/manifest-BOX1.txt",
+      "customers/acme/invoice.txt",
+      "customers/acme/packing-list.txt",
+      "customers/acme/customs.txt",
+      "forwarder/manifest-BOX1.txt",
     ] {
-      paper = read_file(name) else panic("that's one of the papers")
-      expect paper.contains("\n{parties}\n\n")
+      expect read_paper(name).contains("\n{parties}\n\n")
     }
   })
 }
@@ -422,9 +441,7 @@ test "a customer sees its share of shared pallets, and only their marks give the
     Total                        177.83
 
     """
-  with_tool(() => {
-    write_file("in.json", json.encode_deep(two_shared_pallets()))
-    expect run_command("write in.json out") == CommandResult {}
+  with_papers(json.encode_deep(two_shared_pallets()), () => {
     expect read_paper("customers/cedar/packing-list.txt").contains(rows)
     expect read_paper("customers/cedar/invoice.txt").contains(charges)
     expect read_paper("customers/cedar/marks.txt").count("\nSize       45x33x27 cm\n\n- - -") == 15
@@ -435,10 +452,6 @@ test "a customer sees its share of shared pallets, and only their marks give the
         .filter(name => (read_file(name) else panic("it's listed")).contains("121x81x103"))
       == ["out/forwarder/shared-pallet-marks.txt"]
   })
-}
-
-fn read_paper(name: Str) -> Text {
-  read_file("out/{name}") else panic("that's one of the papers")
 }
 
 test "a container that's a litre over its capacity is refused" with scenarios {
@@ -465,24 +478,8 @@ test "a container that's a gram too heavy is refused, even without sizes" with s
   )
 }
 
-fn expect_summary(described: Description, stdout: Str) {
-  with_tool(() => {
-    write_file("in.json", json.encode_deep(described))
-    expect run_command("check in.json") == CommandResult { stdout }
-  })
-}
-
 test "pillows that take 80% of the space pay 80% of the freight" with scenarios {
-  stdout = """
-    SHIPMENT SUMMARY
-
-    Shipment   R1
-    Date       2027-01-09
-    Forwarder  F
-    Vessel     V
-    From       Ningbo
-    To         Leith
-
+  figures = """
     Customer  Outer packages  Pallets  Cartons  Pieces     Net kg   Gross kg  Volume m3  Value USD  Freight USD
     --------  --------------  -------  -------  ------  ---------  ---------  ---------  ---------  -----------
     alder                100        0      100   1,000    800.000    900.000     19.200   4,000.00     1,600.00
@@ -513,21 +510,12 @@ test "pillows that take 80% of the space pay 80% of the freight" with scenarios 
     Cargo and container  7,105.000  kg
 
     """
-  expect_summary(pillows_and_bolts(), stdout)
+  expect_summary(pillows_and_bolts(), figures)
 }
 
 test "each customer pays for its weight or its volume, in just the charged containers"
     with scenarios {
-  stdout = """
-    SHIPMENT SUMMARY
-
-    Shipment   R1
-    Date       2027-01-09
-    Forwarder  F
-    Vessel     V
-    From       Ningbo
-    To         Leith
-
+  figures = """
     Customer  Outer packages  Pallets  Cartons  Pieces     Net kg   Gross kg  Volume m3  Value USD  Freight USD
     --------  --------------  -------  -------  ------  ---------  ---------  ---------  ---------  -----------
     alder                 10        0       10     100     80.000     90.000      1.920     400.00       434.69
@@ -560,20 +548,11 @@ test "each customer pays for its weight or its volume, in just the charged conta
     Cargo and container  6,744.000  kg
 
     """
-  expect_summary(mugs_in_two_containers(), stdout)
+  expect_summary(mugs_in_two_containers(), figures)
 }
 
 test "shared pallets and loose cartons are each rounded up once" with scenarios {
-  stdout = """
-    SHIPMENT SUMMARY
-
-    Shipment   R1
-    Date       2027-01-09
-    Forwarder  F
-    Vessel     V
-    From       Ningbo
-    To         Leith
-
+  figures = """
     Customer  Outer packages  Pallets  Cartons  Pieces   Net kg  Gross kg  Volume m3  Value USD  Freight USD
     --------  --------------  -------  -------  ------  -------  --------  ---------  ---------  -----------
     alder                  4        0        4      40   32.000    40.243      1.255     160.00       272.96
@@ -605,7 +584,7 @@ test "shared pallets and loose cartons are each rounded up once" with scenarios 
     Cargo and container  2,627.100  kg
 
     """
-  expect_summary(two_shared_pallets(), stdout)
+  expect_summary(two_shared_pallets(), figures)
 }
 
 fn in_yen() -> Description {
@@ -620,16 +599,7 @@ fn in_yen() -> Description {
 }
 
 test "yen are printed without decimals" with scenarios {
-  stdout = """
-    SHIPMENT SUMMARY
-
-    Shipment   R1
-    Date       2027-01-09
-    Forwarder  F
-    Vessel     V
-    From       Ningbo
-    To         Kobe
-
+  figures = """
     Customer  Outer packages  Pallets  Cartons  Pieces   Net kg  Gross kg  Value JPY  Freight JPY
     --------  --------------  -------  -------  ------  -------  --------  ---------  -----------
     alder                 10        0       10     200   80.000    90.000    240,000       90,000
@@ -659,7 +629,7 @@ test "yen are printed without decimals" with scenarios {
     Cargo and container  2,320.000  kg
 
     """
-  expect_summary(in_yen(), stdout)
+  expect_summary(in_yen(), figures)
 }
 
 test "a price with a fraction of a yen is refused" with scenarios {
@@ -681,10 +651,7 @@ test "a charge with a fraction of a franc is refused" with scenarios {
 }
 
 test "an invoice, its customs lines and the manifest give the same yen" with scenarios {
-  with_tool(() => {
-    write_file("in.json", json.encode_deep(in_yen()))
-    expect run_command("write in.json out") == CommandResult {}
-
+  with_papers(json.encode_deep(in_yen()), () => {
     bill = read_paper("customers/alder/invoice.txt")
     expect printed.rows_under(bill, "Order", "SKU")
       == [["PO-1", "MUG", "Mug", "6912.00", "CN", "200", "1,200", "240,000"]]
@@ -708,16 +675,7 @@ test "freight is shared out in whole won, which add up" with scenarios {
     freight: 1_000_000,
   )
   described.charges.push(samples.charge("Documentation", 50_000, :equal))
-  stdout = """
-    SHIPMENT SUMMARY
-
-    Shipment   R1
-    Date       2027-01-09
-    Forwarder  F
-    Vessel     V
-    From       Ningbo
-    To         Busan
-
+  figures = """
     Customer  Outer packages  Pallets  Cartons  Pieces   Net kg  Gross kg  Value KRW  Freight KRW
     --------  --------------  -------  -------  ------  -------  --------  ---------  -----------
     alder                 10        0       10     200   80.000    90.000  1,900,000      691,667
@@ -747,7 +705,7 @@ test "freight is shared out in whole won, which add up" with scenarios {
     Cargo and container  2,335.000  kg
 
     """
-  expect_summary(described, stdout)
+  expect_summary(described, figures)
 }
 
 test "weights and volumes keep their decimals beside whole dong" with scenarios {
@@ -771,16 +729,7 @@ test "weights and volumes keep their decimals beside whole dong" with scenarios 
   described.charges[0].split = :volume
   described.charges.push(samples.charge("Inspection", 750_000, :weight))
   described.charges[1].customer = "birch"
-  stdout = """
-    SHIPMENT SUMMARY
-
-    Shipment   R1
-    Date       2027-01-09
-    Forwarder  F
-    Vessel     V
-    From       Ningbo
-    To         Haiphong
-
+  figures = """
     Customer  Outer packages  Pallets  Cartons  Pieces   Net kg  Gross kg  Volume m3   Value VND  Freight VND
     --------  --------------  -------  -------  ------  -------  --------  ---------  ----------  -----------
     alder                 30        0       30     600  240.000   270.000      1.800  39,000,000   45,000,000
@@ -812,7 +761,7 @@ test "weights and volumes keep their decimals beside whole dong" with scenarios 
     Cargo and container   4,700.000  kg
 
     """
-  expect_summary(described, stdout)
+  expect_summary(described, figures)
 }
 
 test "dinars keep two decimals" with scenarios {
@@ -824,16 +773,7 @@ test "dinars keep two decimals" with scenarios {
     bell_cartons: 15,
     freight: 250,
   )
-  stdout = """
-    SHIPMENT SUMMARY
-
-    Shipment   R1
-    Date       2027-01-09
-    Forwarder  F
-    Vessel     V
-    From       Ningbo
-    To         Shuwaikh
-
+  figures = """
     Customer  Outer packages  Pallets  Cartons  Pieces   Net kg  Gross kg  Value KWD  Freight KWD
     --------  --------------  -------  -------  ------  -------  --------  ---------  -----------
     alder                 10        0       10     200   80.000    90.000     480.00       166.67
@@ -863,7 +803,7 @@ test "dinars keep two decimals" with scenarios {
     Cargo and container  2,335.000  kg
 
     """
-  expect_summary(described, stdout)
+  expect_summary(described, figures)
 }
 
 test "a byte-order mark doesn't change the advice about yen" with scenarios {
@@ -907,16 +847,7 @@ fn with_pasted_marks() -> Text {
 }
 
 test "pasted direction marks are accepted, and printed as written" with scenarios {
-  stdout = """
-    SHIPMENT SUMMARY
-
-    Shipment   R1
-    Date       2027-01-09
-    Forwarder  F
-    Vessel     V
-    From       Ningbo
-    To         Aqaba
-
+  figures = """
     Customer  Outer packages  Pallets  Cartons  Pieces   Net kg  Gross kg   Value VND  Freight VND
     --------  --------------  -------  -------  ------  -------  --------  ----------  -----------
     alder                 10        0       10     200   80.000    85.000     240,000      250,000
@@ -946,10 +877,9 @@ test "pasted direction marks are accepted, and printed as written" with scenario
     Cargo and container   2,540.000  kg
 
     """
-  with_tool(() => {
-    write_file("in.json", with_pasted_marks())
-    expect run_command("check in.json") == CommandResult { stdout }
-    expect run_command("write in.json out") == CommandResult {}
+  with_papers(with_pasted_marks(), () => {
+    expect run_command("check in.json")
+      == CommandResult { stdout: sample_summary("Aqaba", figures) }
     bill = read_paper("customers/alder/invoice.txt")
     expect bill.contains("\nBuyer    Alder\u{200e} Kitchen BV\n")
     expect bill.contains("1 Kiln\u{61c} Rd") and bill.contains("Mug\u{200f}")
@@ -984,16 +914,7 @@ test "each customer pays its own charges, and its share of the freight" with sce
   }
 
   described.charges.push(samples.charge("Ocean freight", 100, :weight))
-  stdout = """
-    SHIPMENT SUMMARY
-
-    Shipment   R1
-    Date       2027-01-09
-    Forwarder  F
-    Vessel     V
-    From       Ningbo
-    To         Aqaba
-
+  figures = """
     Customer  Outer packages  Pallets  Cartons  Pieces  Net kg  Gross kg  Value USD  Freight USD
     --------  --------------  -------  -------  ------  ------  --------  ---------  -----------
     alder                  1        0        1      20   8.000     8.500      40.00        31.67
@@ -1024,5 +945,5 @@ test "each customer pays its own charges, and its share of the freight" with sce
     Cargo and container  2,251.000  kg
 
     """
-  expect_summary(described, stdout)
+  expect_summary(described, figures)
 }
