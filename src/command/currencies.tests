@@ -241,6 +241,26 @@ test "1.850 euros isn't billed as 1.85" with scenarios {
   )
 }
 
+test "digits after the point are counted before an exponent" with scenarios {
+  var described = samples.mugs_to_aqaba([1])
+  described.charges.push(samples.charge("Ocean freight", 1850, :weight))
+  expect_refused(
+    json.encode_deep(described).replace("1850.00", "1.850e3"),
+    "line 1, charges[0].amount: must have at most 2 digits after the point, and thousands take no "
+      + "separator",
+  )
+}
+
+test "a tiny fraction of a yen is refused as one, though the currency comes last" with scenarios {
+  source = json.encode_deep(samples.mugs_to_aqaba([1]))
+    .replace(`"price":2.00`, `"price":1e-5`)
+    .replace(`"currency":"USD",`, "")
+  expect_refused(
+    source.trim_suffix("}") + `,"currency":"JPY"}`,
+    "line 1, customers[0].orders[0].items[0].price: must be a whole number, since JPY has no cents",
+  )
+}
+
 test "a byte-order mark doesn't change the advice about yen" with scenarios {
   (from, to, place) = each(
     ("85.00", "12.345", "customers[1].orders[0].items[0].price"),

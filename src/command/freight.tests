@@ -1,8 +1,22 @@
 // Who pays each charge, and how much.
+import json
 import server/scenarios
-import ../description
-import ../main { expect_summary }
+import ../description { Charge, Container, Description, Package }
+import ../main { expect_refused, expect_summary }
 import ../samples { mugs_in_two_containers, pillows_and_bolts }
+
+// Alder has cartons in all three containers, and Birch and Cedar only in the second.
+fn three_containers(charges: [Charge]) -> Description {
+  described = samples.mugs_to_aqaba([3, 2, 1])
+  [box] = described.containers else panic("there's one container")
+  [alder, birch, cedar] = box.packages else panic("each has one run of cartons")
+  containers: List<Container> = [
+    Container { ..box, packages: [Package { ..alder, count: 1 }] },
+    Container { ..box, number: "BOX2", packages: [cedar, birch, alder] },
+    Container { ..box, number: "BOX3", packages: [Package { ..alder, count: 2 }] },
+  ]
+  Description { ..described, containers, charges }
+}
 
 test "pillows that take 80% of the space pay 80% of the freight" with scenarios {
   figures = """
@@ -81,7 +95,7 @@ test "each customer pays its own charges, and its share of the freight" with sce
   var described = samples.mugs_to_aqaba([1, 2, 3])
   for customer in described.customers.map(each => each.id) {
     for name in ["Clearance", "Handling", "Delivery"] {
-      described.charges.push(description.Charge { ..samples.charge(name, 5, :weight), customer })
+      described.charges.push(Charge { ..samples.charge(name, 5, :weight), customer })
     }
   }
 
@@ -118,4 +132,53 @@ test "each customer pays its own charges, and its share of the freight" with sce
 
     """
   expect_summary(described, figures)
+}
+
+test "a charge falls only on the customer and the container that it names" with scenarios {
+  described = three_containers([
+    Charge { ..samples.charge("Inspection", 60, :weight), customer: "alder", container: "BOX2" },
+    Charge { ..samples.charge("Unloading", 100, :equal), container: "BOX2" },
+    Charge { ..samples.charge("Clearance", 10, :weight), customer: "alder" },
+  ])
+  figures = """
+    Customer  Outer packages  Pallets  Cartons  Pieces  Net kg  Gross kg  Value USD  Freight USD
+    --------  --------------  -------  -------  ------  ------  --------  ---------  -----------
+    alder                  6        0        6     120  48.000    51.000     240.00       103.34
+    birch                  2        0        2      40  16.000    17.000      80.00        33.33
+    cedar                  1        0        1      20   8.000     8.500      40.00        33.33
+    --------  --------------  -------  -------  ------  ------  --------  ---------  -----------
+    Total                  9        0        9     180  72.000    76.500     360.00       170.00
+
+    Container  Outer packages  Pallets  Cartons  Pieces  Net kg  Gross kg  Value USD  Freight USD
+    ---------  --------------  -------  -------  ------  ------  --------  ---------  -----------
+    BOX1                    1        0        1      20   8.000     8.500      40.00         1.67
+    BOX2                    6        0        6     120  48.000    51.000     240.00       165.00
+    BOX3                    2        0        2      40  16.000    17.000      80.00         3.33
+    ---------  --------------  -------  -------  ------  ------  --------  ---------  -----------
+    Total                   9        0        9     180  72.000    76.500     360.00       170.00
+
+    Outer packages               9
+    Pallets                      0
+    Cartons                      9
+    Inner cartons                0
+    Pieces                     180
+    Net weight              72.000  kg
+    Packaging                4.500  kg
+    Gross weight            76.500  kg
+    Goods value             360.00  USD
+    Freight                 170.00  USD
+    Goods and freight       530.00  USD
+    Shared pallets               0
+    Container tare       6,600.000  kg
+    Cargo and container  6,676.500  kg
+
+    """
+  expect_summary(described, figures)
+}
+
+test "a charge can't name a container that its customer isn't in" with scenarios {
+  described = three_containers([
+    Charge { ..samples.charge("Inspection", 60, :weight), customer: "birch", container: "BOX3" },
+  ])
+  expect_refused(json.encode_deep(described), "charges[0]: birch has nothing in BOX3")
 }

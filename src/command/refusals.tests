@@ -72,6 +72,17 @@ test "one seller can't give two customers the same invoice number" with scenario
   )
 }
 
+test "a direction mark doesn't make a seller or an invoice number different" with scenarios {
+  var described = samples.mugs_to_aqaba([1, 1])
+  described.customers[1].seller.name = "Alder\u{200f} Works"
+  described.customers[1].invoice = "1\u{200e}"
+  expect_refused(
+    json.encode_deep(described),
+    "customers[1]: alder and birch both have invoice 1 from Alder Works, "
+      + "so give one of them a different number",
+  )
+}
+
 test "exactly a million pallets and cartons are accepted" with scenarios {
   figures = """
     Customer  Outer packages  Pallets  Cartons     Pieces      Net kg     Gross kg     Value USD  Freight USD
