@@ -1,10 +1,15 @@
 import json
 import ./samples { example, example_with }
+import ./verdicts { check_values }
 
-fn refusal(from: Str, to: Str) -> Text {
-  _ = read(example_with(from, to)) catch mistake { return mistake.text() }
-  "accepted"
+// The example, with `sum` as its first price or charge, and with its currency given last.
+fn with_sum(currency: Str, name: Str, sum: Str) -> Text {
+  rest = example_with(if name == "price" { "2.40" } else { "1850.00" }, sum)
+    .replace(`"currency": "USD",`, "")
+  rest.trim_end().trim_suffix("}") + ", \"currency\": \"{currency}\" }"
 }
+
+fn with_size(size: Str) -> Text { example_with(": 22000,", ": 22000, \"size_cm\": {size},") }
 
 test "the example is read exactly" {
   described = read(example())
@@ -14,23 +19,12 @@ test "the example is read exactly" {
 
 test "a bad number is refused with its line and path" {
   item = "line 20, customers[0].orders[0].items[0]"
-  expect refusal("2.40", "-2.40") == "{item}.price: can't be negative"
-  expect refusal("2.40", "2.405")
+  expect check_values(example_with("2.40", "-2.40")) == "{item}.price: can't be negative"
+  expect check_values(example_with("2.40", "2.405"))
     == "{item}.price: must have at most 2 digits after the point, and thousands take no separator"
-  expect refusal(": 350", ": 0") == "{item}.net_grams: must be at least 1"
-  expect refusal(": 22000,", ": -1,")
+  expect check_values(example_with(": 350", ": 0")) == "{item}.net_grams: must be at least 1"
+  expect check_values(example_with(": 22000,", ": -1,"))
     == "line 57, containers[0].packages[0].tare_grams: can't be negative"
-}
-
-// Writes the example's first price or charge as `sum`, and gives its currency last.
-fn sum_refusal(currency: Str, name: Str, sum: Str) -> Text {
-  source = example_with(if name == "price" { "2.40" } else { "1850.00" }, sum)
-      .replace(`"currency": "USD",`, "")
-      .trim_end()
-      .trim_suffix("}")
-    + ", \"currency\": \"{currency}\" }"
-  _ = read(source) catch mistake { return mistake.text() }
-  "accepted"
 }
 
 test "a fraction that's finer than a cent is refused as a fraction, if there are no cents" {
@@ -40,17 +34,17 @@ test "a fraction that's finer than a cent is refused as a fraction, if there are
   )
   sum = each("85.555", "0.004", `"0.004"`, "1e-05", "1.2345E1", "1200.00000000000000000001")
   thousands = if sum == "1e-05" { "" } else { ", and thousands take no separator" }
-  expect sum_refusal("JPY", name, sum)
+  expect check_values(with_sum("JPY", name, sum))
     == "{place}: must be a whole number, since JPY has no cents{thousands}"
-  expect sum_refusal("KWD", name, sum)
-    == refusal(if name == "price" { "2.40" } else { "1850.00" }, sum)
+  expect check_values(with_sum("KWD", name, sum))
+    == check_values(example_with(if name == "price" { "2.40" } else { "1850.00" }, sum))
 }
 
 test "a sum that has no fraction is read alike in any currency" {
   name = each("price", "amount")
-  expect sum_refusal("JPY", name, each("1200", "1200.00", "1.2e3", "0")) == "accepted"
+  expect check_values(with_sum("JPY", name, each("1200", "1200.00", "1.2e3", "0"))) == "accepted"
   sum = each("-5", "1e30", "null", `"many"`, `"円"`, "[0.5]")
-  expect sum_refusal("JPY", name, sum) == sum_refusal("USD", name, sum)
+  expect check_values(with_sum("JPY", name, sum)) == check_values(with_sum("USD", name, sum))
 }
 
 test "what isn't a sum at all is refused for its own reason" {
@@ -61,7 +55,7 @@ test "what isn't a sum at all is refused for its own reason" {
     (`"many"`, "must be a number"),
     (each("true", "[0.005]", `{ "a": 0.005 }`), "must be a number"),
   )
-  expect sum_refusal("USD", "amount", sum) == "line 94, charges[0].amount: {reason}"
+  expect check_values(with_sum("USD", "amount", sum)) == "line 94, charges[0].amount: {reason}"
 }
 
 type Digit = Int where 0 <= it <= 9
@@ -95,19 +89,14 @@ test "a sum is read just if it's written with at most two digits after the point
   }
 
   too_long = "{place}: {rule}, and thousands take no separator"
-  expect sum_refusal(currency, name, spell(whole, places, each(Form.all)))
+  expect check_values(with_sum(currency, name, spell(whole, places, each(Form.all))))
     == if places.size <= 2 { "accepted" } else { too_long }
 }
 
 test "a fraction under a wrong or repeated name is refused for its name" {
   name = each("price", "amount")
   sum = "2, \"{each("price", "amount", "net_grams")}\": 0.005"
-  expect sum_refusal("JPY", name, sum) == sum_refusal("USD", name, sum)
-}
-
-fn outcome(source: Str) -> Text {
-  described = read(source) catch mistake { return mistake.text() }
-  json.encode_deep(described)
+  expect check_values(with_sum("JPY", name, sum)) == check_values(with_sum("USD", name, sum))
 }
 
 test "whatever is mistyped, a file gets the same answer with a byte-order mark as without" {
@@ -116,32 +105,37 @@ test "whatever is mistyped, a file gets the same answer with a byte-order mark a
   for at, byte in source.bytes {
     if byte is not ',' | ':' { continue }
     for mistyped in [source[..at] + slip + source[at..], source[..at - 1] + slip + source[at..]] {
-      expect outcome("\u{feff}{mistyped}") == outcome(mistyped)
+      verdict = check_values(mistyped)
+      expect check_values("\u{feff}{mistyped}") == verdict
+      if verdict == "accepted" { expect read("\u{feff}{mistyped}") == read(mistyped) }
     }
   }
 }
 
 test "a misspelled name isn't skipped" {
-  expect refusal(`"count": 2`, `"cuont": 2`)
+  expect check_values(example_with(`"count": 2`, `"cuont": 2`))
     == "line 57, containers[0].packages[0].cuont: cuont isn't allowed here. Did you mean count?"
 }
 
 test "an origin has one spelling" {
-  expect refusal(`"CN"`, each(`"cn"`, `"China"`, `""`)).ends_with("must be a code such as CN")
+  expect check_values(example_with(`"CN"`, each(`"cn"`, `"China"`, `""`)))
+    .ends_with("must be a code such as CN")
 }
 
 test "an id can't name another folder" {
-  expect refusal(`"alder"`, each(`"../birch"`, `"."`, `"Birch"`, `""`))
+  expect check_values(example_with(`"alder"`, each(`"../birch"`, `"."`, `"Birch"`, `""`)))
     == "line 11, customers[0].id: must be lower-case letters, digits or -"
-  expect refusal("HLFU1000013", "../A").ends_with("must be capital letters, digits or -")
+  expect check_values(example_with("HLFU1000013", "../A"))
+    .ends_with("must be capital letters, digits or -")
 }
 
 test "a label can't forge a line or hide a difference" {
   number = each("000A", "0009", "2028", "202E", "001B")
-  expect refusal("Stoneware mug", "a\\u{number}b").contains("can't hold the character U+{number},")
-  expect refusal("Stoneware mug", each(" a", `a\u00a0`, ""))
+  expect check_values(example_with("Stoneware mug", "a\\u{number}b"))
+    .contains("can't hold the character U+{number},")
+  expect check_values(example_with("Stoneware mug", each(" a", `a\u00a0`, "")))
     .ends_with("with no space at either end")
-  expect refusal("Stoneware mug", "陶器 mug, größe 2") == "accepted"
+  expect check_values(example_with("Stoneware mug", "陶器 mug, größe 2")) == "accepted"
 }
 
 // A character as it's written in JSON, and its number if a label can't hold it.
@@ -171,7 +165,7 @@ test "a label is refused just for a reason that's true of it" (pieces: Pieces) {
     ("448710", "line 53, containers[0].seal"),
   )
   has_bare_ends = [pieces.first(), pieces.last()].all(end => end is not none | :space | :no_break)
-  expect refusal(text, pieces.map(piece => piece.written).join(""))
+  expect check_values(example_with(text, pieces.map(piece => piece.written).join("")))
     == match pieces.filter_map(piece => piece.refused_as).first() {
       some(number) => "{place}: can't hold the character {number}, so type it again without that"
       none if has_bare_ends => "accepted"
@@ -182,12 +176,12 @@ test "a label is refused just for a reason that's true of it" (pieces: Pieces) {
 fn expect_only_codes_are_ascii(c: Char) {
   text: Text = each("{c}6912", "69{c}12", "6912{c}")
   quoted = json.encode(text)
-  as_label = refusal(`"Stoneware mug"`, quoted)
+  as_label = check_values(example_with(`"Stoneware mug"`, quoted))
   is_unsafe = c.is_unsafe_to_print() and c is not '\u{200e}' | '\u{200f}' | '\u{61c}'
   expect (as_label == "accepted")
     == not (is_unsafe or (c.is_space() and not text.starts_with("69{c}")))
 
-  expect refusal(`"6912.00"`, quoted)
+  expect check_values(example_with(`"6912.00"`, quoted))
     == if as_label != "accepted" or 32 <= Int(c) <= 126 {
       as_label.replace(".description:", ".code:")
     } else {
@@ -205,22 +199,22 @@ test "a code can hold all of space to ~, but nothing near them, invisible or lik
   expect_only_codes_are_ascii(Char.of(u32(number)) else panic("that's a character"))
 }
 
-fn size_refusal(size: Str) -> Text { refusal(": 22000,", ": 22000, \"size_cm\": {size},") }
-
 test "a size is three whole numbers from 1 to 2,000" {
   place = "line 57, containers[0].packages[0].size_cm"
-  expect size_refusal("[1, 2000, 30]") == "accepted"
-  expect size_refusal(each("[60, 0, 30]", "[60, -40, 30]", "[60, 2001, 30]"))
+  expect check_values(with_size("[1, 2000, 30]")) == "accepted"
+  expect check_values(with_size(each("[60, 0, 30]", "[60, -40, 30]", "[60, 2001, 30]")))
     == "{place}[1]: must be from 1 to 2,000"
-  expect size_refusal(each("[60, 40.5, 30]", `[60, "40", 30]`, "[60, null, 30]"))
+  expect check_values(with_size(each("[60, 40.5, 30]", `[60, "40", 30]`, "[60, null, 30]")))
     .starts_with("{place}[1]: ")
-  expect size_refusal(each("[]", "[60, 40]", "60", `"60x40x30"`)).starts_with("{place}: ")
-  expect size_refusal("[60, 40, 30, 20]") == "{place}[3]: has the wrong number of items"
+  expect check_values(with_size(each("[]", "[60, 40]", "60", `"60x40x30"`)))
+    .starts_with("{place}: ")
+  expect check_values(with_size("[60, 40, 30, 20]")) == "{place}[3]: has the wrong number of items"
 }
 
 test "a container's limits are whole and positive" {
   name = each("capacity_litres", "max_gross_grams")
   place = "line 54, containers[0].{name}"
-  expect refusal("2200000", "2200000, \"{name}\": {each(0, -1)}") == "{place}: must be at least 1"
-  expect refusal("2200000", "2200000, \"{name}\": 1.5").starts_with("{place}: ")
+  expect check_values(example_with("2200000", "2200000, \"{name}\": {each(0, -1)}"))
+    == "{place}: must be at least 1"
+  expect check_values(example_with("2200000", "2200000, \"{name}\": 1.5")).starts_with("{place}: ")
 }

@@ -1,15 +1,8 @@
-import json
 import ./papers/ledger { Ledger }
 import ./papers/parcels { parcels }
 import ./papers/sketches { Sketch, goods_in }
 import ./samples { example, example_with }
-
-fn refusal_of(source: Str) -> Text {
-  _ = Shipment(description.read(source)) catch mistake { return mistake.text() }
-  "accepted"
-}
-
-fn refusal(from: Str, to: Str) -> Text { refusal_of(example_with(from, to)) }
+import ./verdicts { check_description, check_file }
 
 const first_carton = "containers[0].packages[0].packages[0]"
 const mugs = `{ "customer": "alder", "sku": "MUG", "quantity": 24 }`
@@ -22,10 +15,13 @@ test "counts multiply through the nesting" {
 }
 
 test "a name can't be used twice" {
-  expect refusal(`"birch"`, `"alder"`) == "customers[1]: alder is listed twice"
-  expect refusal("PO-1002", "PO-1001") == "customers[0].orders[1]: PO-1001 is listed twice"
-  expect refusal("BOWL", "MUG") == "customers[0].orders[0].items[1]: MUG is listed twice"
-  expect refusal("HLFU2000026", "HLFU1000013") == "containers[1]: HLFU1000013 is listed twice"
+  expect check_file(example_with(`"birch"`, `"alder"`)) == "customers[1]: alder is listed twice"
+  expect check_file(example_with("PO-1002", "PO-1001"))
+    == "customers[0].orders[1]: PO-1001 is listed twice"
+  expect check_file(example_with("BOWL", "MUG"))
+    == "customers[0].orders[0].items[1]: MUG is listed twice"
+  expect check_file(example_with("HLFU2000026", "HLFU1000013"))
+    == "containers[1]: HLFU1000013 is listed twice"
 }
 
 // Some of these differ only in case or a space, or come to the same text if they're joined.
@@ -65,16 +61,17 @@ test "invoices are refused just if both seller and number are the same, but for 
     )
   }
 
-  expect refusal_of(json.encode_deep(described)) == (reasons.first() else "accepted")
+  expect check_description(described) == (reasons.first() else "accepted")
 }
 
 test "goods have to name exactly one of their customer's items" {
   place = "{first_carton}.goods[0]"
-  expect refusal(mugs, mugs.replace("alder", "birch"))
+  expect check_file(example_with(mugs, mugs.replace("alder", "birch")))
     == "{place}: no customer birch has an item MUG"
-  expect refusal(mugs, mugs.replace(`"sku"`, `"order": "PO-1002", "sku"`))
+  expect check_file(example_with(mugs, mugs.replace(`"sku"`, `"order": "PO-1002", "sku"`)))
     == "{place}: alder has no order PO-1002 with an item MUG"
-  expect refusal(`"JUG"`, `"MUG"`) == "{place}: alder has MUG in several orders, so name the order"
+  expect check_file(example_with(`"JUG"`, `"MUG"`))
+    == "{place}: alder has MUG in several orders, so name the order"
 }
 
 test "two orders may have the same SKU, at different prices" {
@@ -87,7 +84,7 @@ test "two orders may have the same SKU, at different prices" {
 }
 
 test "an item that's never packed is refused" {
-  expect refusal(`"BOWL", "quantity"`, `"MUG", "quantity"`)
+  expect check_file(example_with(`"BOWL", "quantity"`, `"MUG", "quantity"`))
     == "customers[0].orders[0].items[1]: this item isn't in any package"
 }
 
@@ -95,7 +92,7 @@ test "of three items that are never packed, the first is reported" {
   var described = description.read(example())
   edit items = described.customers[0].orders[1].items
   for sku in ["LID", "SPOON", "TRAY"] { items.push(description.Item { ..items[0], sku }) }
-  expect refusal_of(json.encode_deep(described))
+  expect check_description(described)
     == "customers[0].orders[1].items[2]: this item isn't in any package"
 }
 
@@ -120,7 +117,7 @@ test "whichever items are never packed, the first of them is reported" (
     }
   }
 
-  expect refusal_of(json.encode_deep(described)) == (reasons.first() else "accepted")
+  expect check_description(described) == (reasons.first() else "accepted")
 }
 
 type Hundredths = Int where 1 <= it <= 99
@@ -145,21 +142,21 @@ test "any price or charge with a fraction of a yen is refused at its place" (
     place = "customers[{a}].orders[{b}].items[{c}].price"
   }
 
-  expect refusal_of(json.encode_deep(described))
-    == "{place}: must be a whole number, since JPY has no cents"
+  expect check_description(described) == "{place}: must be a whole number, since JPY has no cents"
 }
 
 test "packages that make no sense are refused" {
-  expect refusal(mugs, "") == "{first_carton}: this package is empty"
-  expect refusal(`"carton"`, `"pallet"`)
+  expect check_file(example_with(mugs, "")) == "{first_carton}: this package is empty"
+  expect check_file(example_with(`"carton"`, `"pallet"`))
     == "{first_carton}: a pallet can't be inside another package"
 }
 
 test "customers can't share a carton, or a pallet with loose goods" {
   reason = "customers may only share a pallet, with all of its goods in their own cartons"
-  expect refusal(mugs, mugs + `, { "customer": "birch", "sku": "BELL", "quantity": 1 }`)
-    == "{first_carton}: {reason}"
-  expect refusal(": 25000,", `: 25000, "goods": [` + mugs + "],")
+  expect check_file(
+    example_with(mugs, mugs + `, { "customer": "birch", "sku": "BELL", "quantity": 1 }`)
+  ) == "{first_carton}: {reason}"
+  expect check_file(example_with(": 25000,", `: 25000, "goods": [` + mugs + "],"))
     == "containers[0].packages[1]: {reason}"
 }
 
@@ -174,9 +171,10 @@ test "a shared pallet's weight is split by the gross weight of each customer's c
 }
 
 test "a charge needs someone to pay it" {
-  expect refusal(`"container": "HLFU1000013"`, `"container": "X1"`)
+  expect check_file(example_with(`"container": "HLFU1000013"`, `"container": "X1"`))
     == "charges[0]: there's no container X1"
-  expect refusal(`"birch" }`, `"cedar" }`) == "charges[3]: there's no customer cedar"
+  expect check_file(example_with(`"birch" }`, `"cedar" }`))
+    == "charges[3]: there's no customer cedar"
 
   var described = description.read(example())
   described.containers[0].packages.push(described.containers[1].packages.remove(2))
@@ -197,7 +195,7 @@ test "nothing may be empty" {
     else => described.customers[0].orders[1].items.clear()
   }
 
-  expect refusal_of(json.encode_deep(described)).starts_with("{place}: ")
+  expect check_description(described).starts_with("{place}: ")
 }
 
 test "totals that would overflow are refused" {
@@ -208,7 +206,7 @@ test "totals that would overflow are refused" {
     ("1850.00", "92233720368547758.07"),
     ("2200000", "9223372036854775807"),
   )
-  expect refusal(from, to).ends_with("the shipment is too large to add up")
+  expect check_file(example_with(from, to)).ends_with("the shipment is too large to add up")
 }
 
 const over_the_limit =
@@ -227,7 +225,7 @@ test "however it's packed, a shipment can have a million marks and no more" (ske
 
   // If it's first, it's one of the drawn packages that reaches the limit.
   described.containers[each(0, described.containers.size - 1)].packages.insert(0, filler)
-  expect refusal_of(json.encode_deep(described))
+  expect check_description(described)
     .ends_with(if total == 1_000_000 { "accepted" } else { over_the_limit })
 }
 
@@ -239,16 +237,16 @@ test "a mistyped count is refused at its place, even if it's too large to multip
     (`"count": 8,`, "containers[1].packages[1]"),
   )
   mistyped = each(1_000_000_000, Int.max_value())
-  expect refusal(count, "\"count\": {mistyped},") == "{place}: {over_the_limit}"
+  expect check_file(example_with(count, "\"count\": {mistyped},")) == "{place}: {over_the_limit}"
 }
 
 test "inner cartons and pieces don't count toward the limit" {
-  expect refusal(`"count": 4,`, `"count": 1000000000,`) == "accepted"
-  expect refusal(`"quantity": 24`, `"quantity": 1000000000`) == "accepted"
+  expect check_file(example_with(`"count": 4,`, `"count": 1000000000,`)) == "accepted"
+  expect check_file(example_with(`"quantity": 24`, `"quantity": 1000000000`)) == "accepted"
 }
 
 test "a capacity needs sizes" {
-  expect refusal("2250000", `2250000, "capacity_litres": 33000`)
+  expect check_file(example_with("2250000", `2250000, "capacity_litres": 33000`))
     == "containers[1].capacity_litres: a capacity needs sizes, but no package has a size_cm"
 }
 
@@ -281,11 +279,11 @@ test "just the first container that's over a limit of its own is refused" (
     }
   }
 
-  expect refusal_of(json.encode_deep(described)).starts_with(reasons.first() else "accepted")
+  expect check_description(described).starts_with(reasons.first() else "accepted")
 }
 
 test "a split by volume needs sizes" {
   split = each("volume", "weight_or_volume")
-  expect refusal("equal", split)
+  expect check_file(example_with("equal", split))
     == "charges[2].split: a split by {split} needs sizes, but no package has a size_cm"
 }
