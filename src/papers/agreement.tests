@@ -2,14 +2,8 @@
 import ../consignment
 import ../description { Description, Package }
 import ../shipment { Shipment }
-import ./customs
-import ./invoice
-import ./manifest
-import ./marks
-import ./packing_list
 import ./printed { cells, number, stated, values }
 import ./sketches { Sketch, goods_in, units_of }
-import ./summary
 
 // The model opens every single package, and notes what it finds. A shared pallet is nobody's.
 data Found { container: Text, customer: Text, figure: Text, amount: Int }
@@ -106,13 +100,13 @@ const shared_out: List<Text> = ["Packaging", "Gross weight"]
 
 test "a customer's papers match a count by hand, and each other" (sketch: Sketch) {
   described = sketch.describe()
-  checked = Shipment(described)
+  papers = printed.print(described)
   everything = count_by_hand(described)
-  for own in consignment.separate(checked) {
-    found = everything.filter(each => each.customer == own.customer.id)
-    bill = invoice.render(checked.voyage, own)
-    declared = customs.render(checked.voyage, own)
-    for paper in [bill, declared, packing_list.render(checked.voyage, own)] {
+  for customer in described.customers {
+    own = papers.customers[customer.id]
+    found = everything.filter(each => each.customer == customer.id)
+    (bill, declared) = (own.invoice, own.customs)
+    for paper in own.pages() {
       expect_tables_add_up(paper)
       for figure in exact { expect stated(paper, figure) == counted(found, figure) }
       for figure in shared_out { expect stated(paper, figure) == stated(bill, figure) }
@@ -133,18 +127,15 @@ test "a customer's papers match a count by hand, and each other" (sketch: Sketch
 
 test "the manifests match a count by hand, and add up to the invoices" (sketch: Sketch) {
   described = sketch.describe()
-  checked = Shipment(described)
+  papers = printed.print(described)
   everything = count_by_hand(described)
-  consignments = consignment.separate(checked)
-  gathered = manifest.gather(consignments)
-  manifests =
-    checked.containers.map(each => manifest.render(checked.voyage, each, gathered[each.number]))
-  invoices = consignments.map(own => invoice.render(checked.voyage, own))
-  whole = summary.render(checked, gathered)
+  manifests = papers.manifests.values()
+  invoices = papers.customers.values().map(own => own.invoice)
+  whole = papers.summary
   expect_tables_add_up(whole)
 
-  for at, container in described.containers {
-    paper = manifests[at]
+  for container in described.containers {
+    paper = papers.manifests[container.number]
     found = everything.filter(each => each.container == container.number)
     expect_tables_add_up(paper)
     for figure in exact + shared_out + ["Goods value", "Shared pallets"] {
@@ -165,44 +156,40 @@ test "the manifests match a count by hand, and add up to the invoices" (sketch: 
     == described.charges.sum(charge => units_of(charge.amount, described.currency))
 
   // A customer's rows on the manifests add up to its own invoice.
-  for at, own in consignments {
+  for id, own in papers.customers {
     rows = manifests.flat_map(
-      paper => paper.lines()
-        .filter(line => line.starts_with("{own.customer.id}  "))
-        .map(line => cells(line))
+      paper => paper.lines().filter(line => line.starts_with("{id}  ")).map(line => cells(line))
     )
     cargo: List<Text> = [
       "Outer packages", "Pallets", "Cartons", "Pieces", "Net weight", "Gross weight",
     ]
     figures = cargo + volume + ["Goods value", "Freight"]
     for column, figure in figures {
-      expect rows.sum(row => number(row[column + 1])) == stated(invoices[at], figure)
+      expect rows.sum(row => number(row[column + 1])) == stated(own.invoice, figure)
     }
   }
 }
 
 test "every package has its own mark, and the marks weigh what the cargo does" (sketch: Sketch) {
   described = sketch.describe()
-  checked = Shipment(described)
+  papers = printed.print(described)
   everything = count_by_hand(described)
-  var all_marks = List<Text>()
-  marks.write_shared(checked, mark => all_marks.push(mark.utf8_lossy()))
+  var all_marks = papers.shared_marks
   expect all_marks.map(mark => values(mark, "Shared pallet")[0])
     == series("S", counted(everything, "Shared pallets"))
 
-  for own in consignment.separate(checked) {
-    found = everything.filter(each => each.customer == own.customer.id)
-    var own_marks = List<Text>()
-    marks.write(checked.voyage, own, mark => own_marks.push(mark.utf8_lossy()))
-    numbers = own_marks.map(mark => values(mark, "Package")[0])
+  for customer in described.customers {
+    own = papers.customers[customer.id]
+    found = everything.filter(each => each.customer == customer.id)
+    numbers = own.marks.map(mark => values(mark, "Package")[0])
     expect numbers.filter(each => each.starts_with("P")) == series("P", counted(found, "Pallets"))
     expect numbers.filter(each => not each.starts_with("P"))
       == series("C", counted(found, "Cartons"))
 
-    outer = own_marks.filter(mark => not mark.contains("On pallet  P"))
+    outer = own.marks.filter(mark => not mark.contains("On pallet  P"))
     expect outer.sum(mark => stated(mark, "Net")) == counted(found, "Net weight")
     expect outer.sum(mark => stated(mark, "Gross")) == counted(found, "Gross weight")
-    all_marks.append(own_marks)
+    all_marks.append(own.marks)
   }
 
   for container in described.containers {

@@ -1,28 +1,21 @@
 // Checks the words around the figures, which the example's papers show for only one shipment.
 import time
 import ../description { Customer, Description, Party }
-import ./printed { Papers, section_of, values, visible }
+import ./printed { section_of, values, visible }
 import ./sketches { Sketch, reword }
-
-// All the papers but the marks.
-fn pages(papers: Papers) -> List<Text> {
-  own = papers.customers.values().flat_map(each => [each.invoice, each.packing_list, each.customs])
-  own + papers.manifests.values() + [papers.summary]
-}
 
 test "every sum of money is in the shipment's currency" (sketch: Sketch) {
   described = sketch.describe()
   other = Description { ..described, currency: if sketch.is_in_yen { "KRW" } else { "EUR" } }
-  expect pages(printed.print(other))
-    == pages(printed.print(described)).map(page => page.replace(described.currency, other.currency))
+  expect printed.print(other).pages() == printed.print(described)
+    .pages()
+    .map(page => page.replace(described.currency, other.currency))
 }
 
 // Weights and volumes have three decimals, and the only other point is in the cloths' codes.
 test "no paper shows a fraction of a yen" (sketch: Sketch) {
-  papers = printed.print(Sketch { ..sketch, is_in_yen: true }.describe())
-  marks = papers.customers.values().flat_map(each => each.marks) + papers.shared_marks
-  for page in pages(papers) + marks {
-    for word in page.words().filter(each => not each.starts_with("6302.91")) {
+  for paper in printed.print(Sketch { ..sketch, is_in_yen: true }.describe()).all() {
+    for word in paper.words().filter(each => not each.starts_with("6302.91")) {
       if word.cut('.').1 is some(decimals) { expect decimals.size == 3 }
     }
   }
@@ -39,7 +32,7 @@ test "every page is headed by the voyage that was described" (sketch: Sketch, nu
     to: "There {number}",
   }
 
-  for page in pages(printed.print(described)) {
+  for page in printed.print(described).pages() {
     expect ["Shipment", "Date", "Forwarder", "Vessel", "From", "To"].flat_map(
       name => values(page, name)
     )
@@ -85,7 +78,7 @@ test "a customer's parties and a container's seal are the same on every paper" (
   papers = printed.print(described)
   for customer in described.customers {
     own = papers.customers[customer.id]
-    for page in [own.invoice, own.packing_list, own.customs] { expect_parties(page, customer) }
+    for page in own.pages() { expect_parties(page, customer) }
 
     for container in described.containers {
       manifest = papers.manifests[container.number]

@@ -42,9 +42,7 @@ test "no paper's columns widen with the number of packages" (sketch: Sketch, is_
     }
   }
 
-  papers = printed.print(described)
-  own = papers.customers.values().flat_map(each => [each.invoice, each.packing_list, each.customs])
-  for paper in own + papers.manifests.values() + [papers.summary] {
+  for paper in printed.print(described).pages() {
     for rule in paper.lines().filter(line => line.starts_with("---")) {
       expect cells(rule).all(column => column.size <= 60)
     }

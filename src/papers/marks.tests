@@ -1,15 +1,10 @@
-import ../consignment
 import ../description { Mistake }
-import ../samples { example_shipment }
-import ./printed { values, visible }
+import ../samples { example }
+import ./printed { Papers, values, visible }
 import ./sketches { Sketch }
 
-fn alder_marks() -> List<Text> {
-  shipment = example_shipment()
-  var marks = List<Text>()
-  write(shipment.voyage, consignment.separate(shipment)[0], mark => marks.push(mark.utf8_lossy()))
-  marks
-}
+fn example_papers() -> Papers { printed.print(description.read(example())) }
+fn alder_marks() -> List<Text> { example_papers().customers["alder"].marks }
 
 test "every pallet and carton has a mark" { expect alder_marks().size == 2 + 63 }
 
@@ -23,8 +18,7 @@ test "a pallet's mark covers its own cartons and no others" {
 }
 
 test "a shared pallet has one mark, with its whole weight and no customer's name" {
-  var marks = List<Text>()
-  write_shared(example_shipment(), mark => marks.push(mark.utf8_lossy()))
+  marks = example_papers().shared_marks
   expect marks.size == 1 and marks[0].contains("Cartons        8\nGross          85.920 kg\n")
   expect not marks[0].lower_ascii().contains(each("alder", "birch"))
 }

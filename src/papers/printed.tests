@@ -47,11 +47,17 @@ pub fn print(described: Description) -> Papers {
   Papers { customers, manifests, shared_marks, summary: summary.render(checked, gathered) }
 }
 
+// All of a customer's papers but its marks.
+pub fn OwnPapers.pages(self) -> List<Text> { [@invoice, @packing_list, @customs] }
+
+// All the papers but the marks.
+pub fn Papers.pages(self) -> List<Text> {
+  @customers.values().flat_map(own => own.pages()) + @manifests.values() + [@summary]
+}
+
 // Every paper, and every mark.
 pub fn Papers.all(self) -> List<Text> {
-  own = @customers.values()
-    .flat_map(each => [each.invoice, each.packing_list, each.customs] + each.marks)
-  own + @manifests.values() + @shared_marks + [@summary]
+  @pages() + @customers.values().flat_map(own => own.marks) + @shared_marks
 }
 
 pub fn visible(text: Str, but: Char? = none) -> Text {

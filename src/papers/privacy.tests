@@ -1,21 +1,12 @@
-import ../consignment
 import ../description { Description, Dimensions, Goods, Item, Order, Package, Party }
-import ../shipment { Shipment }
-import ./customs
-import ./invoice
-import ./marks
-import ./packing_list
 import ./parcels
+import ./printed { Papers }
 import ./sketches { Sketch, goods_in }
 
-fn papers_of(described: Description, customer: Size) -> Text {
-  checked = Shipment(described)
-  voyage = checked.voyage
-  own = consignment.separate(checked)[customer]
-  var text =
-    invoice.render(voyage, own) + packing_list.render(voyage, own) + customs.render(voyage, own)
-  marks.write(voyage, own, mark => text.add(mark.utf8_lossy()))
-  text
+// All that one customer is given, as one text.
+fn seen_by(id: Str, papers: Papers) -> Text {
+  own = papers.customers[id]
+  (own.pages() + own.marks).join("")
 }
 
 fn rename_orders(edit packages: List<Package>, me: Str) {
@@ -33,7 +24,8 @@ test "my papers are the same whatever the others' goods are, and whatever they c
   price: u32,
 ) {
   described = sketch.describe()
-  for me in 0..described.customers.size {
+  papers = printed.print(described)
+  for me, customer in described.customers {
     var changed = copy described
     for at, edit other in changed.customers {
       if at == me { continue }
@@ -52,11 +44,9 @@ test "my papers are the same whatever the others' goods are, and whatever they c
       }
     }
 
-    for edit container in changed.containers {
-      rename_orders(edit container.packages, described.customers[me].id)
-    }
+    for edit container in changed.containers { rename_orders(edit container.packages, customer.id) }
 
-    expect papers_of(changed, me) == papers_of(described, me)
+    expect seen_by(customer.id, printed.print(changed)) == seen_by(customer.id, papers)
   }
 }
 
@@ -108,6 +98,7 @@ test "my papers are the same whatever the others' SKUs, quantities, packing and 
   sketch: Sketch,
 ) {
   described = sketch.describe()
+  papers = printed.print(described)
   sand = Item {
     sku: "sand",
     description: "Sand",
@@ -138,7 +129,7 @@ test "my papers are the same whatever the others' SKUs, quantities, packing and 
       }
     }
 
-    expect papers_of(changed, me) == papers_of(described, me)
+    expect seen_by(customer.id, printed.print(changed)) == seen_by(customer.id, papers)
   }
 }
 
@@ -214,11 +205,10 @@ test "cargo that I share no charge or pallet with might as well not be there" (
   others = Sketch { ..theirs, has_sizes: ours.has_sizes, is_in_yen: ours.is_in_yen }.describe()
   described = with_own_charges_only(ours.describe(), others)
   newcomers = with_own_charges_only(others, ours.describe())
-  together = joined(described, newcomers)
+  (apart, together) = (printed.print(described), printed.print(joined(described, newcomers)))
   shares_pallets = parcels.parcels(newcomers).any(each => each.customer is none)
-  for me in 0..described.customers.size {
-    alone = papers_of(described, me)
-    in_company = papers_of(together, newcomers.customers.size + me)
+  for me in described.customers {
+    (alone, in_company) = (seen_by(me.id, apart), seen_by(me.id, together))
 
     // Shared pallets are numbered across the shipment, so theirs may change the numbers of mine.
     if shares_pallets and alone.contains("shared pallet") {
@@ -231,8 +221,11 @@ test "cargo that I share no charge or pallet with might as well not be there" (
 
 test "my papers never name another customer" (sketch: Sketch) {
   described = sketch.describe()
-  for me in 0..described.customers.size {
-    papers = papers_of(described, me)
-    for at, customer in described.customers { expect papers.contains(customer.id) == (at == me) }
+  papers = printed.print(described)
+  for me in described.customers {
+    seen = seen_by(me.id, papers)
+    for customer in described.customers {
+      expect seen.contains(customer.id) == (customer.id == me.id)
+    }
   }
 }

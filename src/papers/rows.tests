@@ -104,7 +104,7 @@ fn expect_own_rows(described: description.Description) {
     expect rows_under(own.invoice, "Order", "Container")
       == orders.map((key, order) => [key.0, key.1] + figures(order, currency))
 
-    for paper in [own.invoice, own.customs, own.packing_list] {
+    for paper in own.pages() {
       expect stated(paper, "Packaging") == parts.sum(part => part.tare)
       expect stated(paper, "Gross weight") == parts.sum(part => part.gross())
       expect_volume(paper, ledger, parts)
