@@ -5,7 +5,7 @@ import scan
 import time
 import unicode
 import ./currencies
-import ./direction
+import ./direction { is_direction_mark }
 
 // Text that's printed on a paper. It can't break a line, and so can't forge one.
 pub type Label = Text
@@ -87,7 +87,8 @@ pub data Customer {
   orders: List<Order>,
 }
 
-pub fn Customer.printed_mark(self) -> Text { @mark else @buyer.name }
+// The name that's printed on its packages.
+pub fn Customer.shipping_mark(self) -> Text { @mark else @buyer.name }
 
 pub data Party { name: Label, address: List<Label> }
 pub data Order { number: Label, items: List<Item> }
@@ -266,7 +267,7 @@ fn is_word(text: Str, letters: AsciiSet) -> Bool {
 
 fn first_unprintable(text: Str) -> Char? {
   for c in text.chars {
-    if c.is_unsafe_to_print() and not direction.is_mark(c) { return c }
+    if c.is_unsafe_to_print() and not is_direction_mark(c) { return c }
   }
 
   none

@@ -3,20 +3,20 @@ import unicode
 
 // These are invisible, and common in text that's pasted from those languages. Each acts as a letter
 // of one direction would, so unlike an override, it can't turn the rest of a line around.
-pub fn is_mark(c: Char) -> Bool { c is '\u{200e}' | '\u{200f}' | '\u{61c}' }
+pub fn is_direction_mark(c: Char) -> Bool { c is '\u{200e}' | '\u{200f}' | '\u{61c}' }
 
-pub fn without_marks(text: Str) -> Text {
+pub fn without_direction_marks(text: Str) -> Text {
   var kept = ""
   for c in text.chars {
-    if not is_mark(c) { kept.push_char(c) }
+    if not is_direction_mark(c) { kept.push_char(c) }
   }
 
   kept
 }
 
 // Keeps right-to-left text from moving anything else on its line, and returns other text as it is.
-// The isolate lets it read in its own direction. The marks around that keep the line left-to-right,
-// even in a viewer that goes by the first letter, or doesn't know isolates.
+// The isolate lets it read in its own direction. The direction marks around that keep the line
+// left-to-right, even in a viewer that goes by the first letter, or doesn't know isolates.
 pub fn isolated(text: Str) -> Text {
   if is_right_to_left(text) { "\u{200e}\u{2068}{text}\u{2069}\u{200e}" } else { text }
 }

@@ -8,7 +8,7 @@ import ./description {
   ContainerNumber, Customer, Description, Dimensions, Figure, first_repeat, measured,
   multiplied_out, refuse, refuse_repeats,
 }
-import ./direction { without_marks }
+import ./direction { without_direction_marks }
 import ./packing {
   Goods, Item, Kind, Package, SharedPallets, count_in, gross_of, litres_in, own_part, packed,
 }
@@ -223,7 +223,7 @@ pub fn Shipment.new(described: Description) -> Shipment {
   if described.containers.is_empty() { refuse("containers", "a shipment needs a container") }
   refuse_repeats(described.customers.map(customer => customer.id), "customers")
   refuse_repeats(described.containers.map(container => container.number), "containers")
-  refuse_same_marks(described.customers)
+  refuse_same_shipping_marks(described.customers)
   refuse_same_invoices(described.customers)
 
   items = Catalog(described.customers, described.currency)
@@ -262,24 +262,29 @@ pub fn Shipment.new(described: Description) -> Shipment {
   Shipment { voyage, customers, containers, charges: checked_charges }
 }
 
-fn refuse_same_marks(customers: [Customer]) {
-  keys = customers.map(customer => mark_key(customer.printed_mark()))
+fn refuse_same_shipping_marks(customers: [Customer]) {
+  keys = customers.map(customer => shipping_mark_key(customer.shipping_mark()))
   (earlier, later) = first_repeat(keys) else return
   refuse(
     "customers[{later}]",
     "{customers[earlier].id} and {customers[later].id} both have the mark "
-      + "{without_marks(customers[later].printed_mark())}, ignoring spaces and case, "
+      + "{without_direction_marks(customers[later].shipping_mark())}, ignoring spaces and case, "
       + "so give one of them a different mark",
   )
 }
 
-// Marks that differ only in spaces, direction marks or the case of A to Z are too easily taken for
-// each other.
-fn mark_key(mark: Str) -> Text { unicode.words(without_marks(mark)).join("").lower_ascii() }
+// Shipping marks that differ only in spaces, direction marks or the case of A to Z are too easily
+// taken for each other.
+fn shipping_mark_key(mark: Str) -> Text {
+  unicode.words(without_direction_marks(mark)).join("").lower_ascii()
+}
 
 fn refuse_same_invoices(customers: [Customer]) {
   keys = customers.map(
-    customer => (without_marks(customer.seller.name), without_marks(customer.invoice))
+    customer => (
+      without_direction_marks(customer.seller.name),
+      without_direction_marks(customer.invoice),
+    )
   )
   (earlier, later) = first_repeat(keys) else return
   (seller, invoice) = keys[later]

@@ -32,12 +32,12 @@ table Invoice   | seller: Str                   | number: Str {
   spaced        | "Acme"                        | "1 a"
   run_together  | "Acme1"                       | "a"
   zero_width    | "Acme"                        | "1\u{200b}a"
-  marked_seller | "\u{61c}Ac\u{200e}me\u{200f}" | "1a"
-  marked_number | "Acme"                        | "\u{200f}1\u{61c}a\u{200e}"
+  pasted_seller | "\u{61c}Ac\u{200e}me\u{200f}" | "1a"
+  pasted_number | "Acme"                        | "\u{200f}1\u{61c}a\u{200e}"
 }
 
-fn Invoice.unmarked(self) -> Invoice {
-  if self is :marked_seller | :marked_number { :plain } else { self }
+fn Invoice.as_compared(self) -> Invoice {
+  if self is :pasted_seller | :pasted_number { :plain } else { self }
 }
 
 test "invoices are refused just if both seller and number are the same, but for direction marks" (
@@ -52,9 +52,9 @@ test "invoices are refused just if both seller and number are the same, but for 
 
   var reasons = List<Text>()
   for at, later in described.customers {
-    twin =
-      invoices[..at].find_where(each => each.unmarked() == invoices[at].unmarked()) else continue
-    shown = invoices[at].unmarked()
+    twin = invoices[..at].find_where(each => each.as_compared() == invoices[at].as_compared())
+      else continue
+    shown = invoices[at].as_compared()
     reasons.push(
       "customers[{at}]: {described.customers[twin].id} and {later.id} both have invoice "
         + "{shown.number} from {shown.seller}, so give one of them a different number"

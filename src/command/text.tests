@@ -5,7 +5,7 @@ import ../description { Description, Goods, Item }
 import ../main { expect_refused, read_paper, sample_summary, with_papers }
 import ../samples { two_cartons }
 
-fn with_pasted_marks() -> Text {
+fn with_direction_marks() -> Text {
   var described = Description { ..samples.mugs_to_aqaba([10, 30]), currency: "VND" }
   described.customers[0].orders[0].items[0].price = 1200.00
   described.customers[1].orders[0].items[0].price = 25_000
@@ -82,7 +82,7 @@ test "pasted direction marks are accepted, and printed as written" with scenario
     Cargo and container   2,540.000  kg
 
     """
-  with_papers(with_pasted_marks(), () => {
+  with_papers(with_direction_marks(), () => {
     expect run_command("check in.json")
       == CommandResult { stdout: sample_summary("Aqaba", figures) }
     bill = read_paper("customers/alder/invoice.txt")

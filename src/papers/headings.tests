@@ -94,12 +94,15 @@ test "a customer's parties and a container's seal are the same on every paper" (
 }
 
 test "a direction mark in any text is printed where a zero-width space would be" (sketch: Sketch) {
-  mark: Char = each('\u{200e}', '\u{200f}', '\u{61c}')
+  pasted: Char = each('\u{200e}', '\u{200f}', '\u{61c}')
   described = sketch.describe()
-  marked = printed.print(reword(described, text => "{mark}{text}")).all()
+  directed = printed.print(reword(described, text => "{pasted}{text}")).all()
   spaced = printed.print(reword(described, text => "\u{200b}{text}")).all()
 
-  // The last two marks are right-to-left, so their lines may have other invisible characters too.
-  expect marked.map(paper => if mark == '\u{200e}' { paper } else { visible(paper, but: mark) })
-    == spaced.map(paper => paper.replace("\u{200b}", "{mark}"))
+  // The last two are right-to-left, so their lines may have other invisible characters too.
+  expect directed.map(paper => if pasted == '\u{200e}' {
+    paper
+  } else {
+    visible(paper, but: pasted)
+  }) == spaced.map(paper => paper.replace("\u{200b}", "{pasted}"))
 }

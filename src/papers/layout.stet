@@ -76,7 +76,7 @@ pub fn customer_heading(title: Str, voyage: Voyage, customer: Customer) -> Text 
 pub fn customer_fields(customer: Customer) -> Text {
   var rows: List<Row> = [["Invoice", customer.invoice]]
   if customer.terms is some(terms) { rows.push(["Terms", terms]) }
-  rows.push(["Mark", customer.printed_mark()])
+  rows.push(["Mark", customer.shipping_mark()])
   fields(rows + party_rows("Seller", customer.seller) + party_rows("Buyer", customer.buyer))
 }
 

@@ -1,5 +1,5 @@
-// One mark for each pallet and carton. Anyone who handles a package can read its mark, so a mark
-// doesn't say what the goods are or what they cost.
+// One shipping mark for each pallet and carton. Anyone who handles a package can read its mark, so
+// a mark doesn't say what the goods are or what they cost.
 import ../consignment { Consignment }
 import ../description { Dimensions }
 import ../direction { isolated }
@@ -25,7 +25,7 @@ pub fn write<E>(voyage: Voyage, consignment: Consignment, add: fn([u8]) fails E)
           rows.push(["On pallet", pallets.number(index / (run.span.count / pallets.count))])
         }
 
-        add(mark(consignment.customer.printed_mark(), voyage, rows + copy common))
+        add(mark(consignment.customer.shipping_mark(), voyage, rows + copy common))
       }
     }
   }
