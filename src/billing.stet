@@ -1,10 +1,10 @@
 // Adds up each customer's shares of the shipment's charges.
-import ./charges { Charge, Counted, Share, Stake }
+import ./charges { Charge, Basis, Share, Stake }
 import ./payers
 import ./shipment { Container, Shipment }
 
 // A customer's share of one charge. The whole charge isn't here, so it can't be printed.
-pub data ChargeShare { name: Text, container: Text?, counted: Counted, cents: Int }
+pub data ChargeShare { name: Text, container: Text?, basis: Basis, cents: Int }
 
 // What one customer owes, by charge for its invoice and by load for the manifests.
 pub data Bill { shares: List<ChargeShare>, by_load: List<Int> }
@@ -25,7 +25,7 @@ pub spec fn is_billed(
     share.name == due[at].name
       and names_container(share, due[at], containers)
       and due[at].is_fair(share.cents, own, stakes)
-      and due[at].counts_as(share.counted, own, stakes)
+      and due[at].counts_as(share.basis, own, stakes)
   }
 }
 
@@ -98,8 +98,8 @@ pub fn bill(shipment: Shipment, stakes: [List<Stake>]) -> List<Bill> {
         each.spares_other_containers(stakes[other], shipment.containers)
       }
 
-      Share { counted, cents } = shares[at]
-      bills[payer.customer].add(charge.name, container, counted, payer.from, cents)
+      Share { basis, cents } = shares[at]
+      bills[payer.customer].add(charge.name, container, basis, payer.from, cents)
       prove bills[payer.customer].spares_other_containers(
         stakes[payer.customer],
         shipment.containers,
@@ -115,7 +115,7 @@ fn Bill.add(
   edit self,
   name: Str,
   container: Text?,
-  counted: Counted,
+  basis: Basis,
   from: Size,
   cents_by_load: [Int],
 ) {
@@ -127,13 +127,13 @@ fn Bill.add(
   claim @shares.last() is some(added) and added.name == name and added.cents == cents_by_load.sum()
   claim @shares == old @shares + [@shares[@shares.size - 1]]
     and @shares[@shares.size - 1].container == container
-    and @shares[@shares.size - 1].counted == counted
+    and @shares[@shares.size - 1].basis == basis
   claim every at, cents in @by_load {
     cents == (old @by_load)[at] + (cents_by_load.get(at - from) else 0)
   }
 
   claim if (old self).is_balanced() { @is_balanced() }
 
-  @shares.push(ChargeShare { name, container, counted, cents: cents_by_load.sum() })
+  @shares.push(ChargeShare { name, container, basis, cents: cents_by_load.sum() })
   for at, cents in cents_by_load { @by_load[from + at] += cents }
 }

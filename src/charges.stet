@@ -1,23 +1,23 @@
 // Shares out freight charges. This sees only each customer's weight and volume, so no share can
 // give away anyone's goods or prices.
-import ./description { Basis }
+import ./description { Split }
 import ./sharing
 
 pub type Cents = Int where it >= 0
 
 // A charge that names a container or a customer applies only to that one's cargo.
-pub data Charge { name: Text, cents: Cents, basis: Basis, container: Size?, customer: Size? }
+pub data Charge { name: Text, cents: Cents, split: Split, container: Size?, customer: Size? }
 
 // One customer's cargo in one container.
 pub data Stake { customer: Size, container: Size, gross: Int, litres: Int }
 
-// What a customer is counted for when a charge is split.
-pub data Counted { unit: Unit, amount: Int }
+// What a customer is counted for when a charge is split, as in its invoice's Basis column.
+pub data Basis { unit: Unit, amount: Int }
 
 pub type Unit = grams | litres | equal_parts
 
 // What one customer pays of a charge, with the cents for each of its stakes.
-pub data Share { counted: Counted, cents: List<Int> }
+pub data Share { basis: Basis, cents: List<Int> }
 
 pub fn Charge.applies_to(self, stake: Stake) -> Bool {
   claim result
@@ -43,11 +43,11 @@ pub fn Charge.share(self, customers: [List<Stake>]) -> List<Share> {
 
   claim every at, share in result { @is_fair(share.cents.sum(), customers[at], customers) }
 
-  claim every at, share in result { @counts_as(share.counted, customers[at], customers) }
+  claim every at, share in result { @counts_as(share.basis, customers[at], customers) }
 
-  basis = @basis_for(customers)
-  counted = customers.map(stakes => @count(stakes, basis))
-  weights = counted.map(each => each.weight())
+  split = @split_for(customers)
+  bases = customers.map(stakes => @count(stakes, split))
+  weights = bases.map(each => each.weight())
   prove every at, weight in weights { weight == @part_for(customers[at], customers) }
   prove weights.sum() == customers.sum(stakes => @part_for(stakes, customers))
   owed = sharing.split(@cents, weights)
@@ -55,10 +55,7 @@ pub fn Charge.share(self, customers: [List<Stake>]) -> List<Share> {
   for at, stakes in customers {
     invariant shares.sum(share => share.cents.sum()) == owed[..at].sum()
 
-    shares.push(Share {
-      counted: counted[at],
-      cents: @share_within(stakes, counted[at].unit, owed[at]),
-    })
+    shares.push(Share { basis: bases[at], cents: @share_within(stakes, bases[at].unit, owed[at]) })
   }
 
   shares
@@ -82,7 +79,7 @@ pub spec fn Charge.has_litres(self, customers: [List<Stake>]) -> Bool {
 
 // What a customer counts for when the charge is split.
 pub spec fn Charge.part_for(self, own: [Stake], customers: [List<Stake>]) -> Int {
-  match @basis {
+  match @split {
     :weight => @grams_in(own)
     :equal => if @reaches(own) { 1 } else { 0 }
     :volume => if @has_litres(customers) { 1000 * @litres_in(own) } else { @grams_in(own) }
@@ -90,19 +87,14 @@ pub spec fn Charge.part_for(self, own: [Stake], customers: [List<Stake>]) -> Int
   }
 }
 
-// `counted` is the customer's own litres, if they decide its part, or else its own grams.
-pub spec fn Charge.counts_as(
-  self,
-  counted: Counted,
-  own: [Stake],
-  customers: [List<Stake>],
-) -> Bool {
-  is_by_litres = (@basis is :volume and @has_litres(customers))
-    or (@basis is :weight_or_volume and 1000 * @litres_in(own) > @grams_in(own))
-  match counted.unit {
-    :equal_parts => @basis is :equal
-    :litres => is_by_litres and counted.amount == @litres_in(own)
-    :grams => @basis is not :equal and not is_by_litres and counted.amount == @grams_in(own)
+// `basis` is the customer's own litres, if they decide its part, or else its own grams.
+pub spec fn Charge.counts_as(self, basis: Basis, own: [Stake], customers: [List<Stake>]) -> Bool {
+  is_by_litres = (@split is :volume and @has_litres(customers))
+    or (@split is :weight_or_volume and 1000 * @litres_in(own) > @grams_in(own))
+  match basis.unit {
+    :equal_parts => @split is :equal
+    :litres => is_by_litres and basis.amount == @litres_in(own)
+    :grams => @split is not :equal and not is_by_litres and basis.amount == @grams_in(own)
   }
 }
 
@@ -126,20 +118,20 @@ fn Charge.charged_litres(self, stake: Stake) -> Int {
 }
 
 // Cargo can have no litres if it's just a small share of a shared pallet.
-fn Charge.basis_for(self, customers: [List<Stake>]) -> Basis {
-  claim result == if @basis is :volume and not @has_litres(customers) { :weight } else { @basis }
+fn Charge.split_for(self, customers: [List<Stake>]) -> Split {
+  claim result == if @split is :volume and not @has_litres(customers) { :weight } else { @split }
 
-  if @basis is :volume and customers.all(stakes => @by_volume(stakes).amount <= 0) {
+  if @split is :volume and customers.all(stakes => @by_volume(stakes).amount <= 0) {
     :weight
   } else {
-    @basis
+    @split
   }
 }
 
-fn Charge.count(self, stakes: [Stake], basis: Basis) -> Counted {
-  match basis {
+fn Charge.count(self, stakes: [Stake], split: Split) -> Basis {
+  match split {
     :weight => @by_weight(stakes)
-    :equal => Counted {
+    :equal => Basis {
       unit: :equal_parts,
       amount: if stakes.any(stake => @applies_to(stake)) { 1 } else { 0 },
     }
@@ -151,20 +143,20 @@ fn Charge.count(self, stakes: [Stake], basis: Basis) -> Counted {
   }
 }
 
-fn Charge.by_weight(self, stakes: [Stake]) -> Counted {
+fn Charge.by_weight(self, stakes: [Stake]) -> Basis {
   claim result.unit is :grams and result.amount == @grams_in(stakes)
 
-  Counted { unit: :grams, amount: stakes.sum(stake => @charged_grams(stake)) }
+  Basis { unit: :grams, amount: stakes.sum(stake => @charged_grams(stake)) }
 }
 
-fn Charge.by_volume(self, stakes: [Stake]) -> Counted {
+fn Charge.by_volume(self, stakes: [Stake]) -> Basis {
   claim result.unit is :litres and result.amount == @litres_in(stakes)
 
-  Counted { unit: :litres, amount: stakes.sum(stake => @charged_litres(stake)) }
+  Basis { unit: :litres, amount: stakes.sum(stake => @charged_litres(stake)) }
 }
 
 // A litre counts for as much as a kilogram.
-fn Counted.weight(self) -> Int {
+fn Basis.weight(self) -> Int {
   if @unit is :litres { 1000 * @amount } else { @amount }
 }
 

@@ -10,8 +10,8 @@ fn stakes() -> List<List<Stake>> {
   ]
 }
 
-fn shares(cents: Cents, basis: Basis, container: Size? = none, customer: Size? = none) -> Text {
-  charge = Charge { name: "Freight", cents, basis, container, customer }
+fn shares(cents: Cents, split: Split, container: Size? = none, customer: Size? = none) -> Text {
+  charge = Charge { name: "Freight", cents, split, container, customer }
   "{charge.share(stakes()).map(share => share.cents)}"
 }
 
@@ -32,10 +32,10 @@ expect shares(1000, :volume, customer: 1) == "[[0, 0], [1000], [0]]"  // It has 
 expect shares(1020, :weight_or_volume) == "[[300, 100], [20], [600]]"
 
 test "kilograms and litres are compared once over all my containers, and weight wins a tie" {
-  (gross, counted, cents) = each(
-    (2999, Counted { unit: :litres, amount: 4 }, [75, 25]),
-    (3000, Counted { unit: :grams, amount: 4000 }, [25, 75]),
-    (3001, Counted { unit: :grams, amount: 4001 }, [25, 75]),
+  (gross, basis, cents) = each(
+    (2999, Basis { unit: :litres, amount: 4 }, [75, 25]),
+    (3000, Basis { unit: :grams, amount: 4000 }, [25, 75]),
+    (3001, Basis { unit: :grams, amount: 4001 }, [25, 75]),
   )
   own: List<Stake> = [
     Stake { customer: 0, container: 0, gross: 1000, litres: 3 },
@@ -44,12 +44,12 @@ test "kilograms and litres are compared once over all my containers, and weight 
   charge = Charge {
     name: "Freight",
     cents: 100,
-    basis: :weight_or_volume,
+    split: :weight_or_volume,
     container: none,
     customer: none,
   }
 
-  expect charge.share([own]) == [Share { counted, cents }]
+  expect charge.share([own]) == [Share { basis, cents }]
 }
 
 test "what customers are counted for may add up to more than an Int holds" {
@@ -58,7 +58,7 @@ test "what customers are counted for may add up to more than an Int holds" {
   charge = Charge {
     name: "Freight",
     cents: 100_000,
-    basis: :weight_or_volume,
+    split: :weight_or_volume,
     container: none,
     customer: none,
   }

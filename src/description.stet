@@ -151,12 +151,12 @@ pub data Goods { customer: CustomerId, order: Label?, sku: Label, quantity: Posi
 
 // A charge is split between customers by gross weight, in equal parts, by litres, or by the greater
 // of each one's kilograms and litres.
-pub type Basis = weight | equal | volume | weight_or_volume
+pub type Split = weight | equal | volume | weight_or_volume
 
 pub data Charge {
   name: Label,
   amount: Money,
-  split: Basis = :weight,
+  split: Split = :weight,
   container: ContainerNumber?,
   customer: CustomerId?,
 }

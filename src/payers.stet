@@ -136,7 +136,7 @@ pub fn share(charge: Charge, payers: [Payer], stakes: [List<Stake>]) -> List<Sha
     own = stakes[payers[at].customer]
     charge.reaches(own)
       and charge.is_fair(each.cents.sum(), own, stakes)
-      and charge.counts_as(each.counted, own, stakes)
+      and charge.counts_as(each.basis, own, stakes)
   }
 
   charged = payers.map(payer => copy stakes[payer.customer][payer.from..payer.to])

@@ -34,9 +34,9 @@ pub data Run {
   goods: List<Goods>,
 }
 
-// `packages` are the outermost ones that are the customer's own: its pallets, and the cartons that
-// aren't on those. `litres` is the space that they all take.
-pub data Counts { packages: Int, pallets: Int, cartons: Int, inner_cartons: Int, litres: Int }
+// A customer's outer packages are its own pallets, and the cartons that aren't on those. `litres`
+// is the space that they all take.
+pub data Counts { outer_packages: Int, pallets: Int, cartons: Int, inner_cartons: Int, litres: Int }
 
 pub fn Run.is_outermost(self) -> Bool {
   match @span.kind {
@@ -57,7 +57,7 @@ pub fn counts(runs: [Run]) -> Counts {
   claim result.inner_cartons == how_many(runs, :inner_carton) and result.litres == space(runs)
 
   Counts {
-    packages: runs.sum(run => if run.is_outermost() { run.span.count } else { 0 }),
+    outer_packages: runs.sum(run => if run.is_outermost() { run.span.count } else { 0 }),
     pallets: count_kind(runs, :pallet),
     cartons: count_kind(runs, :carton),
     inner_cartons: count_kind(runs, :inner_carton),

@@ -23,9 +23,9 @@ test "numbers carry on into the next container" {
 
 test "a customer's packages are its pallets, and the cartons that aren't on them" {
   expect counts(runs_of(0))
-    == Counts { packages: 25, pallets: 2, cartons: 63, inner_cartons: 0, litres: 0 }
+    == Counts { outer_packages: 25, pallets: 2, cartons: 63, inner_cartons: 0, litres: 0 }
   expect counts(runs_of(1))
-    == Counts { packages: 4, pallets: 1, cartons: 3, inner_cartons: 12, litres: 0 }
+    == Counts { outer_packages: 4, pallets: 1, cartons: 3, inner_cartons: 12, litres: 0 }
 }
 
 test "a run is written as its first and last numbers" {

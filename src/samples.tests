@@ -1,7 +1,7 @@
 // Descriptions that the tests share.
 import time
 import ./description {
-  Basis, Charge, Container, Currency, Customer, Description, Dimensions, Goods, Item, Money, Order,
+  Split, Charge, Container, Currency, Customer, Description, Dimensions, Goods, Item, Money, Order,
   Package, Party, Positive, Tare,
 }
 import ./shipment { Shipment }
@@ -79,7 +79,7 @@ fn pallets(count: Positive, tare_grams: Tare, size_cm: Dimensions, packages: [Pa
   Package { kind: :pallet, count, tare_grams, size_cm, packages }
 }
 
-pub fn charge(name: Str, amount: Money, split: Basis) -> Charge {
+pub fn charge(name: Str, amount: Money, split: Split) -> Charge {
   Charge { name, amount, split, container: none, customer: none }
 }
 

@@ -163,7 +163,7 @@ spec fn is_charged_as(
 ) -> Bool {
   charge.name == described.name
     and currencies.is_worth(charge.cents, described.amount, currency)
-    and charge.basis == described.split
+    and charge.split == described.split
     and match (charge.customer, described.customer) {
       (some(at), some(id)) => at < customers.size and customers[at].id == id
       (none, none) => true
@@ -653,5 +653,5 @@ fn Reader.charge(
   amount = currencies.smallest_units(described.amount, currency)
     else refuse("{place}.amount", currencies.must_be_whole(currency))
   cents = tally(edit @cents, 1, amount, place)
-  Charge { name: described.name, cents, basis: described.split, container, customer }
+  Charge { name: described.name, cents, split: described.split, container, customer }
 }

@@ -1,5 +1,5 @@
 // A commercial invoice has one line for each item of each order, wherever its pieces are packed.
-import ../charges { Counted }
+import ../charges { Basis }
 import ../consignment { Consignment }
 import ../lots
 import ../runs
@@ -47,7 +47,7 @@ fn charge_shares(consignment: Consignment, voyage: Voyage) -> Text {
     shares.map(share => [share.name, share.container else "", money(share.cents, voyage.currency)])
   if voyage.has_sizes {
     header.push("Basis")
-    for at, share in shares { rows[at].push(basis(share.counted)) }
+    for at, share in shares { rows[at].push(basis_cell(share.basis)) }
   }
 
   layout.columns(header, text_columns: 2, rows, total: [
@@ -57,10 +57,10 @@ fn charge_shares(consignment: Consignment, voyage: Voyage) -> Text {
   ])
 }
 
-fn basis(counted: Counted) -> Text {
-  match counted.unit {
-    :grams => "{layout.kg(counted.amount)} kg"
-    :litres => "{layout.m3(counted.amount)} m3"
+fn basis_cell(basis: Basis) -> Text {
+  match basis.unit {
+    :grams => "{layout.kg(basis.amount)} kg"
+    :litres => "{layout.m3(basis.amount)} m3"
     :equal_parts => "equal"
   }
 }

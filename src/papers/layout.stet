@@ -93,7 +93,7 @@ fn party_rows(role: Str, party: Party) -> List<Row> {
 // Every paper gives its totals in these words, so that they're easy to compare.
 pub fn cargo_totals(counts: Counts, amounts: Amounts, voyage: Voyage) -> List<Row> {
   var rows: List<Row> = [
-    ["Outer packages", counts.packages.with_commas()],
+    ["Outer packages", counts.outer_packages.with_commas()],
     ["Pallets", counts.pallets.with_commas()],
     ["Cartons", counts.cartons.with_commas()],
     ["Inner cartons", counts.inner_cartons.with_commas()],
@@ -132,7 +132,7 @@ pub fn overview_cells(counts: Counts, amounts: Amounts, voyage: Voyage) -> Row {
 }
 
 fn count_cells(counts: Counts) -> Row {
-  [counts.packages.with_commas(), counts.pallets.with_commas(), counts.cartons.with_commas()]
+  [counts.outer_packages.with_commas(), counts.pallets.with_commas(), counts.cartons.with_commas()]
 }
 
 pub fn amount_headers(currency: Str) -> Row { cargo_headers + money_headers(currency) }

@@ -31,7 +31,7 @@ fn container_section(load: Load, has_sizes: Bool) -> Text {
   ]
   var total: Row = [
     "Total",
-    counts.packages.with_noun("outer package", "outer packages"),
+    counts.outer_packages.with_noun("outer package", "outer packages"),
     amounts.pieces.with_commas(),
     kg(amounts.net),
     kg(amounts.tare),

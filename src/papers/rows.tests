@@ -163,7 +163,7 @@ test "each row of the manifests and the summary has its own figures" (sketch: Sk
 test "the rows are the model's for each split of any cargo" (sketch: Sketch, cents: u16) {
   var described = Sketch { ..sketch, has_sizes: true }.describe()
   described.charges.clear()
-  for split in description.Basis.all {
+  for split in description.Split.all {
     amount = sketch.money(cents)
     whole = description.Charge { name: split.name, amount, split, container: none, customer: none }
     described.charges.push(whole)

@@ -2,7 +2,7 @@
 // containers, so that they often meet.
 import time
 import ../description {
-  Basis, Charge, Container, Customer, Description, Dimensions, Goods, Item, Money, Order, Package,
+  Split, Charge, Container, Customer, Description, Dimensions, Goods, Item, Money, Order, Package,
   Party,
 }
 
@@ -42,7 +42,7 @@ pub type Shape =
   | bare(Who, Filling, Cartons)  // one customer's pallet, with goods straight on it
 
 // A charge may be limited to the container or the customer of the unit that it's generated with.
-pub data Fee { cents: u16, basis: Basis, names_container: Bool, names_customer: Bool }
+pub data Fee { cents: u16, split: Split, names_container: Bool, names_customer: Bool }
 pub data Unit { container: Few, count: Few, tare: u16, shape: Shape, fee: Fee? }
 pub type Units = List<Unit> where it.size <= 6
 pub data Catalog { prices: [u16; 7], nets: [u8; 7] }
@@ -264,10 +264,10 @@ fn unit_package(unit: Unit) -> Package {
 }
 
 // Without sizes, a split that needs them would be refused.
-table split_for(basis: Basis, has_sizes: Bool) -> Basis {
+table split_for(split: Split, has_sizes: Bool) -> Split {
   :volume           | false => :weight
   :weight_or_volume | false => :equal
-  _                 | _     => basis
+  _                 | _     => split
 }
 
 fn Sketch.unit_charge(self, unit: Unit) -> Charge? {
@@ -275,7 +275,7 @@ fn Sketch.unit_charge(self, unit: Unit) -> Charge? {
   var charge = Charge {
     name: "Fee",
     amount: @money(fee.cents),
-    split: split_for(fee.basis, @has_sizes),
+    split: split_for(fee.split, @has_sizes),
     container: none,
     customer: none,
   }
