@@ -4,12 +4,12 @@ import ./payers
 import ./shipment { Container, Shipment }
 
 // A customer's share of one charge. The whole charge isn't here, so it can't be printed.
-pub data ChargeShare { name: Text, container: Text?, basis: Basis, cents: Int }
+pub data ChargeShare { name: Text, container: Text?, basis: Basis, amount: Int }
 
 // What one customer owes, by charge for its invoice and by load for the manifests.
 pub data Bill { shares: List<ChargeShare>, by_load: List<Int> }
 
-pub spec fn Bill.is_balanced(self) -> Bool { @by_load.sum() == @shares.sum(share => share.cents) }
+pub spec fn Bill.is_balanced(self) -> Bool { @by_load.sum() == @shares.sum(share => share.amount) }
 
 // The shares are of just those charges that apply to `own`, in order, and each is a fair one that
 // says what the customer was counted for.
@@ -24,7 +24,7 @@ pub spec fn is_billed(
   shares.size == due.size and every at, share in shares {
     share.name == due[at].name
       and names_container(share, due[at], containers)
-      and due[at].is_fair(share.cents, own, stakes)
+      and due[at].is_fair(share.amount, own, stakes)
       and due[at].counts_as(share.basis, own, stakes)
   }
 }
@@ -39,7 +39,7 @@ spec fn names_container(share: ChargeShare, charge: Charge, containers: [Contain
 // The most that can fall on a container: all the shares but those of other containers' charges.
 pub spec fn chargeable(shares: [ChargeShare], container: Text) -> Int {
   shares.sum(share => if share.container is none or share.container == container {
-    share.cents
+    share.amount
   } else {
     0
   })
@@ -59,7 +59,7 @@ pub fn bill(shipment: Shipment, stakes: [List<Stake>]) -> List<Bill> {
 
   claim result.size == stakes.size
   claim every at, each in result { each.by_load.size == stakes[at].size and each.is_balanced() }
-  claim result.sum(each => each.by_load.sum()) == shipment.charges.sum(charge => charge.cents)
+  claim result.sum(each => each.by_load.sum()) == shipment.charges.sum(charge => charge.amount)
   claim every at, each in result {
     is_billed(each.shares, shipment.charges, shipment.containers, stakes[at], stakes)
   }
@@ -86,7 +86,7 @@ pub fn bill(shipment: Shipment, stakes: [List<Stake>]) -> List<Bill> {
     shares = payers.share(charge, paying, stakes)
     for at, payer in paying {
       invariant bills.sum(each => each.by_load.sum())
-        == before + shares[..at].sum(each => each.cents.sum())
+        == before + shares[..at].sum(each => each.by_stake.sum())
 
       invariant every other, each in bills {
         is_done = (at > 0 and other <= paying[at - 1].customer) or not charge.reaches(stakes[other])
@@ -98,8 +98,8 @@ pub fn bill(shipment: Shipment, stakes: [List<Stake>]) -> List<Bill> {
         each.spares_other_containers(stakes[other], shipment.containers)
       }
 
-      Share { basis, cents } = shares[at]
-      bills[payer.customer].add(charge.name, container, basis, payer.from, cents)
+      Share { basis, by_stake } = shares[at]
+      bills[payer.customer].add(charge.name, container, basis, payer.from, by_stake)
       prove bills[payer.customer].spares_other_containers(
         stakes[payer.customer],
         shipment.containers,
@@ -110,30 +110,21 @@ pub fn bill(shipment: Shipment, stakes: [List<Stake>]) -> List<Bill> {
   bills
 }
 
-// `cents_by_load` begins at the load `from`.
-fn Bill.add(
-  edit self,
-  name: Str,
-  container: Text?,
-  basis: Basis,
-  from: Size,
-  cents_by_load: [Int],
-) {
-  require from + cents_by_load.size <= @by_load.size
+// `parts` begins at the load `from`.
+fn Bill.add(edit self, name: Str, container: Text?, basis: Basis, from: Size, parts: [Int]) {
+  require from + parts.size <= @by_load.size
 
   claim @by_load.size == (old @by_load).size
-  claim @by_load.sum() == (old @by_load).sum() + cents_by_load.sum()
+  claim @by_load.sum() == (old @by_load).sum() + parts.sum()
   claim @shares.size == (old @shares).size + 1 and @shares[..(old @shares).size] == old @shares
-  claim @shares.last() is some(added) and added.name == name and added.cents == cents_by_load.sum()
+  claim @shares.last() is some(added) and added.name == name and added.amount == parts.sum()
   claim @shares == old @shares + [@shares[@shares.size - 1]]
     and @shares[@shares.size - 1].container == container
     and @shares[@shares.size - 1].basis == basis
-  claim every at, cents in @by_load {
-    cents == (old @by_load)[at] + (cents_by_load.get(at - from) else 0)
-  }
+  claim every at, owed in @by_load { owed == (old @by_load)[at] + (parts.get(at - from) else 0) }
 
   claim if (old self).is_balanced() { @is_balanced() }
 
-  @shares.push(ChargeShare { name, container, basis, cents: cents_by_load.sum() })
-  for at, cents in cents_by_load { @by_load[from + at] += cents }
+  @shares.push(ChargeShare { name, container, basis, amount: parts.sum() })
+  for at, part in parts { @by_load[from + at] += part }
 }

@@ -115,7 +115,7 @@ pub fn Catalog.new(customers: List<Customer>, currency: Text) -> Catalog {
         invariant if not currencies.has_cents(currency) { are_whole(order.items[..item_at]) }
 
         item_place = "{items_place}[{item_at}]"
-        price = currencies.smallest_units(item.price, currency)
+        price = currencies.minor_units(item.price, currency)
           else refuse("{item_place}.price", currencies.must_be_whole(currency))
         items.get_or_insert((customer.id, item.sku), Map())[order.number] = Frozen.of(Item {
           customer: at,

@@ -1,23 +1,22 @@
 // Shares out freight charges. This sees only each customer's weight and volume, so no share can
 // give away anyone's goods or prices.
+import ./currencies { MinorUnits }
 import ./description { Split }
 import ./sharing
 
-pub type Cents = Int where it >= 0
-
 // A charge that names a container or a customer applies only to that one's cargo.
-pub data Charge { name: Text, cents: Cents, split: Split, container: Size?, customer: Size? }
+pub data Charge { name: Text, amount: MinorUnits, split: Split, container: Size?, customer: Size? }
 
 // One customer's cargo in one container.
 pub data Stake { customer: Size, container: Size, gross: Int, litres: Int }
 
 // What a customer is counted for when a charge is split, as in its invoice's Basis column.
-pub data Basis { unit: Unit, amount: Int }
+pub data Basis { unit: Unit, quantity: Int }
 
 pub type Unit = grams | litres | equal_parts
 
-// What one customer pays of a charge, with the cents for each of its stakes.
-pub data Share { basis: Basis, cents: List<Int> }
+// What one customer pays of a charge, with a part for each of its stakes.
+pub data Share { basis: Basis, by_stake: List<Int> }
 
 pub fn Charge.applies_to(self, stake: Stake) -> Bool {
   claim result
@@ -32,16 +31,16 @@ pub fn Charge.applies_to(self, stake: Stake) -> Bool {
 // stake. It's split between customers first, so that each one's share is rounded only once.
 pub fn Charge.share(self, customers: [List<Stake>]) -> List<Share> {
   // The shares add up to the charge.
-  claim result.size == customers.size and result.sum(share => share.cents.sum()) == @cents
+  claim result.size == customers.size and result.sum(share => share.by_stake.sum()) == @amount
 
   claim every share in result {
-    every cents in share.cents { cents >= 0 }
+    every part in share.by_stake { part >= 0 }
   }
 
   // Nobody pays for a container that they aren't in, or for another customer's own charge.
-  claim every at, share in result { spares_others(self, customers[at], share.cents) }
+  claim every at, share in result { spares_others(self, customers[at], share.by_stake) }
 
-  claim every at, share in result { @is_fair(share.cents.sum(), customers[at], customers) }
+  claim every at, share in result { @is_fair(share.by_stake.sum(), customers[at], customers) }
 
   claim every at, share in result { @counts_as(share.basis, customers[at], customers) }
 
@@ -50,12 +49,15 @@ pub fn Charge.share(self, customers: [List<Stake>]) -> List<Share> {
   weights = bases.map(each => each.weight())
   prove every at, weight in weights { weight == @part_for(customers[at], customers) }
   prove weights.sum() == customers.sum(stakes => @part_for(stakes, customers))
-  owed = sharing.split(@cents, weights)
+  owed = sharing.split(@amount, weights)
   var shares = List<Share>()
   for at, stakes in customers {
-    invariant shares.sum(share => share.cents.sum()) == owed[..at].sum()
+    invariant shares.sum(share => share.by_stake.sum()) == owed[..at].sum()
 
-    shares.push(Share { basis: bases[at], cents: @share_within(stakes, bases[at].unit, owed[at]) })
+    shares.push(Share {
+      basis: bases[at],
+      by_stake: @share_within(stakes, bases[at].unit, owed[at]),
+    })
   }
 
   shares
@@ -93,15 +95,15 @@ pub spec fn Charge.counts_as(self, basis: Basis, own: [Stake], customers: [List<
     or (@split is :weight_or_volume and 1000 * @litres_in(own) > @grams_in(own))
   match basis.unit {
     :equal_parts => @split is :equal
-    :litres => is_by_litres and basis.amount == @litres_in(own)
-    :grams => @split is not :equal and not is_by_litres and basis.amount == @grams_in(own)
+    :litres => is_by_litres and basis.quantity == @litres_in(own)
+    :grams => @split is not :equal and not is_by_litres and basis.quantity == @grams_in(own)
   }
 }
 
-// `cents` is less than a cent from the exact part of the customer whose stakes are `own`.
-pub spec fn Charge.is_fair(self, cents: Int, own: [Stake], customers: [List<Stake>]) -> Bool {
+// `owed` is less than a minor unit from the exact part of the customer whose stakes are `own`.
+pub spec fn Charge.is_fair(self, owed: Int, own: [Stake], customers: [List<Stake>]) -> Bool {
   whole = customers.sum(stakes => @part_for(stakes, customers))
-  -whole < cents * whole - @cents * @part_for(own, customers) < whole
+  -whole < owed * whole - @amount * @part_for(own, customers) < whole
 }
 
 spec fn spares_others(charge: Charge, stakes: [Stake], shares: [Int]) -> Bool {
@@ -121,7 +123,7 @@ fn Charge.charged_litres(self, stake: Stake) -> Int {
 fn Charge.split_for(self, customers: [List<Stake>]) -> Split {
   claim result == if @split is :volume and not @has_litres(customers) { :weight } else { @split }
 
-  if @split is :volume and customers.all(stakes => @by_volume(stakes).amount <= 0) {
+  if @split is :volume and customers.all(stakes => @by_volume(stakes).quantity <= 0) {
     :weight
   } else {
     @split
@@ -133,7 +135,7 @@ fn Charge.count(self, stakes: [Stake], split: Split) -> Basis {
     :weight => @by_weight(stakes)
     :equal => Basis {
       unit: :equal_parts,
-      amount: if stakes.any(stake => @applies_to(stake)) { 1 } else { 0 },
+      quantity: if stakes.any(stake => @applies_to(stake)) { 1 } else { 0 },
     }
     :volume => @by_volume(stakes)
     :weight_or_volume => {
@@ -144,35 +146,35 @@ fn Charge.count(self, stakes: [Stake], split: Split) -> Basis {
 }
 
 fn Charge.by_weight(self, stakes: [Stake]) -> Basis {
-  claim result.unit is :grams and result.amount == @grams_in(stakes)
+  claim result.unit is :grams and result.quantity == @grams_in(stakes)
 
-  Basis { unit: :grams, amount: stakes.sum(stake => @charged_grams(stake)) }
+  Basis { unit: :grams, quantity: stakes.sum(stake => @charged_grams(stake)) }
 }
 
 fn Charge.by_volume(self, stakes: [Stake]) -> Basis {
-  claim result.unit is :litres and result.amount == @litres_in(stakes)
+  claim result.unit is :litres and result.quantity == @litres_in(stakes)
 
-  Basis { unit: :litres, amount: stakes.sum(stake => @charged_litres(stake)) }
+  Basis { unit: :litres, quantity: stakes.sum(stake => @charged_litres(stake)) }
 }
 
 // A litre counts for as much as a kilogram.
 fn Basis.weight(self) -> Int {
-  if @unit is :litres { 1000 * @amount } else { @amount }
+  if @unit is :litres { 1000 * @quantity } else { @quantity }
 }
 
 // Splits one customer's share between its containers, by weight unless it was counted in litres.
-fn Charge.share_within(self, stakes: [Stake], unit: Unit, cents: Int) -> List<Int> {
-  claim result.sum() == cents and spares_others(self, stakes, result)
-  claim if cents >= 0 {
+fn Charge.share_within(self, stakes: [Stake], unit: Unit, owed: Int) -> List<Int> {
+  claim result.sum() == owed and spares_others(self, stakes, result)
+  claim if owed >= 0 {
     every share in result { share >= 0 }
   }
 
-  if cents == 0 { return List.filled(stakes.size, 0) }
+  if owed == 0 { return List.filled(stakes.size, 0) }
   weights = stakes.map(stake => if unit is :litres {
     @charged_litres(stake)
   } else {
     @charged_grams(stake)
   })
 
-  sharing.split(cents, weights)
+  sharing.split(owed, weights)
 }

@@ -1,3 +1,5 @@
+import ./currencies
+
 // Customer 0 is in both containers, customer 1 in the first, and customer 2 in the second.
 fn stakes() -> List<List<Stake>> {
   [
@@ -10,9 +12,14 @@ fn stakes() -> List<List<Stake>> {
   ]
 }
 
-fn shares(cents: Cents, split: Split, container: Size? = none, customer: Size? = none) -> Text {
-  charge = Charge { name: "Freight", cents, split, container, customer }
-  "{charge.share(stakes()).map(share => share.cents)}"
+fn shares(
+  amount: MinorUnits,
+  split: Split,
+  container: Size? = none,
+  customer: Size? = none,
+) -> Text {
+  charge = Charge { name: "Freight", amount, split, container, customer }
+  "{charge.share(stakes()).map(share => share.by_stake)}"
 }
 
 expect shares(1000, :weight) == "[[100, 300], [200], [400]]"
@@ -32,10 +39,10 @@ expect shares(1000, :volume, customer: 1) == "[[0, 0], [1000], [0]]"  // It has 
 expect shares(1020, :weight_or_volume) == "[[300, 100], [20], [600]]"
 
 test "kilograms and litres are compared once over all my containers, and weight wins a tie" {
-  (gross, basis, cents) = each(
-    (2999, Basis { unit: :litres, amount: 4 }, [75, 25]),
-    (3000, Basis { unit: :grams, amount: 4000 }, [25, 75]),
-    (3001, Basis { unit: :grams, amount: 4001 }, [25, 75]),
+  (gross, basis, by_stake) = each(
+    (2999, Basis { unit: :litres, quantity: 4 }, [75, 25]),
+    (3000, Basis { unit: :grams, quantity: 4000 }, [25, 75]),
+    (3001, Basis { unit: :grams, quantity: 4001 }, [25, 75]),
   )
   own: List<Stake> = [
     Stake { customer: 0, container: 0, gross: 1000, litres: 3 },
@@ -43,13 +50,13 @@ test "kilograms and litres are compared once over all my containers, and weight 
   ]
   charge = Charge {
     name: "Freight",
-    cents: 100,
+    amount: 100,
     split: :weight_or_volume,
     container: none,
     customer: none,
   }
 
-  expect charge.share([own]) == [Share { basis, cents }]
+  expect charge.share([own]) == [Share { basis, by_stake }]
 }
 
 test "what customers are counted for may add up to more than an Int holds" {
@@ -57,11 +64,11 @@ test "what customers are counted for may add up to more than an Int holds" {
   bulky = Stake { customer: 1, container: 0, gross: 1, litres: 7_999_992_000_000 }
   charge = Charge {
     name: "Freight",
-    cents: 100_000,
+    amount: 100_000,
     split: :weight_or_volume,
     container: none,
     customer: none,
   }
 
-  expect charge.share([[heavy], [bulky]]).map(share => share.cents.sum()) == [99_913, 87]
+  expect charge.share([[heavy], [bulky]]).map(share => share.by_stake.sum()) == [99_913, 87]
 }

@@ -19,7 +19,7 @@ pub type Load {
   pub readonly lots: List<Lot>,
   freight: Int,
 }
-  // The two views have the same pieces of each item, and the same grams and cents.
+  // The two views have the same pieces of each item, and the same grams and money.
   claim every measure: Measure {
     sum_of(@lots, measure) == listed(@runs, measure) + only(:freight, @freight, measure)
   }
@@ -75,7 +75,7 @@ spec fn containers_of(containers: [Container], customer: Int) -> [Int] {
   if own_packages(last, customer).size > 0 { earlier + [containers.size - 1] } else { earlier }
 }
 
-// The load is in this container, and has the pieces, grams, cents, litres and counts of these
+// The load is in this container, and has the pieces, grams, money, litres and counts of these
 // packages.
 spec fn shows(load: Load, container: Container, packages: [Package]) -> Bool {
   load.container == container.number
@@ -116,11 +116,11 @@ pub fn separate(shipment: Shipment) -> List<Consignment> {
     }
   }
 
-  // Together, the consignments have every piece, gram and cent of the cargo and the charges, once.
+  // Together, the consignments have the pieces, grams and money of the cargo and the charges, once.
   claim every measure: Measure {
     result.sum(own => carried(own.loads, measure))
       == shipment.containers.sum(container => packed(container.packages, measure))
-        + only(:freight, shipment.charges.sum(charge => charge.cents), measure)
+        + only(:freight, shipment.charges.sum(charge => charge.amount), measure)
   }
 
   // They have every litre once, too.
@@ -129,7 +129,7 @@ pub fn separate(shipment: Shipment) -> List<Consignment> {
 
   // The charges on a customer's invoice add up to the freight on its other papers.
   claim every own in result {
-    own.charges.sum(share => share.cents) == carried(own.loads, :freight)
+    own.charges.sum(share => share.amount) == carried(own.loads, :freight)
   }
 
   // It's billed its fair share of each charge on its cargo, and sees no other charge.
@@ -155,7 +155,7 @@ pub fn separate(shipment: Shipment) -> List<Consignment> {
   for at, customer in shipment.customers {
     // The loads carry just what's billed. Without these two steps, that takes a long search.
     invariant every own in consignments {
-      own.charges.sum(share => share.cents) == carried(own.loads, :freight)
+      own.charges.sum(share => share.amount) == carried(own.loads, :freight)
     }
 
     loads = make_loads(cargo[at], bills[at].by_load, shipment.containers)

@@ -12,11 +12,11 @@ test "a customer is billed only for the charges that apply to it" {
 
   // They have 451,594 g and 32,326 g in the first container, and 167,220 g and 126,000 g in the
   // second.
-  expect alder.charges.map(share => share.cents) == [172_642, 96_949, 4_751]
-  expect birch.charges.map(share => share.cents) == [12_358, 73_051, 4_750, 4_000]
+  expect alder.charges.map(share => share.amount) == [172_642, 96_949, 4_751]
+  expect birch.charges.map(share => share.amount) == [12_358, 73_051, 4_750, 4_000]
 }
 
 test "a customer's goods carry all of its charges" {
   consignment = separate(example_shipment())[each(0, 1)]
-  expect lots.total(consignment.lots()).freight == consignment.charges.sum(share => share.cents)
+  expect lots.total(consignment.lots()).freight == consignment.charges.sum(share => share.amount)
 }

@@ -1,6 +1,9 @@
-// Money is counted in its currency's smallest unit, so a share can't be a fraction of one. The rest
-// of the program calls that unit a cent, even where it's a whole yen.
+// Which currencies have cents, and how a sum is counted in each.
 import ./description { Money }
+
+// Money is counted in its currency's smallest unit, such as a cent or a whole yen, so that a share
+// can't be a fraction of one.
+pub type MinorUnits = Int where it >= 0
 
 pub fn has_cents(currency: Str) -> Bool {
   match currency {
@@ -11,7 +14,7 @@ pub fn has_cents(currency: Str) -> Bool {
 }
 
 // Returns none if the amount has a fraction, and the currency has no cents.
-pub fn smallest_units(amount: Money, currency: Str) -> Int? {
+pub fn minor_units(amount: Money, currency: Str) -> Int? {
   claim (result is none) == (not has_cents(currency) and amount.units % 100 != 0)
 
   // Nothing is ever rounded away, or scaled twice.
@@ -26,7 +29,7 @@ pub fn must_be_whole(currency: Str) -> Text {
   "must be a whole number, since {currency} has no cents"
 }
 
-// So many of the currency's smallest units come to exactly the amount that was described.
+// So many of the currency's minor units come to exactly the amount that was described.
 pub spec fn is_worth(units: Int, amount: Money, currency: Str) -> Bool {
   amount.units == if has_cents(currency) { units } else { 100 * units }
 }

@@ -1,5 +1,5 @@
-// Goods and the packages that they're nested in. Weights are in grams, and money is in cents, or in
-// whole units if its currency has none.
+// Goods and the packages that they're nested in. Weights are in grams, and money is in its
+// currency's minor units.
 import ./description { Dimensions, Positive }
 import ./sharing
 import ./sizes

@@ -122,20 +122,21 @@ fn Payer.new(charge: Charge, customer: Size, own: [Stake]) -> Payer {
   }
 }
 
-// Returns each payer's share, with the cents for each stake in its range.
+// Returns each payer's share, with a part for each stake in its range.
 pub fn share(charge: Charge, payers: [Payer], stakes: [List<Stake>]) -> List<Share> {
   proved require are_payers(payers, charge, stakes)
 
-  claim result.size == payers.size and result.sum(each => each.cents.sum()) == charge.cents
+  claim result.size == payers.size and result.sum(each => each.by_stake.sum()) == charge.amount
   claim every at, each in result {
-    each.cents.size == payers[at].to - payers[at].from and every cents in each.cents { cents >= 0 }
+    each.by_stake.size == payers[at].to - payers[at].from
+      and every part in each.by_stake { part >= 0 }
   }
 
   // It's fair among all of the customers, though only the payers were looked at.
   claim every at, each in result {
     own = stakes[payers[at].customer]
     charge.reaches(own)
-      and charge.is_fair(each.cents.sum(), own, stakes)
+      and charge.is_fair(each.by_stake.sum(), own, stakes)
       and charge.counts_as(each.basis, own, stakes)
   }
 

@@ -1,6 +1,6 @@
 import decimal
 
-// Splits grams or cents in proportion to the weights, of which at least one has to be positive. The
+// Splits grams or money in proportion to the weights, of which at least one has to be positive. The
 // units that are left over go to the largest remainders, and on a tie to the earlier share.
 pub fn split(amount: Int, weights: [Int]) -> List<Int> {
   claim result.size == weights.size and result.sum() == amount

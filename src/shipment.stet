@@ -63,7 +63,7 @@ spec fn is_numbered_after(runs: [SharedPallets], earlier: Int) -> Bool {
 }
 
 // Every customer and container has some goods, and every charge applies to some. The totals of the
-// grams, the cents and the packages each fit in an Int, so no sum of a part of them can overflow.
+// grams, the money and the packages each fit in an Int, so no sum of a part of them can overflow.
 pub type Shipment {
   pub readonly voyage: Voyage,
   pub readonly customers: List<Customer>,
@@ -162,7 +162,7 @@ spec fn is_charged_as(
   currency: Str,
 ) -> Bool {
   charge.name == described.name
-    and currencies.is_worth(charge.cents, described.amount, currency)
+    and currencies.is_worth(charge.amount, described.amount, currency)
     and charge.split == described.split
     and match (charge.customer, described.customer) {
       (some(at), some(id)) => at < customers.size and customers[at].id == id
@@ -307,7 +307,7 @@ type Reader {
   has_sizes: Bool,
   packed_items: Set<Size> = Set(),  // by their positions
   grams: Int = 0,
-  cents: Int = 0,
+  money: Int = 0,
   counted: Int = 0,  // packages and pieces
   marked: Int = 0,   // pallets and cartons
   shared_pallets: Int = 0,
@@ -588,7 +588,7 @@ fn Reader.goods(
   @packed_items.add(item.position)
   pieces = tally(edit @counted, holders, described.quantity, place)
   _ = tally(edit @grams, pieces, item.net, place)
-  _ = tally(edit @cents, pieces, item.price, place)
+  _ = tally(edit @money, pieces, item.price, place)
   Goods { item, pieces }
 }
 
@@ -650,8 +650,8 @@ fn Reader.charge(
     }
   }
 
-  amount = currencies.smallest_units(described.amount, currency)
+  amount = currencies.minor_units(described.amount, currency)
     else refuse("{place}.amount", currencies.must_be_whole(currency))
-  cents = tally(edit @cents, 1, amount, place)
-  Charge { name: described.name, cents, split: described.split, container, customer }
+  _ = tally(edit @money, 1, amount, place)
+  Charge { name: described.name, amount, split: described.split, container, customer }
 }

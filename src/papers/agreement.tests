@@ -229,7 +229,7 @@ test "each customer's share of each charge is within a cent of its exact part" (
     for at, own in consignments {
       shares = own.charges.filter(share => share.name == charge.name)
       expect shares.size == cargo[at].0.sign()
-      expect (shares.sum(share => share.cents) * weights.sum() - amount * weights[at]).abs()
+      expect (shares.sum(share => share.amount) * weights.sum() - amount * weights[at]).abs()
         < weights.sum()
     }
   }

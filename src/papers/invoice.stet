@@ -44,7 +44,7 @@ fn charge_shares(consignment: Consignment, voyage: Voyage) -> Text {
   shares = consignment.charges
   var header: Row = ["Charge", "Container", "Share {voyage.currency}"]
   var rows: List<Row> =
-    shares.map(share => [share.name, share.container else "", money(share.cents, voyage.currency)])
+    shares.map(share => [share.name, share.container else "", money(share.amount, voyage.currency)])
   if voyage.has_sizes {
     header.push("Basis")
     for at, share in shares { rows[at].push(basis_cell(share.basis)) }
@@ -53,14 +53,14 @@ fn charge_shares(consignment: Consignment, voyage: Voyage) -> Text {
   layout.columns(header, text_columns: 2, rows, total: [
     "Total",
     "",
-    money(shares.sum(share => share.cents), voyage.currency),
+    money(shares.sum(share => share.amount), voyage.currency),
   ])
 }
 
 fn basis_cell(basis: Basis) -> Text {
   match basis.unit {
-    :grams => "{layout.kg(basis.amount)} kg"
-    :litres => "{layout.m3(basis.amount)} m3"
+    :grams => "{layout.kg(basis.quantity)} kg"
+    :litres => "{layout.m3(basis.quantity)} m3"
     :equal_parts => "equal"
   }
 }

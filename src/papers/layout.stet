@@ -14,16 +14,16 @@ pub fn kg(grams: Int) -> Text { decimal.text(grams, 3).with_commas() }
 pub fn m3(litres: Int) -> Text { decimal.text(litres, 3).with_commas() }
 pub fn cm(size: Dimensions) -> Text { "{size[0]}x{size[1]}x{size[2]}" }
 
-pub fn money(cents: Int, currency: Str) -> Text {
+pub fn money(minor_units: Int, currency: Str) -> Text {
   // A sum in a currency that has no cents never shows a fraction.
   claim if not currencies.has_cents(currency) {
     every byte in result.bytes { byte is '0'..='9' | ',' | '-' }
   }
 
   if currencies.has_cents(currency) {
-    decimal.text(cents, 2).with_commas()
+    decimal.text(minor_units, 2).with_commas()
   } else {
-    cents.with_commas()
+    minor_units.with_commas()
   }
 }
 

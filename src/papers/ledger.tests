@@ -21,7 +21,7 @@ pub fn Part.value(self) -> Int { @pieces * @price }
 
 // What a customer pays of one charge, for its cargo in one container. `basis` is what it was
 // counted for, over all of its containers.
-pub data Payment { charge: Charge, customer: Text, container: Text, basis: Basis, cents: Int }
+pub data Payment { charge: Charge, customer: Text, container: Text, basis: Basis, amount: Int }
 
 pub type Basis = grams(Int) | litres(Int) | equal
 
@@ -51,8 +51,8 @@ pub fn Ledger.new(described: Description) -> Ledger {
   var loaded = List<Part>()
   for (container, customer), own in parts.group_by(part => (part.container, part.customer)) {
     owed = payments.filter(each => each.container == container and each.customer == customer)
-    cents = divide(owed.sum(each => each.cents), own.map(part => part.gross()))
-    for at, part in own { loaded.push(Part { ..part, freight: cents[at] }) }
+    freight = divide(owed.sum(each => each.amount), own.map(part => part.gross()))
+    for at, part in own { loaded.push(Part { ..part, freight: freight[at] }) }
   }
 
   Ledger { currency: described.currency, parts: loaded, spaces, payments }
@@ -189,9 +189,9 @@ fn pay(described: Description, charge: Charge, parts: [Part], spaces: [Space]) -
       }
     })
 
-    for at, cents in divide(owed, loaded) {
+    for at, amount in divide(owed, loaded) {
       Part { customer, container, .. } = loads[at][0]
-      payments.push(Payment { charge, customer, container, basis, cents })
+      payments.push(Payment { charge, customer, container, basis, amount })
     }
   }
 

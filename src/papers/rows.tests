@@ -75,7 +75,7 @@ fn charge_rows(ledger: Ledger, customer: Str) -> List<Row> {
   own = ledger.payments.filter(each => each.customer == customer)
   own.group_by(each => (each.charge.name, each.charge.container)).values().map(payments => {
     charge = payments[0].charge
-    cents = payments.sum(each => each.cents)
+    owed = payments.sum(each => each.amount)
     basis: Text = match payments[0].basis {
       _ if ledger.spaces.is_empty() => ""
       :grams(grams) => "{kg(grams)} kg"
@@ -83,7 +83,7 @@ fn charge_rows(ledger: Ledger, customer: Str) -> List<Row> {
       :equal => "equal"
     }
 
-    row: Row = [charge.name, charge.container else "", money(cents, ledger.currency), basis]
+    row: Row = [charge.name, charge.container else "", money(owed, ledger.currency), basis]
     row.filter(cell => cell != "")
   })
 }
@@ -160,11 +160,11 @@ test "each row of the manifests and the summary has its own figures" (sketch: Sk
   expect_forwarder_rows(sketch.describe())
 }
 
-test "the rows are the model's for each split of any cargo" (sketch: Sketch, cents: u16) {
+test "the rows are the model's for each split of any cargo" (sketch: Sketch, units: u16) {
   var described = Sketch { ..sketch, has_sizes: true }.describe()
   described.charges.clear()
   for split in description.Split.all {
-    amount = sketch.money(cents)
+    amount = sketch.money(units)
     whole = description.Charge { name: split.name, amount, split, container: none, customer: none }
     described.charges.push(whole)
     for each in described.containers {

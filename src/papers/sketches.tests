@@ -42,7 +42,7 @@ pub type Shape =
   | bare(Who, Filling, Cartons)  // one customer's pallet, with goods straight on it
 
 // A charge may be limited to the container or the customer of the unit that it's generated with.
-pub data Fee { cents: u16, split: Split, names_container: Bool, names_customer: Bool }
+pub data Fee { minor_units: u16, split: Split, names_container: Bool, names_customer: Bool }
 pub data Unit { container: Few, count: Few, tare: u16, shape: Shape, fee: Fee? }
 pub type Units = List<Unit> where it.size <= 6
 pub data Catalog { prices: [u16; 7], nets: [u8; 7] }
@@ -274,7 +274,7 @@ fn Sketch.unit_charge(self, unit: Unit) -> Charge? {
   fee = try unit.fee
   var charge = Charge {
     name: "Fee",
-    amount: @money(fee.cents),
+    amount: @money(fee.minor_units),
     split: split_for(fee.split, @has_sizes),
     container: none,
     customer: none,
