@@ -1,5 +1,6 @@
-// Finds the cargo that a charge applies to, without looking at the rest. A shipment can have about
-// as many charges as customers or containers.
+// Finds the cargo that a charge applies to, which is the one step that keeps it off other cargo. It
+// doesn't look at the rest, since a shipment can have about as many charges as customers or
+// containers.
 import ./charges { Charge, Share, Stake }
 
 // A customer, and the range of its stakes that a charge applies to.
@@ -130,6 +131,12 @@ pub fn share(charge: Charge, payers: [Payer], stakes: [List<Stake>]) -> List<Sha
   claim every at, each in result {
     each.by_stake.size == payers[at].to - payers[at].from
       and every part in each.by_stake { part >= 0 }
+  }
+
+  // Nobody pays for a container that they aren't in, or for another customer's own charge.
+  claim every at, each in result {
+    Payer { customer, from, .. } = payers[at]
+    charge.covers(stakes[customer][from..from + each.by_stake.size])
   }
 
   // It's fair among all of the customers, though only the payers were looked at.
