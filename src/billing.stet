@@ -99,7 +99,8 @@ pub fn bill(shipment: Shipment, stakes: [List<Stake>]) -> List<Bill> {
       }
 
       Share { basis, by_stake } = shares[at]
-      bills[payer.customer].add(charge.name, container, basis, payer.from, by_stake)
+      share = ChargeShare { name: charge.name, container, basis, amount: by_stake.sum() }
+      bills[payer.customer].add(share, payer.from, by_stake)
       prove bills[payer.customer].spares_other_containers(
         stakes[payer.customer],
         shipment.containers,
@@ -110,21 +111,17 @@ pub fn bill(shipment: Shipment, stakes: [List<Stake>]) -> List<Bill> {
   bills
 }
 
-// `parts` begins at the load `from`.
-fn Bill.add(edit self, name: Str, container: Text?, basis: Basis, from: Size, parts: [Int]) {
+// Adds a share whose `parts` fall on the loads that begin at `from`.
+fn Bill.add(edit self, take share: ChargeShare, from: Size, parts: [Int]) {
   require from + parts.size <= @by_load.size
+  proved require share.amount == parts.sum()
 
+  claim @shares == old @shares + [old share]
   claim @by_load.size == (old @by_load).size
   claim @by_load.sum() == (old @by_load).sum() + parts.sum()
-  claim @shares.size == (old @shares).size + 1 and @shares[..(old @shares).size] == old @shares
-  claim @shares.last() is some(added) and added.name == name and added.amount == parts.sum()
-  claim @shares == old @shares + [@shares[@shares.size - 1]]
-    and @shares[@shares.size - 1].container == container
-    and @shares[@shares.size - 1].basis == basis
   claim every at, owed in @by_load { owed == (old @by_load)[at] + (parts.get(at - from) else 0) }
-
   claim if (old self).is_balanced() { @is_balanced() }
 
-  @shares.push(ChargeShare { name, container, basis, amount: parts.sum() })
+  @shares.push(share)
   for at, part in parts { @by_load[from + at] += part }
 }

@@ -172,8 +172,8 @@ proof fn others_dont_count(
     same_cargo(charge, payer, stakes[payer.customer])
   }
 
-  prove every own in stakes {
-    if not charge.reaches(own) { charge.grams_in(own) == 0 and charge.litres_in(own) == 0 }
+  prove every own in stakes { charge.reaches(own) or charge.part_for(own, stakes) == 0 } by {
+    no_cargo(charge, own)
   }
 
   sum_of_some(
