@@ -1,7 +1,9 @@
 // Checks the customers' orders, and finds the item that a package's goods name.
 import ./currencies
-import ./description { Customer, refuse, refuse_repeats }
+import ./description { Customer }
+import ./mistakes { refuse }
 import ./packing { Item }
+import ./repeats { refuse_repeats }
 
 pub type Catalog {
   pub readonly customers: List<Customer>,

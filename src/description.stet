@@ -6,6 +6,7 @@ import time
 import unicode
 import ./currencies
 import ./direction { is_direction_mark }
+import ./mistakes { Mistake, refuse }
 
 // Text that's printed on a paper. It can't break a line, and so can't forge one.
 pub type Label = Text
@@ -159,37 +160,6 @@ pub data Charge {
   split: Split = :weight,
   container: ContainerNumber?,
   customer: CustomerId?,
-}
-
-// Why a description is refused. `place` is a path such as containers[0].packages[2].
-pub data Mistake { place: Text, reason: Text }
-
-pub fn Mistake.text(self) -> Text {
-  if @place.is_empty() { @reason } else { "{@place}: {@reason}" }
-}
-
-pub fn refuse(place: Str, reason: Str) -> never { fail Mistake { place, reason } }
-
-pub fn refuse_repeats(names: [Text], place: Str) {
-  if first_repeat(names) is some((_, at)) { refuse("{place}[{at}]", "{names[at]} is listed twice") }
-}
-
-// Finds the first key that's a repeat. Returns the position of its original, and then its own.
-pub fn first_repeat<K: Key + Copy>(keys: [K]) -> (Size, Size)? {
-  claim match result {
-    some((earlier, later)) => earlier < later < keys.size and keys[earlier] == keys[later]
-    none => every later in 0..keys.size {
-      every earlier in 0..later { keys[earlier] != keys[later] }
-    }
-  }
-
-  var seen = Map<K, Size>()
-  for at, key in keys {
-    if seen.get(key) is some(earlier) { return (earlier, at) }
-    seen[key] = at
-  }
-
-  none
 }
 
 pub fn read(source: Str) -> Description {

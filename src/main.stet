@@ -4,8 +4,9 @@ import sockets
 import system
 import tasks
 import ./consignment
-import ./description { Mistake }
+import ./description
 import ./folder
+import ./mistakes { Mistake }
 import ./papers/manifest
 import ./papers/summary
 import ./shipment { Shipment }

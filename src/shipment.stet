@@ -1,17 +1,16 @@
 // Checks that the parts of a description fit together, and looks up the names in it.
 import time
-import unicode
 import ./catalog { Catalog, asked_for, is_named_by }
 import ./charges { Charge }
 import ./currencies
 import ./description {
-  ContainerNumber, Customer, Description, Dimensions, Figure, first_repeat, measured,
-  multiplied_out, refuse, refuse_repeats,
+  ContainerNumber, Customer, Description, Dimensions, Figure, measured, multiplied_out,
 }
-import ./direction { without_direction_marks }
+import ./mistakes { refuse }
 import ./packing {
   Goods, Item, Kind, Package, SharedPallets, count_in, gross_of, litres_in, own_part, packed,
 }
+import ./repeats { refuse_repeats, refuse_same_invoices, refuse_same_shipping_marks }
 import ./sizes
 
 const max_marked = 1_000_000  // pallets and cartons, leaving out inner cartons
@@ -260,39 +259,6 @@ pub fn Shipment.new(described: Description) -> Shipment {
   Description { reference, date, forwarder, vessel, from, to, currency, customers, .. } = described
   voyage = Voyage { reference, date, forwarder, vessel, from, to, currency, has_sizes }
   Shipment { voyage, customers, containers, charges: checked_charges }
-}
-
-fn refuse_same_shipping_marks(customers: [Customer]) {
-  keys = customers.map(customer => shipping_mark_key(customer.shipping_mark()))
-  (earlier, later) = first_repeat(keys) else return
-  refuse(
-    "customers[{later}]",
-    "{customers[earlier].id} and {customers[later].id} both have the mark "
-      + "{without_direction_marks(customers[later].shipping_mark())}, ignoring spaces and case, "
-      + "so give one of them a different mark",
-  )
-}
-
-// Shipping marks that differ only in spaces, direction marks or the case of A to Z are too easily
-// taken for each other.
-fn shipping_mark_key(mark: Str) -> Text {
-  unicode.words(without_direction_marks(mark)).join("").lower_ascii()
-}
-
-fn refuse_same_invoices(customers: [Customer]) {
-  keys = customers.map(
-    customer => (
-      without_direction_marks(customer.seller.name),
-      without_direction_marks(customer.invoice),
-    )
-  )
-  (earlier, later) = first_repeat(keys) else return
-  (seller, invoice) = keys[later]
-  refuse(
-    "customers[{later}]",
-    "{customers[earlier].id} and {customers[later].id} both have invoice {invoice} from {seller}, "
-      + "so give one of them a different number",
-  )
 }
 
 // Returns `count * each`, and adds that to one of the shipment's totals.

@@ -1,3 +1,4 @@
+import ./mistakes { Mistake }
 import ./papers/ledger { Ledger }
 import ./papers/parcels { parcels }
 import ./papers/sketches { Sketch, goods_in }
@@ -12,56 +13,6 @@ test "counts multiply through the nesting" {
   cartons = pallets.packages[0]
   expect (pallets.count, cartons.count, cartons.goods[0].pieces) == (2, 40, 960)
   expect pallets.gross() == 2 * (22_000 + 20 * (450 + 24 * 350))
-}
-
-test "a name can't be used twice" {
-  expect check_file(example_with(`"birch"`, `"alder"`)) == "customers[1]: alder is listed twice"
-  expect check_file(example_with("PO-1002", "PO-1001"))
-    == "customers[0].orders[1]: PO-1001 is listed twice"
-  expect check_file(example_with("BOWL", "MUG"))
-    == "customers[0].orders[0].items[1]: MUG is listed twice"
-  expect check_file(example_with("HLFU2000026", "HLFU1000013"))
-    == "containers[1]: HLFU1000013 is listed twice"
-}
-
-// Some of these differ only in case or a space, or come to the same text if they're joined.
-table Invoice   | seller: Str                   | number: Str {
-  plain         | "Acme"                        | "1a"
-  other_number  | "Acme"                        | "1A"
-  other_seller  | "ACME"                        | "1a"
-  spaced        | "Acme"                        | "1 a"
-  run_together  | "Acme1"                       | "a"
-  zero_width    | "Acme"                        | "1\u{200b}a"
-  pasted_seller | "\u{61c}Ac\u{200e}me\u{200f}" | "1a"
-  pasted_number | "Acme"                        | "\u{200f}1\u{61c}a\u{200e}"
-}
-
-fn Invoice.as_compared(self) -> Invoice {
-  if self is :pasted_seller | :pasted_number { :plain } else { self }
-}
-
-test "invoices are refused just if both seller and number are the same, but for direction marks" (
-  sketch: Sketch,
-  invoices: [Invoice; 3],
-) {
-  var described = sketch.describe()
-  for at, edit customer in described.customers {
-    customer.seller.name = invoices[at].seller
-    customer.invoice = invoices[at].number
-  }
-
-  var reasons = List<Text>()
-  for at, later in described.customers {
-    twin = invoices[..at].find_where(each => each.as_compared() == invoices[at].as_compared())
-      else continue
-    shown = invoices[at].as_compared()
-    reasons.push(
-      "customers[{at}]: {described.customers[twin].id} and {later.id} both have invoice "
-        + "{shown.number} from {shown.seller}, so give one of them a different number"
-    )
-  }
-
-  expect check_description(described) == (reasons.first() else "accepted")
 }
 
 test "goods have to name exactly one of their customer's items" {
@@ -179,10 +130,7 @@ test "a charge needs someone to pay it" {
   var described = description.read(example())
   described.containers[0].packages.push(described.containers[1].packages.remove(2))
   described.charges[1].customer = "birch"
-  expect Shipment(described) fails description.Mistake {
-    reason: "birch has nothing in HLFU2000026",
-    ..,
-  }
+  expect Shipment(described) fails Mistake { reason: "birch has nothing in HLFU2000026", .. }
 }
 
 test "nothing may be empty" {

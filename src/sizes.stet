@@ -1,5 +1,6 @@
 // Packages' sizes, and the space that they take.
-import ./description { Description, Dimensions, Package, refuse }
+import ./description { Description, Dimensions, Package }
+import ./mistakes { refuse }
 
 pub fn cubic_cm(size: Dimensions) -> Int { size[0] * size[1] * size[2] }
 

@@ -1,4 +1,5 @@
-import ../description { Mistake }
+import ../description
+import ../mistakes { Mistake }
 import ../samples { example }
 import ./printed { Papers, values, visible }
 import ./sketches { Sketch }

@@ -1,5 +1,6 @@
 // Compares every single row of figures with the model's, to the gram and the cent.
 import ../description
+import ../mistakes { Mistake }
 import ../samples { example, example_with }
 import ./layout { Row }
 import ./ledger { Ledger, Part, litres_with }
@@ -233,7 +234,7 @@ test "the heaviest and dearest shipment that's accepted is shared out exactly" {
     == [money(5_753_252_419_573_791_387, "USD"), money(3_470_119_617_279_530_959, "USD")]
 
   (from, to) = each(("2200000", "2200001"), ("95.01", "95.02"))
-  expect printed.print(description.read(source.replace(from, to))) fails description.Mistake {
+  expect printed.print(description.read(source.replace(from, to))) fails Mistake {
     reason: "the shipment is too large to add up",
     ..,
   }
@@ -254,7 +255,7 @@ test "the dearest shipment in yen that's accepted is shared out exactly" {
     == ["69,175,290,276,410,555", "23,058,430,092,136,852"]
 
   described.charges[0].amount += 1
-  expect printed.print(described) fails description.Mistake {
+  expect printed.print(described) fails Mistake {
     reason: "the shipment is too large to add up",
     ..,
   }
