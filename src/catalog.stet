@@ -2,6 +2,7 @@
 import ./currencies
 import ./description { Customer }
 import ./mistakes { refuse }
+import ./money
 import ./packing { Item }
 import ./repeats { refuse_repeats }
 
@@ -36,7 +37,7 @@ pub spec fn is_described(item: Item, id: Text, customers: [Customer], currency: 
           and line.description == item.description
           and line.code == item.code
           and line.origin == item.origin
-          and currencies.is_worth(item.price, line.price, currency)
+          and money.is_worth(item.price, line.price, currency)
           and line.net_grams == item.net
       }
     }
@@ -117,8 +118,7 @@ pub fn Catalog.new(customers: List<Customer>, currency: Text) -> Catalog {
         invariant if not currencies.has_cents(currency) { are_whole(order.items[..item_at]) }
 
         item_place = "{items_place}[{item_at}]"
-        price = currencies.minor_units(item.price, currency)
-          else refuse("{item_place}.price", currencies.must_be_whole(currency))
+        price = money.minor_units(item.price, currency, item_place, "price")
         items.get_or_insert((customer.id, item.sku), Map())[order.number] = Frozen.of(Item {
           customer: at,
           position: places.size,

@@ -1,9 +1,10 @@
 // Descriptions that the tests share.
 import time
 import ./description {
-  Split, Charge, Container, Currency, Customer, Description, Dimensions, Goods, Item, Money, Order,
+  Split, Charge, Container, Currency, Customer, Description, Dimensions, Goods, Item, Order,
   Package, Party, Positive, Tare,
 }
+import ./money { Money }
 import ./shipment { Shipment }
 
 const example_bytes: [u8] = embed "../example/shipment.json"

@@ -7,6 +7,7 @@ import ./description {
   ContainerNumber, Customer, Description, Dimensions, Figure, measured, multiplied_out,
 }
 import ./mistakes { refuse }
+import ./money
 import ./packing {
   Goods, Item, Kind, Package, SharedPallets, count_in, gross_of, litres_in, own_part, packed,
 }
@@ -161,7 +162,7 @@ spec fn is_charged_as(
   currency: Str,
 ) -> Bool {
   charge.name == described.name
-    and currencies.is_worth(charge.amount, described.amount, currency)
+    and money.is_worth(charge.amount, described.amount, currency)
     and charge.split == described.split
     and match (charge.customer, described.customer) {
       (some(at), some(id)) => at < customers.size and customers[at].id == id
@@ -616,8 +617,7 @@ fn Reader.charge(
     }
   }
 
-  amount = currencies.minor_units(described.amount, currency)
-    else refuse("{place}.amount", currencies.must_be_whole(currency))
+  amount = money.minor_units(described.amount, currency, place, "amount")
   _ = tally(edit @money, 1, amount, place)
   Charge { name: described.name, amount, split: described.split, container, customer }
 }

@@ -79,7 +79,7 @@ test "any price or charge with a fraction of a yen is refused at its place" (
   hundredths: Hundredths,
 ) {
   var described = Sketch { ..sketch, is_in_yen: true }.describe()
-  fraction = description.Money.units(hundredths)
+  fraction = money.Money.units(hundredths)
   var place = ""
   if each(true, false) and not described.charges.is_empty() {
     at = spot.0 % described.charges.size

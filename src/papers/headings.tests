@@ -1,6 +1,7 @@
 // Checks the words around the figures, which the example's papers show for only one shipment.
 import time
 import ../description { Customer, Description, Party }
+import ../labels { Label }
 import ./printed { section_of, values, visible }
 import ./sketches { Sketch, reword }
 
@@ -61,7 +62,7 @@ fn party_lines(party: Party) -> Text {
 // There are few kinds of line, so that they're often repeated, as in "Singapore, Singapore".
 type Line = street | town | country
 
-fn address(owner: Str, lines: [Line]) -> List<description.Label> {
+fn address(owner: Str, lines: [Line]) -> List<Label> {
   lines.map(line => "The {line.name} of {owner}")
 }
 

@@ -2,9 +2,10 @@
 // containers, so that they often meet.
 import time
 import ../description {
-  Split, Charge, Container, Customer, Description, Dimensions, Goods, Item, Money, Order, Package,
-  Party,
+  Split, Charge, Container, Customer, Description, Dimensions, Goods, Item, Order, Package, Party,
 }
+import ../labels { Label }
+import ../money { Money }
 
 pub type Who = cyd | ann | bob
 pub type Few = Int where 1 <= it <= 3
@@ -214,7 +215,7 @@ fn Sketch.customer(self, who: Who, goods: [Goods]) -> Customer {
   buyer = Party { name: if @has_one_buyer { "Importer" } else { "{id} stores" }, address: [] }
 
   // Of those who share a buyer, only one can be marked with its name.
-  mark: description.Label? = if @has_one_buyer and who != :ann { "For {id}" } else { none }
+  mark: Label? = if @has_one_buyer and who != :ann { "For {id}" } else { none }
   Customer { id, invoice: "{id}/1", terms: none, mark, seller, buyer, orders }
 }
 
