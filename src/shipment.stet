@@ -1,18 +1,19 @@
 // Checks that the parts of a description fit together, and looks up the names in it.
 import time
 import ./catalog { Catalog, asked_for, is_named_by }
+import ./charge_lookup { is_charged_as }
 import ./charges { Charge }
 import ./currencies
 import ./description {
   ContainerNumber, Customer, Description, Dimensions, Figure, measured, multiplied_out,
 }
 import ./mistakes { refuse }
-import ./money
 import ./packing {
   Goods, Item, Kind, Package, SharedPallets, count_in, gross_of, litres_in, own_part, packed,
 }
 import ./repeats { refuse_repeats, refuse_same_invoices, refuse_same_shipping_marks }
 import ./sizes
+import ./totals { tally }
 
 const max_marked = 1_000_000  // pallets and cartons, leaving out inner cartons
 
@@ -154,28 +155,6 @@ spec fn Container.has_no_strays(
   }
 }
 
-spec fn is_charged_as(
-  charge: Charge,
-  described: description.Charge,
-  customers: [Customer],
-  containers: [Container],
-  currency: Str,
-) -> Bool {
-  charge.name == described.name
-    and money.is_worth(charge.amount, described.amount, currency)
-    and charge.split == described.split
-    and match (charge.customer, described.customer) {
-      (some(at), some(id)) => at < customers.size and customers[at].id == id
-      (none, none) => true
-      else => false
-    }
-    and match (charge.container, described.container) {
-      (some(at), some(number)) => at < containers.size and containers[at].number == number
-      (none, none) => true
-      else => false
-    }
-}
-
 pub fn Shipment.new(described: Description) -> Shipment {
   claim if succeeds { result.customers == described.customers }
   claim if succeeds { result.voyage.is_as(described) }
@@ -242,32 +221,11 @@ pub fn Shipment.new(described: Description) -> Shipment {
     if not reader.packed_items.has(position) { refuse(place, "this item isn't in any package") }
   }
 
-  directory = Directory(described.customers, containers)
-  var checked_charges = List<Charge>()
-  for at, charge in described.charges {
-    checked_charges.push(
-      reader.charge(
-        charge,
-        described.customers,
-        containers,
-        directory,
-        described.currency,
-        "charges[{at}]",
-      )
-    )
-  }
+  checked_charges = charge_lookup.read(described, containers, has_sizes, goods_value: reader.money)
 
   Description { reference, date, forwarder, vessel, from, to, currency, customers, .. } = described
   voyage = Voyage { reference, date, forwarder, vessel, from, to, currency, has_sizes }
   Shipment { voyage, customers, containers, charges: checked_charges }
-}
-
-// Returns `count * each`, and adds that to one of the shipment's totals.
-fn tally(edit total: Int, count: Int, each: Int, place: Str) -> Int {
-  too_large = "the shipment is too large to add up"
-  amount = count.checked_mul(each) else refuse(place, too_large)
-  total = total.checked_add(amount) else refuse(place, too_large)
-  amount
 }
 
 type Reader {
@@ -280,12 +238,6 @@ type Reader {
   shared_pallets: Int = 0,
 }
   claim @marked <= max_marked
-
-fn Reader.need_sizes(self, what: Str, place: Str) {
-  if not @has_sizes {
-    refuse(place, "{what} needs sizes, but no package has a size_cm")
-  }
-}
 
 fn Reader.add_marked(edit self, holders: Int, each: Int, place: Str) {
   count = i128(holders) * each
@@ -321,7 +273,10 @@ fn Reader.container(
   }
 
   if described.packages.is_empty() { refuse(place, "this container is empty") }
-  if described.capacity_litres is not none { @need_sizes("a capacity", "{place}.capacity_litres") }
+  if described.capacity_litres is not none {
+    sizes.need(@has_sizes, "a capacity", "{place}.capacity_litres")
+  }
+
   tare = tally(edit @grams, 1, described.tare_grams, place)
 
   var packages = List<Package>(), shared_pallets = List<SharedPallets>()
@@ -557,67 +512,4 @@ fn Reader.goods(
   _ = tally(edit @grams, pieces, item.net, place)
   _ = tally(edit @money, pieces, item.price, place)
   Goods { item, pieces }
-}
-
-// What a charge can name, by its position in the shipment.
-data Directory {
-  customers: Map<Text, Size>,
-  containers: Map<Text, Size>,
-  cargo: Set<(Size, Size)>,  // each customer, with each container that it's in
-}
-
-spec fn Directory.is_of(self, customers: [Customer], containers: [Container]) -> Bool {
-  (every id, at in @customers { at < customers.size and customers[at].id == id })
-    and every number, at in @containers { at < containers.size and containers[at].number == number }
-}
-
-fn Directory.new(customers: [Customer], containers: [Container]) -> Directory {
-  claim result.is_of(customers, containers)
-
-  var directory = Directory { customers: Map(), containers: Map(), cargo: Set() }
-  for at, customer in customers { directory.customers[customer.id] = at }
-  for at, container in containers {
-    directory.containers[container.number] = at
-    for package in container.packages { directory.cargo.add((package.customer, at)) }
-  }
-
-  directory
-}
-
-fn Reader.charge(
-  edit self,
-  described: description.Charge,
-  customers: [Customer],
-  containers: [Container],
-  directory: Directory,
-  currency: Str,
-  place: Str,
-) -> Charge {
-  proved require directory.is_of(customers, containers)
-
-  claim if succeeds {
-    is_charged_as(result, described, customers, containers, currency)
-  }
-
-  if described.split is :volume | :weight_or_volume {
-    @need_sizes("a split by {described.split.name}", "{place}.split")
-  }
-
-  customer = described.customer.map(id => {
-    directory.customers.get(id) else refuse(place, "there's no customer {id}")
-  })
-
-  container = described.container.map(number => {
-    directory.containers.get(number) else refuse(place, "there's no container {number}")
-  })
-
-  if customer is some(payer) and container is some(at) {
-    if not directory.cargo.has((payer, at)) {
-      refuse(place, "{customers[payer].id} has nothing in {containers[at].number}")
-    }
-  }
-
-  amount = money.minor_units(described.amount, currency, place, "amount")
-  _ = tally(edit @money, 1, amount, place)
-  Charge { name: described.name, amount, split: described.split, container, customer }
 }

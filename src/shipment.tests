@@ -1,9 +1,9 @@
-import ./mistakes { Mistake }
 import ./papers/ledger { Ledger }
 import ./papers/parcels { parcels }
 import ./papers/sketches { Sketch, goods_in }
 import ./samples { example, example_with }
 import ./verdicts { check_description, check_file }
+import ./money
 
 const first_carton = "containers[0].packages[0].packages[0]"
 const mugs = `{ "customer": "alder", "sku": "MUG", "quantity": 24 }`
@@ -121,18 +121,6 @@ test "a shared pallet's weight is split by the gross weight of each customer's c
   expect shares.map(share => share.packages.map(carton => carton.count)) == [[5], [3]]
 }
 
-test "a charge needs someone to pay it" {
-  expect check_file(example_with(`"container": "HLFU1000013"`, `"container": "X1"`))
-    == "charges[0]: there's no container X1"
-  expect check_file(example_with(`"birch" }`, `"cedar" }`))
-    == "charges[3]: there's no customer cedar"
-
-  var described = description.read(example())
-  described.containers[0].packages.push(described.containers[1].packages.remove(2))
-  described.charges[1].customer = "birch"
-  expect Shipment(described) fails Mistake { reason: "birch has nothing in HLFU2000026", .. }
-}
-
 test "nothing may be empty" {
   var described = description.read(example())
   place = each("containers", "containers[1]", "customers[1].orders", "customers[0].orders[1].items")
@@ -228,10 +216,4 @@ test "just the first container that's over a limit of its own is refused" (
   }
 
   expect check_description(described).starts_with(reasons.first() else "accepted")
-}
-
-test "a split by volume needs sizes" {
-  split = each("volume", "weight_or_volume")
-  expect check_file(example_with("equal", split))
-    == "charges[2].split: a split by {split} needs sizes, but no package has a size_cm"
 }

@@ -15,6 +15,13 @@ fn has_any_size(package: Package) -> Bool {
   package.size_cm is not none or package.packages.any(has_any_size)
 }
 
+// Refuses `what` in a shipment that has no sizes.
+pub fn need(has_sizes: Bool, what: Str, place: Str) {
+  if not has_sizes {
+    refuse(place, "{what} needs sizes, but no package has a size_cm")
+  }
+}
+
 // Takes a package that's directly in a container, in a shipment with sizes.
 pub fn refuse_missing(package: Package, is_shared_pallet: Bool, place: Str) {
   reason = "this package needs a size_cm, since another in the shipment has one"
