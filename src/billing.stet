@@ -1,7 +1,8 @@
 // Adds up each customer's shares of the shipment's charges.
 import ./charges { Charge, Basis, Share, Stake }
 import ./payers
-import ./shipment { Container, Shipment }
+import ./shipment { Shipment }
+import ./stowage { Container }
 
 // A customer's share of one charge. The whole charge isn't here, so it can't be printed.
 pub data ChargeShare { name: Text, container: Text?, basis: Basis, amount: Int }

@@ -3,8 +3,8 @@ import ./charges { Charge }
 import ./description { Customer, Description }
 import ./mistakes { refuse }
 import ./money
-import ./shipment { Container }
 import ./sizes
+import ./stowage { Container }
 import ./totals { tally }
 
 pub spec fn is_charged_as(

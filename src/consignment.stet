@@ -8,7 +8,8 @@ import ./packing {
   Kind, Measure, Package, count_in, counted_once, gross_of, litres_in, only, packed,
 }
 import ./runs { Numbering, Run, how_many, is_one_series, listed, space }
-import ./shipment { Container, Shipment }
+import ./shipment { Shipment }
+import ./stowage { Container }
 
 // One customer's cargo in one container. Packing lists and marks are made from the runs, and the
 // other papers from the lots, of which there's one for each item.

@@ -1,6 +1,7 @@
 import ./mistakes { Mistake }
+import ./papers/sketches { Sketch }
 import ./samples { example_with }
-import ./verdicts { check_values }
+import ./verdicts { check_description, check_values }
 
 fn counted(sum: Money, currency: Str) -> Int { minor_units(sum, currency, "item", "price") }
 
@@ -85,4 +86,29 @@ test "a fraction under a wrong or repeated name is refused for its name" {
   name = each("price", "amount")
   sum = "2, \"{each("price", "amount", "net_grams")}\": 0.005"
   expect check_values(with_sum("JPY", name, sum)) == check_values(with_sum("USD", name, sum))
+}
+
+type Hundredths = Int where 1 <= it <= 99
+
+test "any price or charge with a fraction of a yen is refused at its place" (
+  sketch: Sketch,
+  spot: (u8, u8, u8),
+  hundredths: Hundredths,
+) {
+  var described = Sketch { ..sketch, is_in_yen: true }.describe()
+  fraction = Money.units(hundredths)
+  var place = ""
+  if each(true, false) and not described.charges.is_empty() {
+    at = spot.0 % described.charges.size
+    described.charges[at].amount += fraction
+    place = "charges[{at}].amount"
+  } else {
+    a = spot.0 % described.customers.size
+    b = spot.1 % described.customers[a].orders.size
+    c = spot.2 % described.customers[a].orders[b].items.size
+    described.customers[a].orders[b].items[c].price += fraction
+    place = "customers[{a}].orders[{b}].items[{c}].price"
+  }
+
+  expect check_description(described) == "{place}: must be a whole number, since JPY has no cents"
 }

@@ -4,7 +4,8 @@ import ../description { Customer }
 import ../lots { Amounts, sum_of }
 import ../packing { Measure }
 import ../runs { Counts, Span, space }
-import ../shipment { Container, Voyage }
+import ../shipment { Voyage }
+import ../stowage { Container }
 import ./customs
 import ./layout { Row, kg }
 
