@@ -24,3 +24,24 @@ test "totals that would overflow are refused" {
   )
   expect check_file(example_with(from, to)).ends_with("the shipment is too large to add up")
 }
+
+// Changes to the example, in the order in which their mistakes are reported.
+const slips: [(Str, Str, Str)] = [
+  ("95.01", "95.001", "line 96, charges[2].amount"),
+  ("HLFU2000026", "HLFU1000013", "containers[1]"),
+  ("BIRCH GENT", "Alder Kitchen BV", "customers[1]"),
+  ("PO-1002", "PO-1001", "customers[0].orders[1]"),
+  (`"TOWEL", "quantity"`, `"RUG", "quantity"`, "containers[0].packages[1].packages[0].goods[1]"),
+  ("2200000", `2200000, "max_gross_grams": 1`, "containers[0]"),
+  (`"count": 8,`, `"count": 1000000,`, "containers[1].packages[1]"),
+  (`"BOWL", "quantity"`, `"MUG", "quantity"`, "customers[0].orders[0].items[1]"),
+  ("equal", "volume", "charges[2].split"),
+  (`"birch" }`, `"cedar" }`, "charges[3]"),
+]
+
+test "values are checked first, and then names, orders, containers, unpacked items and charges" {
+  first = each(0..slips.size)
+  var source = example()
+  for (from, to, _) in slips[first..] { source = source.replace(from, to) }
+  expect check_file(source).starts_with("{slips[first].2}: ")
+}
