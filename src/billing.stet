@@ -77,6 +77,7 @@ pub fn bill(shipment: Shipment, stakes: [List<Stake>]) -> List<Bill> {
       is_billed(each.shares, shipment.charges[..done], shipment.containers, stakes[at], stakes)
     }
 
+    // No charge so far has fallen on a container that it doesn't apply to.
     invariant every at, each in bills {
       each.spares_other_containers(stakes[at], shipment.containers)
     }

@@ -172,6 +172,7 @@ proof fn others_dont_count(
     same_cargo(charge, payer, stakes[payer.customer])
   }
 
+  // The customers that are left out add nothing to the whole.
   prove every own in stakes { charge.reaches(own) or charge.part_for(own, stakes) == 0 } by {
     no_cargo(charge, own)
   }
@@ -198,8 +199,6 @@ proof fn same_cargo(charge: Charge, payer: Payer, own: [Stake]) {
   require payer.from < payer.to and payer.spans(charge, own)
 
   claim is_alike(charge, own[payer.from..payer.to], own)
-
-  prove charge.applies_to(own[payer.from..payer.to][0])
 
   no_cargo(charge, own[..payer.from])
   no_cargo(charge, own[payer.to..])
