@@ -100,10 +100,9 @@ fn Directory.look_up(self, charge: description.Charge, place: Str) -> (Size?, Si
     @containers.get(number) else refuse(place, "there's no container {number}")
   })
 
-  if charge.customer is some(id) and charge.container is some(number) {
-    if not @cargo.has((@customers[id], @containers[number])) {
-      refuse(place, "{id} has nothing in {number}")
-    }
+  if customer is some(payer) and container is some(at) and not @cargo.has((payer, at)) {
+    (some(id), some(number)) = (charge.customer, charge.container) else panic("it names both")
+    refuse(place, "{id} has nothing in {number}")
   }
 
   (customer, container)
