@@ -227,8 +227,9 @@ can't crash. In a currency that has no cents, read "cent" as one whole unit.
   no charge that's limited to another customer.
 - A customer's share of a shared pallet doesn't give the pallet's length, width or height.
 
-A customer can still learn something of the others. Its share of a charge or a pallet can give away
-their total weight, volume or number, and it sees the name of every charge that it shares.
+A customer can still learn something of the others. Its share of a charge or a pallet, or a shared
+pallet's number, can give away their total weight, volume or number. It also sees the name of every
+charge that it shares.
 
 **Saving**
 - The papers are saved only by a library call that's told to replace nothing, not even an empty

@@ -1,5 +1,5 @@
 // A slow model of every item's weights, value and freight, and of each customer's space. It's
-// written from NOTES.md, and shares no code with the program.
+// written from README.md and NOTES.md, and shares no code with the program.
 import ../description { Charge, Description, Goods, Item, Package }
 import ./sketches { cubic_cm, owners_of, units_of }
 

@@ -1,5 +1,5 @@
-// A slow model of every single pallet and carton, and its number. It's written from NOTES.md, and
-// shares no code with the program.
+// A slow model of every single pallet and carton, and its number. It's written from README.md and
+// NOTES.md, and shares no code with the program.
 import ../description { Description, Package }
 import ./ledger { Part, look_up }
 import ./sketches { goods_in }
